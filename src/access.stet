@@ -1,0 +1,81 @@
+// Who is calling, and which rows they may reach. The whole lab may read the whole catalog, so the
+// rules here are about who may change it.
+
+import error
+import json { Json }
+import keys
+import sql { Row }
+import server/auth
+import server/http { MaybeStaff, SignedIn, Staff }
+import server/row_ids { Id }
+import server/tables
+
+// ## Callers
+
+// In order of rank, since the library knows a role by its number.
+pub type Role = member | staff
+pub Role is Json
+pub Role is Row
+
+// The first migration adds this account, which is staff.
+const admin_id: Str = "1"
+
+data TokenOwner is Row { id: Int, role: Role }
+
+// The admin's token is a setting. Every other is stored, as its hash.
+pub fn sign_in(request: http.SignInRequest, admin_token: keys.Key) -> auth.SignIn<Text> {
+  proof = auth.verify_key("ADMIN_TOKEN", request.bearer(), admin_token) catch e {
+    return auth.key_unavailable(e)
+  }
+
+  if proof is not none {
+    return auth.by_proof_lookup(proof, _ => :found(copy admin_id, Int(Role.staff)))
+  }
+
+  auth.by_hash(request.bearer(), hash => {
+    owner = Accounts.whole().find_by_token<TokenOwner>("token_hash", hash) else return :unknown
+    :found("{owner.id}", Int(owner.role))
+  })
+}
+
+// Refuses anyone but this account and staff.
+pub fn require_acts_for(user: MaybeStaff<Text>, owner_id: Int) {
+  if user.staff is none and account_id(user) != owner_id {
+    fail error.forbidden("only the owner or staff may do that", code: "not_owner")
+  }
+}
+
+pub fn account_id(user: MaybeStaff<Text>) -> Int {
+  user.caller.id.to_int() else panic("sign_in gives an account's number as the caller's id")
+}
+
+// ## Accounts
+
+pub type Accounts {}
+Accounts is tables.Shared { name = "account" }
+
+pub fn accounts_for_staff(_staff: Staff<Text>) -> sql.Writable<Accounts, sql.Everyone> {
+  Accounts.rows()
+}
+
+pub fn accounts() -> sql.Rows<Accounts> { Accounts.rows().read_only() }
+
+// ## Files
+
+pub type Files {}
+
+Files is tables.Shared {
+  name = "file"
+  fixed = ["path", "bytes"]
+}
+
+// This allows an `Id<Files>`, which a change's reply needs beside the row's text.
+pub Files is row_ids.Table {
+  Key = Int
+  fn column() -> row_ids.Column { Files.whole().ids_in("id") }
+}
+
+pub fn files_of(user: MaybeStaff<Text>, owner_id: Int) -> sql.Writable<Files, sql.Everyone> {
+  require_acts_for(user, owner_id)
+  Files.rows().restrict_to("owner_id = {owner_id}")
+}

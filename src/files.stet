@@ -1,0 +1,46 @@
+// The routes that record and list the lab's files.
+import error
+import json { Json }
+import sql { Row }
+import server/db { Tx }
+import server/http { Created, MaybeStaff }
+import server/row_ids { Id }
+import server/verbs { Verbs }
+import ./access { Files }
+
+pub fn add_routes(edit router: http.Router<Text>) { router.change("POST /files", add_file) }
+
+// A path has only one spelling. If a file could be entered twice, discarding the entry that nobody
+// wants would delete the one that somebody does.
+type FilePath = Text
+  where is_plain_path(it),
+    "must be an absolute path of up to 1024 bytes, with no control characters and no empty, . or .. parts"
+
+fn is_plain_path(path: Str) -> Bool {
+  parts = path.strip_prefix("/") else return false
+  path.size <= 1024
+    and path.bytes.all(byte => byte >= ' ' and byte != 127)
+    and parts.split('/').all(part => part != "" and part != "." and part != "..")
+}
+
+// Up to 100 TB.
+type FileSize = Int where 0 <= it <= 100_000_000_000_000
+
+data File is Json, Row { id: Id<Files>, path: Text, bytes: Int, owner_id: Int, is_stored: Bool }
+data NewFile is Json { path: FilePath, bytes: FileSize, owner_id: Int? = none }
+
+fn add_file(user: MaybeStaff<Text>, edit tx: Tx, new: NewFile) -> Created<File> {
+  owner_id = new.owner_id else access.account_id(user)
+  files = access.files_of(user, owner_id)
+  if tx.one<Int>("select id from {access.accounts()} where id = {owner_id}") is none {
+    fail error.new(422, "there's no account {owner_id}", code: "unknown_account")
+  }
+
+  Created(
+    tx.execute_one<File>("""
+      insert into {files} (path, bytes, owner_id) values ({new.path}, {new.bytes}, {owner_id})
+      on conflict (path) do nothing returning *
+      """)
+      else fail error.conflict("that path is already in the catalog", code: "path_taken")
+  )
+}

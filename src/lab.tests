@@ -1,0 +1,26 @@
+// Helpers for the scenes, which run the real server beside an empty database.
+import json
+import server/scenarios { Reply, TestClient, as_user }
+
+pub const admin_token: Str = "the admin's token for tests"
+
+pub fn with_token(name: Str, token: Str) -> TestClient {
+  as_user(name).with_header("authorization", "Bearer {token}")
+}
+
+pub fn admin() -> TestClient { with_token("admin", admin_token) }
+
+// The first member's account is number 2.
+pub fn add_member(name: Str) -> TestClient {
+  body = json.object().put("name", name).put("role", "member").finish()
+  id = admin().post("/accounts", body).int_at("id")
+  with_token(name, admin().post("/accounts/{id}/token", "").text_at("token"))
+}
+
+pub fn post_file(client: TestClient, path: Str, bytes: Int) -> Reply {
+  client.post("/files", json.object().put("path", path).put("bytes", bytes).finish())
+}
+
+pub fn is_refusal(reply: Reply, status: Int, code: Str) -> Bool {
+  reply.status() == status and reply.text_at("code") == code
+}

@@ -1,0 +1,58 @@
+// These tests run the real server beside an empty database, on a simulated network and clock.
+import keys { FakeKeys }
+import server/db { Schema }
+import server/scenarios { anonymous }
+import server/test_db
+import ./lab { add_member, admin, admin_token, is_refusal, post_file }
+
+with scenarios
+
+// The test database accepts any client, so its password is empty.
+with Keys, KeyChecks =
+  FakeKeys.with_keys([("DATABASE_URL", "".bytes), ("ADMIN_TOKEN", admin_token.bytes)])
+
+fn with_server(scene: fn()) { test_db.run(main, database.Migrations.steps, scene) }
+
+// ## Accounts and files
+
+test "only staff hand out tokens, and a new token ends the last one" {
+  with_server(() => {
+    ann = add_member("ann")
+    expect post_file(ann, "/a", 1).status() == 201
+      and post_file(anonymous(), "/b", 1).status() == 401
+    expect ann.post("/accounts/2/token", "").status() == 403
+    expect admin().post("/accounts/2/token", "").status() == 201
+    expect post_file(ann, "/c", 1).status() == 401
+  })
+}
+
+test "a file is entered once, under one spelling and with a real size" {
+  with_server(() => {
+    ann = add_member("ann")
+    expect post_file(ann, "/seq/a.bam", 7).body
+      == `{"id":1,"path":"/seq/a.bam","bytes":7,"owner_id":2,"is_stored":true}`
+    expect is_refusal(post_file(admin(), "/seq/a.bam", 7), 409, "path_taken")
+
+    for path in ["", "/", "seq/a.bam", "/seq//a.bam", "/seq/./a.bam", "/x/../a", "/seq/", "/a\nb"] {
+      expect post_file(ann, path, 7).status() == 400
+    }
+
+    expect post_file(ann, "/" + "a".repeat(1023), 0).status() == 201
+    expect post_file(ann, "/" + "a".repeat(1024), 0).status() == 400
+    expect post_file(ann, "/negative", -1).status() == 400
+    expect post_file(ann, "/huge", 100_000_000_000_001).status() == 400
+  })
+}
+
+test "only staff enter a file for someone else" {
+  with_server(() => {
+    ann = add_member("ann")
+    expect is_refusal(ann.post("/files", `{"path":"/a","bytes":1,"owner_id":1}`), 403, "not_owner")
+    expect admin().post("/files", `{"path":"/a","bytes":1,"owner_id":2}`).int_at("owner_id") == 2
+    expect is_refusal(
+      admin().post("/files", `{"path":"/b","bytes":1,"owner_id":9}`),
+      422,
+      "unknown_account",
+    )
+  })
+}
