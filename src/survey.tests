@@ -1,0 +1,50 @@
+import ./model { SmallCatalog, catalog_of, run }
+
+fn step_ids(runs: [Run], discarded: [FileId], file: FileId) -> List<Int>? {
+  steps = try Survey.of(catalog_of(runs, discarded: discarded)).steps_for(file)
+  steps.map(step => step.id)
+}
+
+test "steps are in the order to run them, whatever order they were recorded in" {
+  runs = [run(30, [3], [4]), run(20, [2], [3]), run(10, [1], [2])]
+  expect step_ids(runs, [2, 3, 4], 4) == some([10, 20, 30])
+  expect step_ids(runs, [2, 4], 4) == some([30])
+  expect step_ids(runs, [2, 4], 3) == some([])
+  expect step_ids(runs, [1, 2, 3, 4], 4) is none
+}
+
+test "a step that several others need is listed once" {
+  runs = [run(10, [1], [2, 3]), run(20, [2], [4]), run(30, [3], [5]), run(40, [4, 5], [6])]
+  expect step_ids(runs, [2, 3, 4, 5, 6], 6) == some([10, 20, 30, 40])
+}
+
+test "a run needs its tool and every input, but any one recipe will do" {
+  runs = [run(10, [1], [4], has_tool: false), run(20, [2, 3], [4])]
+  expect step_ids(runs, [4], 4) == some([20])
+  expect step_ids(runs, [3, 4], 4) is none
+}
+
+test "files that are made from each other need a way in from outside" {
+  pair = [run(10, [1], [2]), run(20, [2], [1])]
+  expect step_ids(pair, [1], 1) == some([20])
+  expect step_ids(pair, [1, 2], 1) is none and step_ids(pair, [1, 2], 2) is none
+  expect step_ids(pair + [run(30, [3], [2])], [1, 2], 1) == some([30, 20])
+}
+
+test "a survey agrees with the model, and its steps work" (small: SmallCatalog) {
+  facts = model.build(small)
+  survey = Survey.of(facts)
+  lost = model.lost_files(facts.runs, facts.discarded.keys())
+  expect survey.stranded() == facts.wanted.keys().filter(file => lost.has(file))
+  for file in 0..model.file_count {
+    match survey.steps_for(file) {
+      some(steps) => expect model.rebuilds(steps, facts.discarded.keys(), file)
+      none => expect lost.has(file)
+    }
+  }
+}
+
+test "a long chain that was recorded backward is rebuilt" {
+  runs = List.filled_by(20_000, at => run(at, [at + 1], [at]))
+  expect step_ids(runs, List.filled_by(20_000, at => at), 0)?.size == 20_000
+}
