@@ -4,7 +4,11 @@
 // files that can only be made from each other are never reached.
 import ./catalog { Catalog, FileId, Run }
 
+part proofs/survey
+
 pub type Survey { pub readonly catalog: Catalog, found: Found }
+  claim @found.is_sound(@catalog)
+  claim every index in 0..@catalog.runs.size { @found.is_done_with(@catalog, index) }
 
 // `order` has positions in the catalog's runs, in an order in which they can be run. For each
 // discarded file that they make, `made_at` has the position in `order` of the first to make it.
@@ -14,14 +18,22 @@ data Found { order: List<Size> = [], made_at: Map<FileId, Size> = Map() }
 data Agenda { due: Deque<Size>, waiting: Map<FileId, List<Size>> = Map() }
 
 pub fn Survey.of(take catalog: Catalog) -> Survey {
+  claim identical(result.catalog, catalog)
+
   var found = Found {}
   var agenda = Agenda { due: Deque.of(List.filled_by(catalog.runs.size, index => Size(index))) }
   while agenda.due.pop_front() is some(index) {
+    invariant found.is_sound(catalog)
+    invariant agenda.is_within(catalog.runs.size)
+    invariant every other in 0..catalog.runs.size {
+      is_accounted_for(catalog, found, agenda, other)
+    }
+
     run = catalog.runs[index]
     if not run.has_tool { continue }
 
     if run.inputs.first_where(input => not found.reaches(catalog, input)) is some(missing) {
-      agenda.waiting.get_or_insert(missing, []).push(index)
+      agenda.wait(index, missing)
     } else {
       found.take_run(catalog, index)
       agenda.wake(run.outputs)
@@ -36,6 +48,17 @@ fn Found.reaches(self, catalog: Catalog, file: FileId) -> Bool {
 }
 
 fn Found.take_run(edit self, catalog: Catalog, index: Size) {
+  proved require index < catalog.runs.size
+  claim @order == old @order + [index]
+  claim every file: FileId {
+    @made_at.get(file)
+      == if not (old self).reaches(catalog, file) and catalog.runs[index].outputs.has(file) {
+        some((old @order).size)
+      } else {
+        (old @made_at).get(file)
+      }
+  }
+
   position = @order.size
   @order.push(index)
   for output in catalog.runs[index].outputs {
@@ -43,39 +66,108 @@ fn Found.take_run(edit self, catalog: Catalog, index: Size) {
   }
 }
 
+fn Agenda.wait(edit self, index: Size, file: FileId) {
+  claim every other: Size { @is_due(other) == (old self).is_due(other) }
+  claim every other: Size, input: FileId {
+    @waits_for(other, input)
+      == ((old self).waits_for(other, input) or (other == index and input == file))
+  }
+
+  @waiting.get_or_insert(file, []).push(index)
+}
+
 fn Agenda.wake(edit self, files: [FileId]) {
-  for file in files {
-    for index in @waiting.swap_remove(file) else continue { @due.push_back(index) }
+  claim every index: Size {
+    @is_due(index)
+      == ((old self).is_due(index) or any file in files { (old self).waits_for(index, file) })
+  }
+
+  claim every index: Size, file: FileId {
+    @waits_for(index, file) == ((old self).waits_for(index, file) and not files.has(file))
+  }
+
+  for at, file in files {
+    invariant every index: Size {
+      @is_due(index)
+        == ((old self).is_due(index)
+          or any done in files[..at] { (old self).waits_for(index, done) })
+    }
+
+    invariant every other: FileId {
+      @waiting.get(other) == if files[..at].has(other) { none } else { (old @waiting).get(other) }
+    }
+
+    if @waiting.swap_remove(file) is some(indexes) { push_all(edit @due, indexes) }
   }
 }
 
+fn push_all(edit due: Deque<Size>, indexes: [Size]) {
+  claim due.items() == (old due).items() + indexes
+
+  for index in indexes { due.push_back(index) }
+}
+
 // Whether the file is stored or can be rebuilt.
-pub fn Survey.can_recover(self, file: FileId) -> Bool { @found.reaches(@catalog, file) }
+pub fn Survey.can_recover(self, file: FileId) -> Bool {
+  claim result == @catalog.is_recoverable(file)
+
+  proof reached_is_recoverable(self, file)
+  proof recoverable_is_reached(self, file)
+  @found.reaches(@catalog, file)
+}
 
 // The wanted files that are neither stored nor rebuildable.
 pub fn Survey.stranded(self) -> List<FileId> {
+  claim every file: FileId {
+    result.has(file) == (@catalog.wanted.has(file) and not @catalog.is_recoverable(file))
+  }
+
+  claim result.is_empty() == @catalog.is_safe()
+
   @catalog.wanted.keys().filter(file => not @can_recover(file))
 }
 
 // The runs that rebuild the file, in order. A stored file needs no steps.
 pub fn Survey.steps_for(self, file: FileId) -> List<Run>? {
+  claim (result is not none) == @catalog.is_recoverable(file)
+  claim if result is some(steps) { @catalog.is_rebuilt_by(steps, file) }
+
   if not @can_recover(file) { return none }
   last = @found.made_at.get(file) else return some([])
-  positions = @found.needed_by(@catalog, last).keys().sorted()
-  positions.map(position => copy @catalog.runs[@found.order[position]])
+  positions = @needed_by(last).keys().sorted()
+  steps = positions.map(position => copy @catalog.runs[@found.order[position]])
+  proof closed_steps_can_run(self, positions, steps)
+  steps
 }
 
 // The positions in `order` of this step, and of each that it depends on.
-fn Found.needed_by(self, catalog: Catalog, last: Size) -> Set<Size> {
+fn Survey.needed_by(self, last: Size) -> Set<Size> {
+  proved require last < @found.order.size
+  claim result.has(last)
+  claim every position in result.keys() { @has_makers(result.keys(), position) }
+
   var needed = Set<Size>(), visited = 0
   needed.add(last)
   while visited < needed.size {
-    for input in catalog.runs[@order[needed.key_at(visited)]].inputs {
-      if @made_at.get(input) is some(position) { needed.add(position) }
-    }
+    invariant 0 <= visited <= needed.size and needed.has(last)
+    invariant every position in needed.keys() { position < @found.order.size }
+    invariant every position in needed.keys()[..visited] { @has_makers(needed.keys(), position) }
 
+    @add_makers(edit needed, needed.key_at(visited))
     visited += 1
   }
 
   needed
+}
+
+fn Survey.add_makers(self, edit needed: Set<Size>, position: Size) {
+  proved require position < @found.order.size
+  proved require every each in needed.keys() { each < @found.order.size }
+  claim (old needed).keys().is_prefix_of(needed.keys())
+  claim every each in needed.keys() { each < @found.order.size }
+  claim @has_makers(needed.keys(), position)
+
+  for input in @catalog.runs[@found.order[position]].inputs {
+    if @found.made_at.get(input) is some(maker) { needed.add(maker) }
+  }
 }

@@ -1,0 +1,132 @@
+// Why a survey is right.
+part of survey
+
+// Each step has its tool, and inputs that are stored or made earlier. Each file is made where
+// `made_at` says.
+spec fn Found.is_sound(self, catalog: Catalog) -> Bool {
+  (every index in @order { index < catalog.runs.size })
+    and (every position, index in @order { @can_take(catalog, catalog.runs[index], position) })
+    and every file, position in @made_at {
+      catalog.discarded.has(file)
+        and position < @order.size
+        and catalog.runs[@order[position]].outputs.has(file)
+    }
+}
+
+spec fn Found.can_take(self, catalog: Catalog, run: Run, position: Int) -> Bool {
+  run.has_tool and every input in run.inputs {
+    not catalog.discarded.has(input) or (@made_at.get(input) is some(made) and made < position)
+  }
+}
+
+// Taking this run now would add nothing, or isn't possible.
+spec fn Found.is_done_with(self, catalog: Catalog, index: Int) -> Bool {
+  run = catalog.runs.get(index) else return true
+  not run.has_tool
+    or (any input in run.inputs { not @reaches(catalog, input) })
+    or every output in run.outputs { @reaches(catalog, output) }
+}
+
+spec fn Agenda.is_due(self, index: Int) -> Bool {
+  any each in @due.items() { each == index }
+}
+
+spec fn Agenda.waits_for(self, index: Int, file: FileId) -> Bool {
+  @waiting.get(file) is some(indexes) and any each in indexes { each == index }
+}
+
+spec fn Agenda.is_within(self, count: Int) -> Bool {
+  (every index: Size {
+    if @is_due(index) { index < count }
+  })
+    and every index: Size, file: FileId {
+      if @waits_for(index, file) { index < count }
+    }
+}
+
+// The search never forgets a run that could still add a file.
+spec fn is_accounted_for(catalog: Catalog, found: Found, agenda: Agenda, index: Int) -> Bool {
+  run = catalog.runs.get(index) else return true
+  not run.has_tool
+    or agenda.is_due(index)
+    or (any input in run.inputs {
+      not found.reaches(catalog, input) and agenda.waits_for(index, input)
+    })
+    or every output in run.outputs { found.reaches(catalog, output) }
+}
+
+// `positions` has the step that makes each discarded input of the step at `position`.
+spec fn Survey.has_makers(self, positions: [Size], position: Size) -> Bool {
+  position < @found.order.size and every input in @catalog.runs[@found.order[position]].inputs {
+    if @found.made_at.get(input) is some(maker) { positions.has(maker) }
+  }
+}
+
+// Some of the steps can be run alone, if they're in order and none lacks a step that it needs.
+proof fn closed_steps_can_run(survey: Survey, positions: [Size], steps: [Run]) {
+  require every position in positions { survey.has_makers(positions, position) }
+  require every i in 0..positions.size, j in i..positions.size { positions[i] <= positions[j] }
+  require steps.size == positions.size
+  require every turn, run in steps {
+    run == survey.catalog.runs[survey.found.order[positions[turn]]]
+  }
+
+  claim survey.catalog.can_run(steps)
+
+  prove every turn, run in steps {
+    every input in run.inputs { survey.catalog.is_at_hand(steps[..turn], input) }
+  } by {
+    prove survey.found.can_take(survey.catalog, run, positions[turn])
+    if survey.found.made_at.get(input) is some(maker) {
+      prove maker < positions[turn] and positions.has(maker)
+      if positions.find(maker) is some(earlier) {
+        prove earlier < turn and steps[..turn][earlier].outputs.has(input)
+      }
+    }
+  }
+}
+
+// All of the steps together rebuild every file that was reached.
+proof fn reached_is_recoverable(survey: Survey, file: FileId) {
+  claim if survey.found.reaches(survey.catalog, file) { survey.catalog.is_recoverable(file) }
+
+  steps = survey.found.order.map(index => survey.catalog.runs[index])
+  prove every turn, run in steps {
+    every input in run.inputs { survey.catalog.is_at_hand(steps[..turn], input) }
+  } by {
+    prove survey.found.can_take(survey.catalog, run, turn)
+    if survey.found.made_at.get(input) is some(maker) {
+      prove maker < turn and steps[..turn][maker].outputs.has(input)
+    }
+  }
+
+  if survey.found.made_at.get(file) is some(maker) { prove steps[maker].outputs.has(file) }
+  prove if survey.found.reaches(survey.catalog, file) { survey.catalog.is_rebuilt_by(steps, file) }
+}
+
+// No other steps make a file that wasn't reached.
+proof fn recoverable_is_reached(survey: Survey, file: FileId) {
+  claim if survey.catalog.is_recoverable(file) { survey.found.reaches(survey.catalog, file) }
+
+  prove every steps: List<Run> {
+    if survey.catalog.is_rebuilt_by(steps, file) { survey.found.reaches(survey.catalog, file) }
+  } by {
+    outputs_are_reached(survey, steps, steps.size)
+  }
+}
+
+proof fn outputs_are_reached(survey: Survey, steps: [Run], done: Int) {
+  require survey.catalog.can_run(steps), 0 <= done <= steps.size
+  claim every run in steps[..done] {
+    every output in run.outputs { survey.found.reaches(survey.catalog, output) }
+  }
+
+  if done > 0 {
+    outputs_are_reached(survey, steps, done - 1)
+    run = steps[done - 1]
+    prove every input in run.inputs { survey.found.reaches(survey.catalog, input) }
+    if survey.catalog.runs.find(run) is some(index) {
+      prove survey.found.is_done_with(survey.catalog, index)
+    }
+  }
+}
