@@ -51,3 +51,25 @@ pub fn rebuilds(steps: [Run], discarded: [FileId], file: FileId) -> Bool {
 
   not missing.has(file)
 }
+
+// The selected files that stay, if each is tried in turn: first to see whether it can be rebuilt,
+// and then whether anything that's wanted would be lost.
+pub fn rescued_files(facts: Catalog, largest_first: [FileId]) -> List<FileId> {
+  var gone = facts.discarded.keys()
+  for file in largest_first {
+    if not lost_files(facts.runs, gone + [file]).has(file) { gone.push(file) }
+  }
+
+  for file in largest_first {
+    is_harmless = not lost_files(facts.runs, gone + [file]).any(lost => facts.wanted.has(lost))
+    if is_harmless { gone.push_unique(file) }
+  }
+
+  largest_first.filter(file => not gone.has(file))
+}
+
+// As in the service, nothing is wanted that's already lost.
+pub fn made_safe(facts: Catalog) -> Catalog {
+  lost = lost_files(facts.runs, facts.discarded.keys())
+  Catalog { ..copy facts, wanted: facts.wanted.filter(file => not lost.has(file)) }
+}

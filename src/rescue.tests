@@ -1,0 +1,76 @@
+import random
+import ./catalog { Run }
+import ./model { SmallCatalog, SmallId, catalog_of, run }
+
+fn rescued(runs: [Run], wanted: [FileId], sizes: [(FileId, Int)]) -> List<FileId> {
+  choose(catalog_of(runs, wanted), Map.of_pairs(sizes)).keys().sorted()
+}
+
+test "raw reads are rescued in place of what they make, even if they're larger" {
+  runs = [run(10, [1], [2]), run(20, [2], [3])]
+  expect rescued(runs, [3], [(1, 900), (2, 50), (3, 1)]) == [1]
+}
+
+test "an input may go if the wanted file stays, or if nothing is wanted" {
+  expect rescued([run(10, [1], [2])], [2], [(1, 9)]) == []
+  expect rescued([run(10, [1], [2])], [], [(1, 9), (2, 5)]) == []
+}
+
+test "a result is rescued, and not its input, if its tool is gone" {
+  expect rescued([run(10, [1], [2], has_tool: false)], [2], [(1, 9), (2, 5)]) == [2]
+}
+
+test "of two files that make each other, the smaller stays, or else the older" {
+  pair = [run(10, [1], [2]), run(20, [2], [1])]
+  expect rescued(pair, [1], [(1, 9), (2, 5)]) == [2]
+  expect rescued(pair, [1, 2], [(1, 5), (2, 9)]) == [1]
+  expect rescued(pair, [2], [(2, 5), (1, 5)]) == [1]
+}
+
+test "one input is rescued where it serves two wanted files" {
+  runs = [run(10, [1], [3]), run(20, [2], [3]), run(30, [2], [4])]
+  expect rescued(runs, [3, 4], [(1, 1), (2, 9), (3, 5), (4, 5)]) == [2]
+}
+
+fn check_choice(facts: Catalog, selected: [FileId]) {
+  largest_first = Set.of(selected).difference(facts.discarded).keys()
+  var sizes = Map<FileId, Int>()
+  for at, file in reverse largest_first { sizes[file] = 1000 - at }
+
+  kept = choose(facts, sizes)
+  expect kept.keys() == model.rescued_files(facts, largest_first)
+
+  gone = facts.discarded.keys() + largest_first.filter(file => not kept.has(file))
+  expect not model.lost_files(facts.runs, gone).any(file => facts.wanted.has(file))
+  for file, needed_for in kept {
+    lost = model.lost_files(facts.runs, gone + [file])
+    expect lost.has(file) and lost.has(needed_for) and facts.wanted.has(needed_for)
+  }
+}
+
+test "the choice is the model's, and each rescue is needed" (
+  small: SmallCatalog,
+  selected: List<SmallId>,
+) {
+  check_choice(model.made_safe(model.build(small)), model.widened(selected))
+}
+
+fn some_files(edit rng: random.Rng, count: Size) -> List<FileId> {
+  List.filled_by(count, _ => rng.below(20))
+}
+
+test "the same holds in larger, tangled catalogs" {
+  var rng = random.new(1)
+  for _ in 0..1000 {
+    var runs = List<Run>()
+    for id in 0..10 + rng.below(30) {
+      inputs = some_files(edit rng, 1 + rng.below(3))
+      outputs = some_files(edit rng, 1 + rng.below(2))
+      runs.push(run(id, inputs, outputs, rng.below(8) > 0))
+    }
+
+    wanted = some_files(edit rng, 5)
+    facts = model.made_safe(catalog_of(runs, wanted, some_files(edit rng, 5)))
+    check_choice(facts, some_files(edit rng, 40))
+  }
+}
