@@ -1,0 +1,95 @@
+// Judges a whole selection of files together.
+import json { Json }
+import sql { Row }
+import ./catalog { Catalog, FileId }
+import ./rescue
+import ./survey { Survey }
+
+// What a cleanup does with one selected file.
+pub table Outcome   | discards: Bool {
+  rebuildable       | true
+  gone_for_good     | true
+  rescued           | false
+  already_discarded | false
+}
+
+pub Outcome is Json
+pub Outcome is Row
+
+// A rescued file has a `needed_for`, which is a wanted file that would be lost without it.
+pub data Ruling { file: FileId, outcome: Outcome, needed_for: FileId? }
+
+pub data Verdict { rulings: List<Ruling>, freed_bytes: Int, after: Survey }
+
+// Takes the selected files with their sizes, and a catalog in which no wanted file is lost already.
+pub fn judge(before: Catalog, selection: Map<FileId, Int>) -> Verdict {
+  claim result.after.catalog.is_safe()
+  claim identical(result.after.catalog.wanted, before.wanted)
+  claim result.after.catalog.runs == before.runs
+
+  // There's one ruling on each selected file, and it's true.
+  claim result.rulings.map(ruling => ruling.file) == selection.keys()
+  claim every ruling in result.rulings { is_true(ruling, before, result.after.catalog) }
+
+  // Nothing else is discarded, and nothing comes back.
+  claim every file: FileId {
+    if before.discarded.has(file) or not selection.has(file) {
+      result.after.catalog.discarded.has(file) == before.discarded.has(file)
+    }
+  }
+
+  claim result.freed_bytes == selection.entry_list().sum(entry => {
+    if is_freed(entry.key, before, result.after.catalog) { entry.value } else { 0 }
+  })
+
+  // A wanted file is never discarded along with the twin that was its only backup.
+  claim every file in before.wanted, twin: FileId {
+    if before.is_only_made_from(file, twin) and before.is_only_made_from(twin, file) {
+      not (result.after.catalog.discarded.has(file) and result.after.catalog.discarded.has(twin))
+    }
+  }
+
+  stored = selection.filter((file, _) => not before.discarded.has(file))
+  rescued = rescue.choose(before, stored)
+  after = Survey.of(before.after_discarding(stored.keys().filter(file => not rescued.has(file))))
+  if not after.stranded().is_empty() { panic("a cleanup would leave a wanted file lost") }
+
+  prove every file in before.wanted, twin: FileId {
+    if before.is_only_made_from(file, twin) and before.is_only_made_from(twin, file) {
+      not (after.catalog.discarded.has(file) and after.catalog.discarded.has(twin))
+    }
+  } by {
+    if after.catalog.discarded.has(file) and after.catalog.discarded.has(twin) {
+      catalog.a_cycle_is_no_backup(after.catalog, file, twin)
+    }
+  }
+
+  var rulings = List<Ruling>(), freed_bytes = 0
+  for file, bytes in selection {
+    outcome = outcome_of(file, before, after)
+    rulings.push(Ruling { file, outcome, needed_for: rescued.get(file) })
+    if outcome.discards { freed_bytes += bytes }
+  }
+
+  Verdict { rulings, freed_bytes, after }
+}
+
+fn outcome_of(file: FileId, before: Catalog, after: Survey) -> Outcome {
+  if before.discarded.has(file) { return :already_discarded }
+  if not after.catalog.discarded.has(file) { return :rescued }
+  if after.can_recover(file) { :rebuildable } else { :gone_for_good }
+}
+
+spec fn is_freed(file: FileId, before: Catalog, after: Catalog) -> Bool {
+  not before.discarded.has(file) and after.discarded.has(file)
+}
+
+spec fn is_true(ruling: Ruling, before: Catalog, after: Catalog) -> Bool {
+  file = ruling.file
+  ruling.outcome.discards == is_freed(file, before, after) and match ruling.outcome {
+    :rebuildable => after.is_recoverable(file)
+    :gone_for_good => not after.is_recoverable(file) and not before.wanted.has(file)
+    :rescued => not after.discarded.has(file)
+    :already_discarded => before.discarded.has(file)
+  }
+}
