@@ -75,7 +75,30 @@ pub Files is row_ids.Table {
   fn column() -> row_ids.Column { Files.whole().ids_in("id") }
 }
 
+pub fn files() -> sql.Rows<Files> { Files.rows().read_only() }
+
 pub fn files_of(user: MaybeStaff<Text>, owner_id: Int) -> sql.Writable<Files, sql.Everyone> {
   require_acts_for(user, owner_id)
   Files.rows().restrict_to("owner_id = {owner_id}")
+}
+
+// ## Tools
+
+pub type Tools {}
+
+Tools is tables.Shared {
+  name = "tool"
+  fixed = ["name"]
+}
+
+pub Tools is row_ids.Table {
+  Key = Int
+  fn column() -> row_ids.Column { Tools.whole().ids_in("id") }
+}
+
+pub fn tools() -> sql.Rows<Tools> { Tools.rows().read_only() }
+
+// A write to these has to leave the tool available.
+pub fn available_tools(_staff: Staff<Text>) -> sql.Writable<Tools, sql.Everyone> {
+  Tools.rows().restrict_to("true", after_write: "is_available")
 }

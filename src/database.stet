@@ -37,5 +37,14 @@ pub Migrations is db.Schema {
         create index discarded_files on file (id) where not is_stored
         """,
     ),
+    db.step(
+      "create_tool",
+      """
+        create table tool (
+          id bigserial primary key,
+          name text not null unique,
+          is_available boolean not null default true)
+        """,
+    ),
   ]
 }

@@ -2,13 +2,18 @@
 import error
 import json { Json }
 import sql { Row }
-import server/db { Tx }
-import server/http { Created, MaybeStaff }
+import server/db { Page, Tx }
+import server/http { Created, MaybeStaff, SignedIn }
 import server/row_ids { Id }
 import server/verbs { Verbs }
 import ./access { Files }
+import ./inputs { Paging }
 
-pub fn add_routes(edit router: http.Router<Text>) { router.change("POST /files", add_file) }
+pub fn add_routes(edit router: http.Router<Text>) {
+  router.change("POST /files", add_file)
+  router.read("GET /files", list_files)
+  router.read("GET /files/:id", show_file)
+}
 
 // A path has only one spelling. If a file could be entered twice, discarding the entry that nobody
 // wants would delete the one that somebody does.
@@ -26,7 +31,7 @@ fn is_plain_path(path: Str) -> Bool {
 // Up to 100 TB.
 type FileSize = Int where 0 <= it <= 100_000_000_000_000
 
-data File is Json, Row { id: Id<Files>, path: Text, bytes: Int, owner_id: Int, is_stored: Bool }
+pub data File is Json, Row { id: Id<Files>, path: Text, bytes: Int, owner_id: Int, is_stored: Bool }
 data NewFile is Json { path: FilePath, bytes: FileSize, owner_id: Int? = none }
 
 fn add_file(user: MaybeStaff<Text>, edit tx: Tx, new: NewFile) -> Created<File> {
@@ -44,3 +49,15 @@ fn add_file(user: MaybeStaff<Text>, edit tx: Tx, new: NewFile) -> Created<File> 
       else fail error.conflict("that path is already in the catalog", code: "path_taken")
   )
 }
+
+data Filter is http.Query { owner_id: Int? = none, is_stored: Bool? = none, path: FilePath? = none }
+
+fn list_files(_: SignedIn<Text>, filter: Filter, paging: Paging) -> Page<File> {
+  var rows = access.files()
+  if filter.owner_id is some(owner_id) { rows = rows.where("owner_id = {owner_id}") }
+  if filter.is_stored is some(is_stored) { rows = rows.where("is_stored = {is_stored}") }
+  if filter.path is some(path) { rows = rows.where("path = {path}") }
+  db.page<File>(rows, "id", paging.page())
+}
+
+fn show_file(_: SignedIn<Text>, id: Int) -> File { error.found(db.find<File>(access.files(), id)) }

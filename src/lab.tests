@@ -24,3 +24,16 @@ pub fn post_file(client: TestClient, path: Str, bytes: Int) -> Reply {
 pub fn is_refusal(reply: Reply, status: Int, code: Str) -> Bool {
   reply.status() == status and reply.text_at("code") == code
 }
+
+pub fn add_file(client: TestClient, path: Str, bytes: Int) -> Int {
+  post_file(client, path, bytes).int_at("id")
+}
+
+pub fn add_tool(name: Str) -> Int {
+  admin().post("/tools", json.object().put("name", name).finish()).int_at("id")
+}
+
+// One field of each item in a reply's list, joined by spaces.
+pub fn column(reply: Reply, list: Str, field: Str) -> Text {
+  List.filled_by(reply.int_at("{list}.size"), at => reply.text_at("{list}.{at}.{field}")).join(" ")
+}

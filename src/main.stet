@@ -12,10 +12,12 @@ import ./access { Role }
 import ./accounts
 import ./database
 import ./files
+import ./tools
 
 fn add_routes(edit router: http.Router<Text>) {
   accounts.add_routes(edit router)
   files.add_routes(edit router)
+  tools.add_routes(edit router)
   router.health("/healthz", () => true)
 }
 

@@ -3,7 +3,7 @@ import keys { FakeKeys }
 import server/db { Schema }
 import server/scenarios { anonymous }
 import server/test_db
-import ./lab { add_member, admin, admin_token, is_refusal, post_file }
+import ./lab { add_file, add_member, add_tool, admin, admin_token, column, is_refusal, post_file }
 
 with scenarios
 
@@ -54,5 +54,30 @@ test "only staff enter a file for someone else" {
       422,
       "unknown_account",
     )
+  })
+}
+
+test "the whole lab can list files and their owners" {
+  with_server(() => {
+    (ann, bo) = (add_member("ann"), add_member("bo"))
+    _ = [add_file(ann, "/a", 1), add_file(bo, "/b", 2), add_file(ann, "/c", 3)]
+    expect column(bo.get("/files?owner_id=2"), "items", "path") == "/a /c"
+    expect column(bo.get("/files?path=/c"), "items", "id") == "3"
+    next = bo.get("/files?limit=2").text_at("next")
+    expect column(bo.get("/files?after={next}"), "items", "path") == "/c"
+    expect bo.get("/files/1").text_at("path") == "/a" and bo.get("/files/4").status() == 404
+    expect bo.get("/accounts").json_at("items.1") == `{"id":2,"name":"ann","role":"member"}`
+  })
+}
+
+// ## Tools and runs
+
+test "only staff add a tool, once for each name" {
+  with_server(() => {
+    ann = add_member("ann")
+    expect ann.post("/tools", `{"name":"bwa 0.7"}`).status() == 403
+    _ = add_tool("bwa 0.7")
+    expect is_refusal(admin().post("/tools", `{"name":"bwa 0.7"}`), 409, "name_taken")
+    expect ann.get("/tools").json_at("items") == `[{"id":1,"name":"bwa 0.7","is_available":true}]`
   })
 }
