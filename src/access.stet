@@ -102,3 +102,23 @@ pub fn tools() -> sql.Rows<Tools> { Tools.rows().read_only() }
 pub fn available_tools(_staff: Staff<Text>) -> sql.Writable<Tools, sql.Everyone> {
   Tools.rows().restrict_to("true", after_write: "is_available")
 }
+
+// ## Runs
+
+pub type Runs {}
+Runs is tables.Shared { name = "run" }
+
+pub Runs is row_ids.Table {
+  Key = Int
+  fn column() -> row_ids.Column { Runs.whole().ids_in("id") }
+}
+
+pub type RunInputs {}
+RunInputs is tables.Shared { name = "run_input" }
+
+pub type RunOutputs {}
+RunOutputs is tables.Shared { name = "run_output" }
+
+pub fn runs() -> sql.Writable<Runs, sql.Everyone> { Runs.rows() }
+pub fn run_inputs() -> sql.Writable<RunInputs, sql.Everyone> { RunInputs.rows() }
+pub fn run_outputs() -> sql.Writable<RunOutputs, sql.Everyone> { RunOutputs.rows() }

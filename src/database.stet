@@ -1,5 +1,6 @@
 // The tables. `stet test` checks every statement in the program against them.
 import server/db
+import server/db_rules
 import server/idempotency_sql
 
 pub type Migrations {}
@@ -45,6 +46,39 @@ pub Migrations is db.Schema {
           name text not null unique,
           is_available boolean not null default true)
         """,
+    ),
+    db.step(
+      "create_run",
+      """
+        create table run (
+          id bigserial primary key,
+          tool_id bigint not null references tool,
+          command text not null);
+        create table run_input (
+          run_id bigint not null references run on delete cascade,
+          file_id bigint not null references file,
+          primary key (run_id, file_id));
+        create table run_output (
+          run_id bigint not null references run on delete cascade,
+          file_id bigint not null references file,
+          primary key (run_id, file_id));
+        create index run_input_by_file on run_input (file_id);
+        create index run_output_by_file on run_output (file_id)
+        """,
+    ),
+    db_rules.on_update("run_is_final", "run", "false"),
+    db_rules.on_update("run_input_is_final", "run_input", "false"),
+    db_rules.on_update("run_output_is_final", "run_output", "false"),
+    db_rules.on_delete(
+      "input_only_goes_with_its_run",
+      "run_input",
+      "not exists (select 1 from run where id = old.run_id)",
+    ),
+    db_rules.on_delete(
+      "discarded_file_keeps_recipes",
+      "run_output",
+      "exists (select 1 from file where id = old.file_id and is_stored)",
+      message: "that run is the recipe for a discarded file",
     ),
   ]
 }

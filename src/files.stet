@@ -7,6 +7,7 @@ import server/http { Created, MaybeStaff, SignedIn }
 import server/row_ids { Id }
 import server/verbs { Verbs }
 import ./access { Files }
+import ./catalog { FileId }
 import ./inputs { Paging }
 
 pub fn add_routes(edit router: http.Router<Text>) {
@@ -61,3 +62,14 @@ fn list_files(_: SignedIn<Text>, filter: Filter, paging: Paging) -> Page<File> {
 }
 
 fn show_file(_: SignedIn<Text>, id: Int) -> File { error.found(db.find<File>(access.files(), id)) }
+
+// Returns each of the files once, in order of id. Refuses the request if one isn't in the catalog.
+pub fn find_all(edit tx: Tx, ids: [FileId]) -> List<File> {
+  found = tx.all<File>("select * from {access.files()} where id = any({ids}) order by id")
+  known = Set.of(found.map(file => file.id.value))
+  if ids.first_where(id => not known.has(id)) is some(unknown) {
+    fail error.new(422, "there's no file {unknown}", code: "unknown_file")
+  }
+
+  found
+}

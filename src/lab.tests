@@ -37,3 +37,12 @@ pub fn add_tool(name: Str) -> Int {
 pub fn column(reply: Reply, list: Str, field: Str) -> Text {
   List.filled_by(reply.int_at("{list}.size"), at => reply.text_at("{list}.{at}.{field}")).join(" ")
 }
+
+pub fn post_run(client: TestClient, tool_id: Int, inputs: [Int], outputs: [Int]) -> Reply {
+  body = json.object().put("tool_id", tool_id).put("command", "make it")
+  client.post("/runs", body.put("inputs", inputs).put("outputs", outputs).finish())
+}
+
+pub fn add_run(client: TestClient, tool_id: Int, inputs: [Int], outputs: [Int]) -> Int {
+  post_run(client, tool_id, inputs, outputs).int_at("id")
+}

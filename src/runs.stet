@@ -1,0 +1,108 @@
+// The routes for processing runs, which are the recipes for the files that they made.
+import error
+import json { Json }
+import sql { Row }
+import server/db { Page, Tx }
+import server/http { Created, MaybeStaff, SignedIn }
+import server/row
+import server/row_ids { Id }
+import server/verbs { Verbs }
+import ./access { Runs }
+import ./catalog { FileId }
+import ./files
+import ./inputs { FileIds, Paging }
+
+pub fn add_routes(edit router: http.Router<Text>) {
+  router.change("POST /runs", add_run)
+  router.read("GET /runs", list_runs)
+  router.query("GET /runs/:id", show_run)
+  router.change("DELETE /runs/:id", retract_run)
+}
+
+pub data Recipe is Json, Row {
+  id: Id<Runs>,
+  tool_id: Int,
+  tool: Text,
+  command: Text,
+  inputs: List<FileId>,
+  outputs: List<FileId>,
+}
+
+pub fn recipes() -> sql.Rows<Recipe> {
+  """
+    select run.id, run.tool_id, tool.name as tool, run.command,
+      array(select file_id from {access.run_inputs()} where run_id = run.id order by 1) as inputs,
+      array(select file_id from {access.run_outputs()} where run_id = run.id order by 1) as outputs
+    from {access.runs()} join {access.tools()} on tool.id = run.tool_id
+    """
+}
+
+type Command = Text where 1 <= it.size <= 8192
+
+// A run has to have an input. Otherwise a sequencer's own run would make raw reads look
+// rebuildable.
+data NewRun is Json { tool_id: Int, command: Command, inputs: FileIds, outputs: FileIds }
+data Link is Row { run_id: Int, file_id: FileId }
+
+fn add_run(user: MaybeStaff<Text>, edit tx: Tx, new: NewRun) -> Created<Recipe> {
+  read_files = files.find_all(edit tx, new.inputs)
+  made_files = files.find_all(edit tx, new.outputs)
+
+  // A recipe is what lets a file be discarded, so only the file's owner may vouch for it.
+  for file in made_files { access.require_acts_for(user, file.owner_id) }
+  if Set.of(new.inputs).has_any(Set.of(new.outputs)) {
+    fail error.new(422, "a run can't make one of its own inputs", code: "input_is_output")
+  }
+
+  if tx.one<Int>("select id from {access.tools()} where id = {new.tool_id}") is none {
+    fail error.new(422, "there's no tool {new.tool_id}", code: "unknown_tool")
+  }
+
+  run_id = row.required(tx.execute_one<Int>("""
+    insert into {access.runs()} (tool_id, command) values ({new.tool_id}, {new.command})
+    returning id
+    """))
+  _ = tx.insert_all(
+    access.run_inputs(),
+    read_files.map(file => Link { run_id, file_id: file.id.value }),
+  )
+  _ = tx.insert_all(
+    access.run_outputs(),
+    made_files.map(file => Link { run_id, file_id: file.id.value }),
+  )
+  Created(row.required(tx.find<Recipe>(recipes(), run_id)))
+}
+
+data Filter is http.Query { input: FileId? = none, output: FileId? = none }
+
+fn list_runs(_: SignedIn<Text>, filter: Filter, paging: Paging) -> Page<Recipe> {
+  var rows = recipes()
+  if filter.input is some(file) {
+    rows = rows.where(
+      "id in (select run_input.run_id from {access.run_inputs()} where run_input.file_id = {file})"
+    )
+  }
+
+  if filter.output is some(file) {
+    rows = rows.where(
+      "id in (select run_output.run_id from {access.run_outputs()} where run_output.file_id = {file})"
+    )
+  }
+
+  db.page<Recipe>(rows, "id", paging.page())
+}
+
+fn show_run(_: SignedIn<Text>, edit tx: Tx, id: Int) -> Recipe {
+  error.found(tx.find<Recipe>(recipes(), id))
+}
+
+// This is for a run that was recorded wrongly. The database refuses it unless all of the run's
+// outputs are stored, and then no rebuild can depend on it.
+fn retract_run(user: MaybeStaff<Text>, edit tx: Tx, id: Int) {
+  recipe = error.found(tx.find<Recipe>(recipes(), id))
+  for file in files.find_all(edit tx, recipe.outputs) {
+    access.require_acts_for(user, file.owner_id)
+  }
+
+  tx.must_change("delete from {access.runs()} where id = {id}")
+}
