@@ -122,3 +122,29 @@ RunOutputs is tables.Shared { name = "run_output" }
 pub fn runs() -> sql.Writable<Runs, sql.Everyone> { Runs.rows() }
 pub fn run_inputs() -> sql.Writable<RunInputs, sql.Everyone> { RunInputs.rows() }
 pub fn run_outputs() -> sql.Writable<RunOutputs, sql.Everyone> { RunOutputs.rows() }
+
+// ## Projects
+
+pub type Projects {}
+Projects is tables.Shared { name = "project" }
+
+pub Projects is row_ids.Table {
+  Key = Int
+  fn column() -> row_ids.Column { Projects.whole().ids_in("id") }
+}
+
+pub type Wants {}
+Wants is tables.Shared { name = "want" }
+
+pub fn projects() -> sql.Writable<Projects, sql.Everyone> { Projects.rows() }
+pub fn wants() -> sql.Rows<Wants> { Wants.rows().read_only() }
+
+// These can be deleted, but not added to or changed.
+pub fn wants_to_remove() -> sql.Writable<Wants, sql.Everyone> {
+  Wants.rows().restrict_to("true", after_write: "false")
+}
+
+// ## Writes that could leave a wanted file lost
+// package.stet lets only ledger.stet call these.
+
+pub fn wants_for_ledger() -> sql.Writable<Wants, sql.Everyone> { Wants.rows() }

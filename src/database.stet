@@ -80,5 +80,19 @@ pub Migrations is db.Schema {
       "exists (select 1 from file where id = old.file_id and is_stored)",
       message: "that run is the recipe for a discarded file",
     ),
+    db.step(
+      "create_project",
+      """
+        create table project (
+          id bigserial primary key,
+          name text not null,
+          owner_id bigint not null references account);
+        create table want (
+          project_id bigint not null references project,
+          file_id bigint not null references file,
+          primary key (project_id, file_id));
+        create index want_by_file on want (file_id)
+        """,
+    ),
   ]
 }

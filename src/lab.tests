@@ -46,3 +46,11 @@ pub fn post_run(client: TestClient, tool_id: Int, inputs: [Int], outputs: [Int])
 pub fn add_run(client: TestClient, tool_id: Int, inputs: [Int], outputs: [Int]) -> Int {
   post_run(client, tool_id, inputs, outputs).int_at("id")
 }
+
+pub fn add_project(client: TestClient) -> Int {
+  client.post("/projects", `{"name":"a study"}`).int_at("id")
+}
+
+pub fn want(client: TestClient, project: Int, files: [Int]) -> Reply {
+  client.post("/projects/{project}/wants", json.object().put("files", files).finish())
+}

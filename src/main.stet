@@ -2,6 +2,8 @@
 // still be rebuilt from what remains. Any number of copies can share the database.
 
 import cores
+import error
+import json
 import keys
 import settings
 import system
@@ -12,6 +14,8 @@ import ./access { Role }
 import ./accounts
 import ./database
 import ./files
+import ./ledger
+import ./projects
 import ./runs
 import ./tools
 
@@ -20,7 +24,15 @@ fn add_routes(edit router: http.Router<Text>) {
   files.add_routes(edit router)
   tools.add_routes(edit router)
   runs.add_routes(edit router)
+  projects.add_routes(edit router)
   router.health("/healthz", () => true)
+}
+
+// A change that would strand wanted files says which, so that they can be rebuilt or given up.
+fn error_reply(request: http.Request, failure: error.Error) -> http.Response {
+  stranded = ledger.stranded_by(failure) else return http.json_errors(request, failure)
+  body = json.object().put("error", failure.public_message()).put("code", failure.client_code())
+  http.json(409, body.put("files", stranded).finish())
 }
 
 // HOSTS lists the names that the server answers to, and DATABASE_URL names the database.
@@ -53,7 +65,7 @@ fn main() {
         port,
         http_config,
         request => access.sign_in(request, admin_token),
-        http.json_errors,
+        error_reply,
         add_routes,
       )
     }

@@ -1,11 +1,12 @@
 // These tests run the real server beside an empty database, on a simulated network and clock.
 import keys { FakeKeys }
+import sql
 import server/db { Schema }
 import server/scenarios { anonymous }
 import server/test_db
 import ./lab {
   add_file, add_member, add_tool, admin, admin_token, column, is_refusal, post_file, add_run,
-  post_run,
+  post_run, add_project, want,
 }
 
 with scenarios
@@ -121,5 +122,61 @@ test "only the owner of its outputs, or staff, records or retracts a run" {
     run = add_run(admin(), tool, [a], [b])
     expect is_refusal(bo.delete("/runs/{run}"), 403, "not_owner")
     expect ann.delete("/runs/{run}").status() == 204 and ann.delete("/runs/{run}").status() == 404
+  })
+}
+
+// ## Projects
+
+test "only a project's owner, or staff, says what it wants" {
+  with_server(() => {
+    (ann, bo) = (add_member("ann"), add_member("bo"))
+    (a, b, project) = (add_file(bo, "/a", 1), add_file(bo, "/b", 1), add_project(ann))
+    expect bo.get("/projects").json_at("items") == `[{"id":1,"name":"a study","owner_id":2}]`
+    expect is_refusal(want(bo, project, [a]), 403, "not_owner")
+    expect is_refusal(want(ann, project, [a, 9]), 422, "unknown_file")
+    expect want(ann, 9, [a]).status() == 404 and ann.get("/projects/9/wants").status() == 404
+    expect want(ann, project, [a, a]).status() == 204
+    expect want(admin(), project, [a, b]).status() == 204
+    expect want(bo, add_project(bo), [a]).status() == 204
+
+    expect is_refusal(bo.delete("/projects/{project}/wants/{a}"), 403, "not_owner")
+    expect ann.delete("/projects/{project}/wants/{a}").status() == 204
+    expect ann.delete("/projects/{project}/wants/{a}").status() == 404
+    expect column(bo.get("/projects/{project}/wants"), "items", "path") == "/b"
+    expect column(bo.get("/projects/2/wants"), "items", "path") == "/a"
+  })
+}
+
+// Tool 1 made file 2 from file 1, and tool 2 made file 3 from that. Only file 1 is stored, and
+// nothing makes file 4.
+fn with_discarded_files(scene: fn()) {
+  rows: [Sql] = [
+    """
+      insert into file (path, bytes, owner_id, is_stored) values
+        ('/reads', 1, 1, true), ('/bam', 1, 1, false), ('/vcf', 1, 1, false), ('/log', 1, 1, false)
+      """,
+    "insert into tool (name) values ('bwa'), ('gatk')",
+    "insert into run (tool_id, command) values (1, 'align'), (2, 'call')",
+    "insert into run_input values (1, 1), (2, 2)",
+    "insert into run_output values (1, 2), (2, 3)",
+  ]
+
+  test_db.run(main, database.Migrations.steps, inserts: rows, scene)
+}
+
+test "a discarded file can only be wanted if it can be rebuilt" {
+  with_discarded_files(() => {
+    project = add_project(admin())
+    refused = want(admin(), project, [1, 3, 4])
+    expect is_refusal(refused, 409, "would_strand") and refused.json_at("files") == "[4]"
+    expect admin().get("/projects/{project}/wants").int_at("items.size") == 0
+    expect want(admin(), project, [1, 3]).status() == 204
+  })
+}
+
+test "a discarded file's recipe can't be retracted" {
+  with_discarded_files(() => {
+    expect admin().delete("/runs/2").status() == 409
+    expect admin().get("/runs/2").json_at("outputs") == "[3]"
   })
 }

@@ -1,0 +1,78 @@
+// Reads the catalog from the database, and makes every change that could leave a wanted file lost.
+// package.stet lets no other module make one.
+import error
+import json
+import sql { Row }
+import server/db { Tx }
+import ./access
+import ./catalog { Catalog, FileId, Run }
+import ./survey { Survey }
+
+pub type Change = want(project_id: Int, files: List<FileId>)
+
+// Makes the change, and then surveys the catalog as the database has it. If a wanted file is lost,
+// this fails, which rolls the transaction back.
+pub fn make(edit tx: Tx, change: Change) {
+  claim before load(_, _) { write returned _ }
+  claim before write(_, _) { load never called }
+  claim if succeeds { last load returned saved and saved.is_safe() }
+
+  write(edit tx, change)
+  stranded = Survey.of(load(edit tx)).stranded()
+  if not stranded.is_empty() { fail refusal(stranded) }
+}
+
+fn write(edit tx: Tx, change: Change) {
+  match change {
+    :want(project_id, files) => tx.execute("""
+      insert into {access.wants_for_ledger()} (project_id, file_id)
+      select {project_id}, unnest({files}::bigint[]) on conflict (project_id, file_id) do nothing
+      """)
+  }
+}
+
+data RunRow is Row { id: Int, has_tool: Bool, inputs: List<FileId>, outputs: List<FileId> }
+
+// Loads as much of the catalog as bears on the files that are discarded or `selected`. The other
+// files are stored and will stay so, so it doesn't matter who wants them or what makes them.
+pub fn load(edit tx: Tx, selected: [FileId] = []) -> Catalog {
+  discarded = tx.all<FileId>("select id from {access.files()} where not is_stored order by id")
+  at_risk = discarded + selected
+  wanted = tx.all<FileId>(
+    "select distinct file_id from {access.wants()} where file_id = any({at_risk}) order by file_id"
+  )
+
+  runs = tx.all<RunRow>("""
+    select run.id, tool.is_available as has_tool,
+      array(select file_id from {access.run_inputs()} where run_id = run.id order by 1) as inputs,
+      array(select file_id from {access.run_outputs()} where run_id = run.id order by 1) as outputs
+    from {access.runs()} join {access.tools()} on tool.id = run.tool_id
+    where run.id in (select run_id from {access.run_outputs()} where file_id = any({at_risk}))
+    order by run.id
+    """)
+
+  Catalog {
+    discarded: Set.of(discarded),
+    wanted: Set.of(wanted),
+    runs: runs.map(run => Run {
+      id: run.id,
+      has_tool: run.has_tool,
+      inputs: run.inputs,
+      outputs: run.outputs,
+    }),
+  }
+}
+
+const stranded_attachment: Str = "stranded files"
+
+fn refusal(stranded: [FileId]) -> error.Error {
+  failure =
+    error.conflict("a wanted file would be neither stored nor rebuildable", code: "would_strand")
+  error.with_attachment(failure, stranded_attachment, json.encode(stranded).into_bytes())
+}
+
+// If `make` failed with this, returns the wanted files that would have been lost.
+pub fn stranded_by(failure: error.Error) -> List<FileId>? {
+  (_, files) = try failure.attachments().first_where(((name, _)) => name == stranded_attachment)
+  json.try_decode<List<FileId>>(try files.utf8())
+}
