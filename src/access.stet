@@ -77,9 +77,11 @@ pub Files is row_ids.Table {
 
 pub fn files() -> sql.Rows<Files> { Files.rows().read_only() }
 
+// A write to these has to leave the file stored.
 pub fn files_of(user: MaybeStaff<Text>, owner_id: Int) -> sql.Writable<Files, sql.Everyone> {
   require_acts_for(user, owner_id)
-  Files.rows().restrict_to("owner_id = {owner_id}")
+  Files.rows()
+    .restrict_to("owner_id = {owner_id}", after_write: "owner_id = {owner_id} and is_stored")
 }
 
 // ## Tools
@@ -148,3 +150,4 @@ pub fn wants_to_remove() -> sql.Writable<Wants, sql.Everyone> {
 // package.stet lets only ledger.stet call these.
 
 pub fn wants_for_ledger() -> sql.Writable<Wants, sql.Everyone> { Wants.rows() }
+pub fn tools_for_ledger() -> sql.Writable<Tools, sql.Everyone> { Tools.rows() }

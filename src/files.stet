@@ -14,6 +14,7 @@ pub fn add_routes(edit router: http.Router<Text>) {
   router.change("POST /files", add_file)
   router.read("GET /files", list_files)
   router.read("GET /files/:id", show_file)
+  router.change("POST /files/:id/restore", restore_file)
 }
 
 // A path has only one spelling. If a file could be entered twice, discarding the entry that nobody
@@ -62,6 +63,15 @@ fn list_files(_: SignedIn<Text>, filter: Filter, paging: Paging) -> Page<File> {
 }
 
 fn show_file(_: SignedIn<Text>, id: Int) -> File { error.found(db.find<File>(access.files(), id)) }
+
+// Records that a discarded file is on disk again, as when it has been rebuilt.
+fn restore_file(user: MaybeStaff<Text>, edit tx: Tx, id: Int) -> File {
+  file = error.found(tx.find<File>(access.files(), id))
+  tx.must_change(
+    "update {access.files_of(user, file.owner_id)} set is_stored = true where id = {id}"
+  )
+  File { ..file, is_stored: true }
+}
 
 // Returns each of the files once, in order of id. Refuses the request if one isn't in the catalog.
 pub fn find_all(edit tx: Tx, ids: [FileId]) -> List<File> {

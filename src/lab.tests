@@ -54,3 +54,7 @@ pub fn add_project(client: TestClient) -> Int {
 pub fn want(client: TestClient, project: Int, files: [Int]) -> Reply {
   client.post("/projects/{project}/wants", json.object().put("files", files).finish())
 }
+
+pub fn mark_tool(id: Int, is_available: Bool) -> Reply {
+  admin().patch("/tools/{id}", json.object().put("is_available", is_available).finish())
+}

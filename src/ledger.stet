@@ -8,7 +8,7 @@ import ./access
 import ./catalog { Catalog, FileId, Run }
 import ./survey { Survey }
 
-pub type Change = want(project_id: Int, files: List<FileId>)
+pub type Change = want(project_id: Int, files: List<FileId>) | retire_tool(id: Int)
 
 // Makes the change, and then surveys the catalog as the database has it. If a wanted file is lost,
 // this fails, which rolls the transaction back.
@@ -28,6 +28,8 @@ fn write(edit tx: Tx, change: Change) {
       insert into {access.wants_for_ledger()} (project_id, file_id)
       select {project_id}, unnest({files}::bigint[]) on conflict (project_id, file_id) do nothing
       """)
+    :retire_tool(id) =>
+      tx.must_change("update {access.tools_for_ledger()} set is_available = false where id = {id}")
   }
 }
 

@@ -6,7 +6,7 @@ import server/scenarios { anonymous }
 import server/test_db
 import ./lab {
   add_file, add_member, add_tool, admin, admin_token, column, is_refusal, post_file, add_run,
-  post_run, add_project, want,
+  post_run, mark_tool, add_project, want,
 }
 
 with scenarios
@@ -178,5 +178,33 @@ test "a discarded file's recipe can't be retracted" {
   with_discarded_files(() => {
     expect admin().delete("/runs/2").status() == 409
     expect admin().get("/runs/2").json_at("outputs") == "[3]"
+  })
+}
+
+test "a tool stays available until the wanted files that need it are restored" {
+  with_discarded_files(() => {
+    _ = want(admin(), add_project(admin()), [2, 3])
+    refused = mark_tool(1, false)
+    expect is_refusal(refused, 409, "would_strand") and refused.json_at("files") == "[2,3]"
+    expect admin().get("/tools").json_at("items.0.is_available") == "true"
+
+    ann = add_member("ann")
+    expect is_refusal(ann.post("/files/2/restore", ""), 403, "not_owner")
+    expect admin().post("/files/2/restore", "").json_at("is_stored") == "true"
+    expect column(ann.get("/files?is_stored=false"), "items", "id") == "3 4"
+    expect ann.patch("/tools/1", `{"is_available":false}`).status() == 403
+    expect mark_tool(1, false).json_at("is_available") == "false"
+    expect mark_tool(2, false).json_at("files") == "[3]"
+    expect mark_tool(9, false).status() == 404 and mark_tool(9, true).status() == 404
+  })
+}
+
+test "a file can be wanted again once its tool is back" {
+  with_discarded_files(() => {
+    project = add_project(admin())
+    expect mark_tool(1, false).status() == 200
+    expect is_refusal(want(admin(), project, [3]), 409, "would_strand")
+    expect mark_tool(1, true).json_at("is_available") == "true"
+    expect want(admin(), project, [3]).status() == 204
   })
 }

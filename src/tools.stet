@@ -8,10 +8,12 @@ import server/row_ids { Id }
 import server/verbs { Verbs }
 import ./access { Tools }
 import ./inputs { Name, Paging }
+import ./ledger
 
 pub fn add_routes(edit router: http.Router<Text>) {
   router.change("POST /tools", add_tool)
   router.read("GET /tools", list_tools)
+  router.change("PATCH /tools/:id", mark_tool)
 }
 
 pub data Tool is Json, Row { id: Id<Tools>, name: Text, is_available: Bool }
@@ -29,4 +31,16 @@ fn add_tool(staff: Staff<Text>, edit tx: Tx, new: NewTool) -> Created<Tool> {
 
 fn list_tools(_: SignedIn<Text>, paging: Paging) -> Page<Tool> {
   db.page<Tool>(access.tools(), "id", paging.page())
+}
+
+data Availability is Json { is_available: Bool }
+
+fn mark_tool(staff: Staff<Text>, edit tx: Tx, id: Int, new: Availability) -> Tool {
+  if new.is_available {
+    tx.must_change("update {access.available_tools(staff)} set is_available = true where id = {id}")
+  } else {
+    ledger.make(edit tx, :retire_tool(id))
+  }
+
+  error.found(tx.find<Tool>(access.tools(), id))
 }
