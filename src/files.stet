@@ -83,3 +83,7 @@ pub fn find_all(edit tx: Tx, ids: [FileId]) -> List<File> {
 
   found
 }
+
+pub fn by_id(edit tx: Tx, ids: [FileId]) -> Map<FileId, File> {
+  Map.of(find_all(edit tx, ids), file => (file.id.value, copy file))
+}

@@ -16,6 +16,7 @@ import ./database
 import ./files
 import ./ledger
 import ./projects
+import ./rebuilds
 import ./runs
 import ./tools
 
@@ -25,6 +26,7 @@ fn add_routes(edit router: http.Router<Text>) {
   tools.add_routes(edit router)
   runs.add_routes(edit router)
   projects.add_routes(edit router)
+  rebuilds.add_routes(edit router)
   router.health("/healthz", () => true)
 }
 
