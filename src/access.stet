@@ -146,6 +146,30 @@ pub fn wants_to_remove() -> sql.Writable<Wants, sql.Everyone> {
   Wants.rows().restrict_to("true", after_write: "false")
 }
 
+// ## Cleanups
+
+pub type CleanupRows {}
+
+CleanupRows is tables.Shared {
+  name = "cleanup"
+  fixed = ["freed_bytes"]
+}
+
+pub CleanupRows is row_ids.Table {
+  Key = Int
+  fn column() -> row_ids.Column { CleanupRows.whole().ids_in("id") }
+}
+
+pub type Rulings {}
+
+Rulings is tables.Shared {
+  name = "ruling"
+  fixed = ["file_id", "outcome"]
+}
+
+pub fn cleanups() -> sql.Writable<CleanupRows, sql.Everyone> { CleanupRows.rows() }
+pub fn rulings() -> sql.Writable<Rulings, sql.Everyone> { Rulings.rows() }
+
 // ## Writes that could leave a wanted file lost
 // package.stet lets only ledger.stet call these.
 

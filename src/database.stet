@@ -94,5 +94,23 @@ pub Migrations is db.Schema {
         create index want_by_file on want (file_id)
         """,
     ),
+    db.step(
+      "create_cleanup",
+      """
+        create table cleanup (
+          id bigserial primary key,
+          proposed_by bigint not null references account,
+          proposed_at timestamptz not null default now(),
+          freed_bytes bigint not null check (freed_bytes >= 0));
+        create table ruling (
+          cleanup_id bigint not null references cleanup,
+          file_id bigint not null references file,
+          outcome text not null
+            check (outcome in ('rebuildable', 'gone_for_good', 'rescued', 'already_discarded')),
+          needed_for bigint references file,
+          check ((outcome = 'rescued') = (needed_for is not null)),
+          primary key (cleanup_id, file_id))
+        """,
+    ),
   ]
 }

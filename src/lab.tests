@@ -58,3 +58,22 @@ pub fn want(client: TestClient, project: Int, files: [Int]) -> Reply {
 pub fn mark_tool(id: Int, is_available: Bool) -> Reply {
   admin().patch("/tools/{id}", json.object().put("is_available", is_available).finish())
 }
+
+pub fn propose(client: TestClient, files: [Int]) -> Reply {
+  client.post("/cleanups", json.object().put("files", files).finish())
+}
+
+pub fn outcomes(report: Reply) -> Text { column(report, "files", "outcome") }
+
+// Ann's tool 1 made file 2 from file 1, and file 3 from that. Her project 1 wants file 3, and
+// nothing makes file 4.
+pub fn set_up_pipeline() -> TestClient {
+  (ann, tool) = (add_member("ann"), add_tool("pipeline"))
+  for (path, bytes) in [("/reads", 1000), ("/bam", 200), ("/vcf", 30), ("/log", 4)] {
+    _ = add_file(ann, path, bytes)
+  }
+
+  _ = [add_run(ann, tool, [1], [2]), add_run(ann, tool, [2], [3])]
+  expect want(ann, add_project(ann), [3]).status() == 204
+  ann
+}

@@ -12,6 +12,7 @@ import server/db { Db, Tx }
 import server/http
 import ./access { Role }
 import ./accounts
+import ./cleanups
 import ./database
 import ./files
 import ./ledger
@@ -27,6 +28,7 @@ fn add_routes(edit router: http.Router<Text>) {
   runs.add_routes(edit router)
   projects.add_routes(edit router)
   rebuilds.add_routes(edit router)
+  cleanups.add_routes(edit router)
   router.health("/healthz", () => true)
 }
 

@@ -6,7 +6,7 @@ import server/scenarios { anonymous }
 import server/test_db
 import ./lab {
   add_file, add_member, add_tool, admin, admin_token, column, is_refusal, post_file, add_run,
-  post_run, mark_tool, add_project, want,
+  post_run, propose, outcomes, set_up_pipeline, mark_tool, add_project, want,
 }
 
 with scenarios
@@ -252,5 +252,53 @@ test "long rebuilds come in pages, which leave no file out" {
     rest = admin().get("/projects/1/rebuilds?after=84")
     expect rest.int_at("items.size") == 37 and rest.int_at("items.0.id") == 85
     expect rest.json_at("next") == "null"
+  })
+}
+
+// ## Cleanups
+
+test "a proposal reports the rescues, the space and the steps, and discards nothing" {
+  with_server(() => {
+    ann = set_up_pipeline()
+    report = propose(ann, [4, 3, 2, 1, 2, 3])
+    expect report.status() == 201 and report.text_at("state") == "proposed"
+    expect outcomes(report) == "rescued rebuildable rebuildable gone_for_good"
+    expect report.int_at("files.0.needed_for") == 3 and report.int_at("freed_bytes") == 234
+    expect column(report, "rebuilds.items", "path") == "/vcf"
+    expect column(report, "rebuilds.items.0.steps", "id") == "1 2"
+
+    expect ann.get("/cleanups/1").body == report.body and ann.get("/cleanups/2").status() == 404
+    expect column(ann.get("/cleanups"), "items", "freed_bytes") == "234"
+    expect ann.get("/files?is_stored=false").int_at("items.size") == 0
+  })
+}
+
+test "a selection has to name files that are in the catalog" {
+  with_server(() => {
+    ann = set_up_pipeline()
+    expect propose(ann, []).status() == 400
+    expect is_refusal(propose(ann, [1, 5]), 422, "unknown_file")
+  })
+}
+
+test "a proposal looks after files that were discarded earlier, and doesn't count them again" {
+  with_discarded_files(() => {
+    _ = want(admin(), add_project(admin()), [2, 3])
+    report = propose(admin(), [1, 3])
+    expect outcomes(report) == "rescued already_discarded" and report.int_at("freed_bytes") == 0
+    expect column(report, "rebuilds.items", "id") == "3 2"
+    expect column(admin().get("/cleanups/1?after=3"), "rebuilds.items", "id") == "2"
+  })
+}
+
+test "a proposal is stale while its outcomes would be different" {
+  with_server(() => {
+    ann = set_up_pipeline()
+    _ = propose(ann, [3])
+    _ = mark_tool(1, false)
+    stale = ann.get("/cleanups/1")
+    expect stale.text_at("state") == "stale" and not stale.contains("rebuilds")
+    _ = mark_tool(1, true)
+    expect ann.get("/cleanups/1").text_at("state") == "proposed"
   })
 }

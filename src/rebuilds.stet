@@ -41,10 +41,18 @@ fn list_for_project(_: SignedIn<Text>, edit tx: Tx, id: Int, position: Position)
   page(edit tx, Survey.of(ledger.load(edit tx)), wanted, position)
 }
 
-// The steps for those of the `wanted` files that aren't stored, in order of id.
-pub fn page(edit tx: Tx, survey: Survey, wanted: [FileId], position: Position) -> Rebuilds {
-  var due = wanted.filter(file => survey.catalog.discarded.has(file)).sorted()
-  if position.after is some(after) { due.retain(file => file > after) }
+// The steps for those of the `wanted` files that aren't stored. Those in `first` come first, and
+// otherwise they're in order of id.
+pub fn page(
+  edit tx: Tx,
+  survey: Survey,
+  wanted: [FileId],
+  position: Position,
+  first: Set<FileId> = Set(),
+) -> Rebuilds {
+  var due = wanted.filter(file => survey.catalog.discarded.has(file))
+  due.sort_by(file => rank(file, first))
+  if position.after is some(after) { due.retain(file => rank(file, first) > rank(after, first)) }
 
   var plans = List<(FileId, List<Run>)>(), links = 0
   for file in due {
@@ -59,6 +67,8 @@ pub fn page(edit tx: Tx, survey: Survey, wanted: [FileId], position: Position) -
     next: if plans.size < due.size { due[plans.size - 1] } else { none },
   }
 }
+
+fn rank(file: FileId, first: Set<FileId>) -> (Bool, FileId) { (not first.has(file), file) }
 
 // Adds the paths, tools and commands, which a survey doesn't have.
 fn describe(edit tx: Tx, plans: [(FileId, List<Run>)]) -> List<Rebuild> {

@@ -1,0 +1,114 @@
+// The routes for cleanups. A proposal changes nothing in the catalog, and only saves its verdict.
+import error
+import format { Flat }
+import json { Json }
+import sql { Row }
+import server/db { Page, Tx }
+import server/http { Created, MaybeStaff, SignedIn }
+import server/row
+import server/row_ids { Id }
+import server/verbs { Verbs }
+import ./access { CleanupRows }
+import ./catalog { FileId }
+import ./files { File }
+import ./inputs { FileIds, Paging }
+import ./ledger
+import ./rebuilds { Position, Rebuilds }
+import ./survey { Survey }
+import ./verdict { Outcome, Verdict }
+
+pub fn add_routes(edit router: http.Router<Text>) {
+  router.change("POST /cleanups", propose)
+  router.read("GET /cleanups", list_cleanups)
+  router.query("GET /cleanups/:id", show_cleanup)
+}
+
+data Cleanup is Json, Row {
+  id: Id<CleanupRows>,
+  proposed_by: Int,
+  proposed_at: Moment,
+  freed_bytes: Int,
+}
+
+// A selected file as it is now, with the ruling that it got when it was proposed.
+data Entry is Json, Row { file: File, outcome: Outcome, needed_for: FileId? }
+
+// A proposal is stale if the catalog has changed so that some file would get another outcome.
+type State = proposed | stale
+
+// A stale proposal has no `rebuilds`.
+data Report is Json {
+  cleanup: Flat<Cleanup>,
+  state: State,
+  files: List<Entry>,
+  rebuilds: Rebuilds?,
+}
+
+data Selection is Json { files: FileIds }
+data SavedRuling is Row { cleanup_id: Int, file_id: FileId, outcome: Outcome, needed_for: FileId? }
+
+fn propose(user: MaybeStaff<Text>, edit tx: Tx, selection: Selection) -> Created<Report> {
+  judged = judge(edit tx, files.find_all(edit tx, selection.files))
+  cleanup = row.required(tx.execute_one<Cleanup>("""
+    insert into {access.cleanups()} (proposed_by, freed_bytes)
+    values ({access.account_id(user)}, {judged.freed_bytes}) returning *
+    """))
+  rulings = judged.rulings.map(ruling => SavedRuling {
+    cleanup_id: cleanup.id.value,
+    file_id: ruling.file,
+    outcome: ruling.outcome,
+    needed_for: ruling.needed_for,
+  })
+
+  _ = tx.insert_all(access.rulings(), rulings)
+  Created(report(edit tx, cleanup, :proposed, judged.after, Position {}))
+}
+
+fn list_cleanups(_: SignedIn<Text>, paging: Paging) -> Page<Cleanup> {
+  db.page<Cleanup>(access.cleanups(), "id", paging.page())
+}
+
+fn show_cleanup(_: SignedIn<Text>, edit tx: Tx, id: Int, position: Position) -> Report {
+  cleanup = error.found(tx.find<Cleanup>(access.cleanups(), id))
+  entries = entries_of(edit tx, cleanup)
+  judged = judge_again(edit tx, entries)
+    else return Report { cleanup: Flat(cleanup), state: :stale, files: entries, rebuilds: none }
+  report(edit tx, cleanup, :proposed, judged.after, position)
+}
+
+fn judge(edit tx: Tx, selected: [File]) -> Verdict {
+  sizes = Map.of(selected, file => (file.id.value, file.bytes))
+  verdict.judge(ledger.load(edit tx, sizes.keys()), sizes)
+}
+
+// Judges a proposal against the catalog as it is now. Returns none if it's stale.
+fn judge_again(edit tx: Tx, entries: [Entry]) -> Verdict? {
+  judged = judge(edit tx, entries.map(entry => copy entry.file))
+  if judged.rulings.map(ruling => ruling.outcome) != entries.map(entry => entry.outcome) {
+    return none
+  }
+
+  judged
+}
+
+fn entries_of(edit tx: Tx, cleanup: Cleanup) -> List<Entry> {
+  tx.all<Entry>("""
+    select file.*, ruling.outcome, ruling.needed_for
+    from {access.rulings()} join {access.files()} on file.id = ruling.file_id
+    where ruling.cleanup_id = {cleanup.id} order by file.id
+    """)
+}
+
+// `after` is the catalog once the cleanup is done.
+fn report(
+  edit tx: Tx,
+  cleanup: Cleanup,
+  state: State,
+  after: Survey,
+  position: Position,
+) -> Report {
+  entries = entries_of(edit tx, cleanup)
+  selected = Set.of(entries.map(entry => entry.file.id.value))
+  steps = rebuilds.page(edit tx, after, after.catalog.wanted.keys(), position, first: selected)
+  Report { cleanup: Flat(cleanup), state, files: entries, rebuilds: steps }
+}
