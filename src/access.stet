@@ -173,5 +173,6 @@ pub fn rulings() -> sql.Writable<Rulings, sql.Everyone> { Rulings.rows() }
 // ## Writes that could leave a wanted file lost
 // package.stet lets only ledger.stet call these.
 
+pub fn files_for_ledger() -> sql.Writable<Files, sql.Everyone> { Files.rows() }
 pub fn wants_for_ledger() -> sql.Writable<Wants, sql.Everyone> { Wants.rows() }
 pub fn tools_for_ledger() -> sql.Writable<Tools, sql.Everyone> { Tools.rows() }

@@ -21,6 +21,7 @@ pub fn add_routes(edit router: http.Router<Text>) {
   router.change("POST /cleanups", propose)
   router.read("GET /cleanups", list_cleanups)
   router.query("GET /cleanups/:id", show_cleanup)
+  router.change("POST /cleanups/:id/apply", apply)
 }
 
 data Cleanup is Json, Row {
@@ -28,13 +29,15 @@ data Cleanup is Json, Row {
   proposed_by: Int,
   proposed_at: Moment,
   freed_bytes: Int,
+  applied_by: Int?,
+  applied_at: Moment?,
 }
 
 // A selected file as it is now, with the ruling that it got when it was proposed.
 data Entry is Json, Row { file: File, outcome: Outcome, needed_for: FileId? }
 
 // A proposal is stale if the catalog has changed so that some file would get another outcome.
-type State = proposed | stale
+type State = proposed | stale | applied
 
 // A stale proposal has no `rebuilds`.
 data Report is Json {
@@ -70,10 +73,34 @@ fn list_cleanups(_: SignedIn<Text>, paging: Paging) -> Page<Cleanup> {
 
 fn show_cleanup(_: SignedIn<Text>, edit tx: Tx, id: Int, position: Position) -> Report {
   cleanup = error.found(tx.find<Cleanup>(access.cleanups(), id))
+  if cleanup.applied_at is not none {
+    return report(edit tx, cleanup, :applied, Survey.of(ledger.load(edit tx)), position)
+  }
+
   entries = entries_of(edit tx, cleanup)
   judged = judge_again(edit tx, entries)
     else return Report { cleanup: Flat(cleanup), state: :stale, files: entries, rebuilds: none }
   report(edit tx, cleanup, :proposed, judged.after, position)
+}
+
+// Discards exactly the files that the proposal said, or none of them.
+fn apply(user: MaybeStaff<Text>, edit tx: Tx, id: Int) -> Report {
+  cleanup = error.found(tx.find<Cleanup>(access.cleanups(), id))
+  entries = entries_of(edit tx, cleanup)
+  leaving = entries.filter(entry => entry.outcome.discards).map(entry => copy entry.file)
+  for file in leaving { access.require_acts_for(user, file.owner_id) }
+  if cleanup.applied_at is not none {
+    fail error.conflict("that cleanup has already been applied", code: "already_applied")
+  }
+
+  judged = judge_again(edit tx, entries)
+    else fail error.conflict("the catalog has changed, so propose it again", code: "stale")
+  ledger.make(edit tx, :discard(leaving.map(file => file.id.value)))
+  applied = row.required(tx.execute_one<Cleanup>("""
+    update {access.cleanups()} set applied_by = {access.account_id(user)}, applied_at = now()
+    where id = {id} returning *
+    """))
+  report(edit tx, applied, :applied, judged.after, Position {})
 }
 
 fn judge(edit tx: Tx, selected: [File]) -> Verdict {

@@ -112,5 +112,15 @@ pub Migrations is db.Schema {
           primary key (cleanup_id, file_id))
         """,
     ),
+    db.step(
+      "add_cleanup_applied",
+      """
+        alter table cleanup
+          add applied_by bigint references account,
+          add applied_at timestamptz,
+          add check ((applied_by is null) = (applied_at is null))
+        """,
+    ),
+    db_rules.on_update("cleanup_is_applied_once", "cleanup", "old.applied_at is null"),
   ]
 }

@@ -77,3 +77,18 @@ pub fn set_up_pipeline() -> TestClient {
   expect want(ann, add_project(ann), [3]).status() == 204
   ann
 }
+
+pub fn apply(client: TestClient, proposal: Reply) -> Reply {
+  client.post("/cleanups/{proposal.int_at("id")}/apply", "")
+}
+
+pub fn discarded_ids() -> Text { column(admin().get("/files?is_stored=false"), "items", "id") }
+
+// Ann's files 1 and 2 can each be made from the other, and her project wants both.
+pub fn set_up_twins() -> TestClient {
+  (ann, tool) = (add_member("ann"), add_tool("samtools"))
+  (bam, cram) = (add_file(ann, "/a.bam", 90), add_file(ann, "/a.cram", 50))
+  _ = [add_run(ann, tool, [bam], [cram]), add_run(ann, tool, [cram], [bam])]
+  expect want(ann, add_project(ann), [bam, cram]).status() == 204
+  ann
+}

@@ -8,7 +8,10 @@ import ./access
 import ./catalog { Catalog, FileId, Run }
 import ./survey { Survey }
 
-pub type Change = want(project_id: Int, files: List<FileId>) | retire_tool(id: Int)
+pub type Change =
+  | discard(files: List<FileId>)
+  | want(project_id: Int, files: List<FileId>)
+  | retire_tool(id: Int)
 
 // Makes the change, and then surveys the catalog as the database has it. If a wanted file is lost,
 // this fails, which rolls the transaction back.
@@ -24,6 +27,8 @@ pub fn make(edit tx: Tx, change: Change) {
 
 fn write(edit tx: Tx, change: Change) {
   match change {
+    :discard(files) =>
+      tx.execute("update {access.files_for_ledger()} set is_stored = false where id = any({files})")
     :want(project_id, files) => tx.execute("""
       insert into {access.wants_for_ledger()} (project_id, file_id)
       select {project_id}, unnest({files}::bigint[]) on conflict (project_id, file_id) do nothing

@@ -6,7 +6,8 @@ import server/scenarios { anonymous }
 import server/test_db
 import ./lab {
   add_file, add_member, add_tool, admin, admin_token, column, is_refusal, post_file, add_run,
-  post_run, propose, outcomes, set_up_pipeline, mark_tool, add_project, want,
+  post_run, apply, discarded_ids, set_up_twins, propose, outcomes, set_up_pipeline, mark_tool,
+  add_project, want,
 }
 
 with scenarios
@@ -300,5 +301,53 @@ test "a proposal is stale while its outcomes would be different" {
     expect stale.text_at("state") == "stale" and not stale.contains("rebuilds")
     _ = mark_tool(1, true)
     expect ann.get("/cleanups/1").text_at("state") == "proposed"
+  })
+}
+
+test "applying a cleanup discards what it said, once, and keeps the recipes" {
+  with_server(() => {
+    ann = set_up_pipeline()
+    proposal = propose(ann, [1, 2, 3, 4])
+    applied = apply(ann, proposal)
+    expect applied.text_at("state") == "applied" and applied.int_at("applied_by") == 2
+    expect applied.int_at("freed_bytes") == 234 and discarded_ids() == "2 3 4"
+    expect ann.get("/cleanups/1").body == applied.body
+    expect column(ann.get("/files/3/rebuild"), "steps", "id") == "1 2"
+
+    for file in 2..=4 { _ = ann.post("/files/{file}/restore", "") }
+    expect is_refusal(apply(ann, proposal), 409, "already_applied") and discarded_ids() == ""
+    expect ann.post("/cleanups/2/apply", "").status() == 404
+  })
+}
+
+test "anyone proposes, but only the owner of all that goes, or staff, applies" {
+  with_server(() => {
+    (ann, bo) = (set_up_pipeline(), add_member("bo"))
+    proposal = propose(bo, [4, add_file(bo, "/scratch", 1)])
+    expect is_refusal(apply(bo, proposal), 403, "not_owner")
+    expect is_refusal(apply(ann, proposal), 403, "not_owner") and discarded_ids() == ""
+    expect apply(admin(), proposal).status() == 200 and discarded_ids() == "4 5"
+  })
+}
+
+test "twins aren't both discarded, together or one after the other" {
+  with_server(() => {
+    ann = set_up_twins()
+    expect outcomes(propose(ann, [1, 2])) == "rebuildable rescued"
+
+    (first, second) = (propose(ann, [1]), propose(ann, [2]))
+    expect apply(ann, second).status() == 200
+    expect is_refusal(apply(ann, first), 409, "stale")
+    expect outcomes(propose(ann, [1])) == "rescued" and discarded_ids() == "2"
+  })
+}
+
+test "a file that was reported rebuildable isn't lost for good by a late apply" {
+  with_server(() => {
+    ann = set_up_pipeline()
+    proposal = propose(ann, [2])
+    expect outcomes(proposal) == "rebuildable"
+    expect outcomes(apply(ann, propose(ann, [1]))) == "gone_for_good"
+    expect is_refusal(apply(ann, proposal), 409, "stale") and discarded_ids() == "1"
   })
 }
