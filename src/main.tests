@@ -1,8 +1,10 @@
 // These tests run the real server beside an empty database, on a simulated network and clock.
 import keys { FakeKeys }
 import sql
+import tasks
+import server/access_test { Customer }
 import server/db { Schema }
-import server/scenarios { anonymous }
+import server/scenarios { Reply, anonymous }
 import server/test_db
 import ./lab {
   add_file, add_member, add_tool, admin, admin_token, column, is_refusal, post_file, add_run,
@@ -350,4 +352,89 @@ test "a file that was reported rebuildable isn't lost for good by a late apply" 
     expect outcomes(apply(ann, propose(ann, [1]))) == "gone_for_good"
     expect is_refusal(apply(ann, proposal), 409, "stale") and discarded_ids() == "1"
   })
+}
+
+// ## Races and failures
+
+// Sends both requests at once, in many orders.
+fn race(first: concurrent fn() -> Reply, second: concurrent fn() -> Reply) -> List<Int> {
+  replies =
+    simulate(only: [], () => tasks.map_index(2, i => if i == 0 { first() } else { second() }))
+  replies.map(reply => Int(reply.status()))
+}
+
+test "of two cleanups at once that each count on the other's twin, one is applied" {
+  with_server(() => {
+    ann = set_up_twins()
+    (first, second) = (propose(ann, [1]), propose(ann, [2]))
+    statuses = race(() => apply(ann, first), () => apply(ann, second))
+    expect statuses.sorted() == [200, 409]
+    expect discarded_ids() == if statuses[0] == 200 { "1" } else { "2" }
+  })
+}
+
+test "a file isn't wanted and discarded for good at once" {
+  with_server(() => {
+    ann = set_up_pipeline()
+    proposal = propose(ann, [4])
+    statuses = race(() => apply(ann, proposal), () => want(ann, 1, [4]))
+    expect statuses == [200, 409] or statuses == [409, 204]
+  })
+}
+
+test "a file isn't discarded just as its tool or its recipe goes" {
+  with_server(() => {
+    ann = set_up_pipeline()
+    (proposal, retires_tool) = (propose(ann, [3]), each(true, false))
+    statuses = race(
+      () => apply(ann, proposal),
+      () => {
+        if retires_tool { mark_tool(1, false) } else { ann.delete("/runs/2") }
+      },
+    )
+    expect statuses == [200, 409] or statuses == [409, if retires_tool { 200 } else { 204 }]
+  })
+}
+
+test "two cleanups at once don't both free the same file" {
+  with_server(() => {
+    ann = set_up_pipeline()
+    (first, second) = (propose(ann, [2, 4]), propose(ann, [4]))
+    expect race(() => apply(ann, first), () => apply(ann, second)).sorted() == [200, 409]
+  })
+}
+
+test "a cleanup is applied whole or not at all, and a retry finishes it" {
+  set_time_limit(5m)
+  with_server(() => {
+    ann = set_up_pipeline()
+    (proposal, retrying) = (propose(ann, [1, 2, 3, 4]), ann.with_header("idempotency-key", "k"))
+    _ = simulate(() => apply(retrying, proposal))
+    is_applied = ann.get("/cleanups/1").text_at("state") == "applied"
+    expect discarded_ids() == if is_applied { "2 3 4" } else { "" }
+    expect apply(retrying, proposal).int_at("freed_bytes") == 234 and discarded_ids() == "2 3 4"
+  })
+}
+
+// ## Access
+
+fn set_up_member(name: Str) -> Customer {
+  (member, tool) = (add_member(name), add_tool(name))
+  ids = List.filled_by(4, at => add_file(member, "/{name}/{at}", 1))
+  _ = [add_run(member, tool, [ids[0]], [ids[1]]), add_run(member, tool, [ids[0]], [ids[2]])]
+  _ = want(member, add_project(member), ids[1..3])
+  _ = apply(member, propose(member, [ids[1]]))
+  _ = propose(member, [ids[3]])
+  Customer {
+    people: [member],
+    never_changes: [
+      ([member], "select * from tool"),
+      ([member], "select id, name, role, token_hash::text from account"),
+    ],
+  }
+}
+
+test "each route needs a sign-in, and no member changes the tools or the accounts" {
+  set_time_limit(5m)
+  access_test.run(with_server, set_up_member, [:shared("/*")], read_rows: test_db.rows)
 }
