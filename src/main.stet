@@ -49,7 +49,14 @@ fn main() {
     fail config.invalid("ADMIN_TOKEN", "it's under 16 bytes, so it could be guessed")
   }
 
-  http_config = http.Config { max_body: 1 << 20, staff_role: Int(Role.staff) }
+  // Judging a large selection takes seconds of CPU time, in the middle of its transaction. It
+  // also takes about 700 bytes for each discarded file in the catalog.
+  http_config = http.Config {
+    max_body: 1 << 20,
+    cpu: 20s,
+    memory: 1 << 30,
+    staff_role: Int(Role.staff),
+  }
 
   // Check the settings first, since a migration can't be undone.
   http_config.validate(host)
@@ -57,6 +64,8 @@ fn main() {
   // Transactions behave as if they ran one at a time, across all copies of the server. So what a
   // handler has checked is still true when it commits.
   var opened = db.open_from_settings(db.all_serializable())
+  opened.idle_transaction_timeout = 30s
+  opened.max_write_pause = 10s  // so that a long cleanup can't keep losing to a busy pipeline
   opened.migrate<database.Migrations>()
 
   // Up to four cores serve requests. They share what's created above, and the database's
