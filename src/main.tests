@@ -419,6 +419,38 @@ test "a cleanup is applied whole or not at all, and a retry finishes it" {
   })
 }
 
+// ## What a new route couldn't do
+
+fn is_refused(statement: sql.Statement) -> Bool {
+  with db.Pool = db.new_pool(), db.Db = test_db.of_scene() {
+    _ = db.execute(statement) catch _ { return true }
+  }
+
+  false
+}
+
+test "the database keeps recipes and applied cleanups as they are" {
+  with_server(() => {
+    ann = set_up_pipeline()
+    expect apply(ann, propose(ann, [3])).status() == 200
+    expect is_refused("update {access.runs()} set command = 'another'")
+    expect is_refused("update {access.run_inputs()} set file_id = 4")
+    expect is_refused("update {access.run_outputs()} set file_id = 4")
+    expect is_refused("delete from {access.run_inputs()}")
+    expect is_refused("delete from {access.run_outputs()} where run_id = 2")
+    expect is_refused("update {access.cleanups()} set applied_by = null, applied_at = null")
+    expect not is_refused("delete from {access.runs()} where id = 1")
+  })
+}
+
+test "a want can't be added behind the ledger's back" {
+  with_server(() => {
+    _ = set_up_pipeline()
+    expect is_refused("insert into {access.wants_to_remove()} (project_id, file_id) values (1, 4)")
+    expect not is_refused("delete from {access.wants_to_remove()}")
+  })
+}
+
 // ## Access
 
 fn set_up_member(name: Str) -> Customer {
@@ -428,6 +460,15 @@ fn set_up_member(name: Str) -> Customer {
   _ = want(member, add_project(member), ids[1..3])
   _ = apply(member, propose(member, [ids[1]]))
   _ = propose(member, [ids[3]])
+  _ = [
+    add_project(member),
+    add_tool("{name} 2"),
+    mark_tool(add_tool("{name} 3"), false).int_at("id"),
+  ]
+  for list in ["accounts", "cleanups", "files", "projects", "projects/1/wants", "runs", "tools"] {
+    _ = member.get("/{list}?after={member.get("/{list}?limit=1").text_at("next")}")
+  }
+
   Customer {
     people: [member],
     staff: [admin()],
