@@ -53,7 +53,7 @@ fn main() {
   // also takes about 700 bytes for each discarded file in the catalog.
   http_config = http.Config {
     max_body: 1 << 20,
-    cpu: 20s,
+    cpu: 10s,
     memory: 1 << 30,
     staff_role: Int(Role.staff),
   }
@@ -64,7 +64,9 @@ fn main() {
   // Transactions behave as if they ran one at a time, across all copies of the server. So what a
   // handler has checked is still true when it commits.
   var opened = db.open_from_settings(db.all_serializable())
-  opened.idle_transaction_timeout = 30s
+
+  // This leaves time to judge. Any longer, and the locks of a copy that died would outlast a retry.
+  opened.idle_transaction_timeout = 10s
   opened.max_write_pause = 10s  // so that a long cleanup can't keep losing to a busy pipeline
   opened.migrate<database.Migrations>()
 

@@ -407,16 +407,28 @@ test "two cleanups at once don't both free the same file" {
   })
 }
 
-test "a cleanup is applied whole or not at all, and a retry finishes it" {
-  set_time_limit(5m)
+fn apply_through_faults(replay: Str = "") {
   with_server(() => {
     ann = set_up_pipeline()
     (proposal, retrying) = (propose(ann, [1, 2, 3, 4]), ann.with_header("idempotency-key", "k"))
-    _ = simulate(() => apply(retrying, proposal))
-    is_applied = ann.get("/cleanups/1").text_at("state") == "applied"
-    expect discarded_ids() == if is_applied { "2 3 4" } else { "" }
+    _ = simulate(replay: replay, () => apply(retrying, proposal))
+
+    // The request may still be on its way, so the state and the files have to come from one read.
+    report = ann.get("/cleanups/1")
+    is_applied = report.text_at("state") == "applied"
+    expect column(report, "files", "file.is_stored")
+      == if is_applied { "true false false false" } else { "true true true true" }
     expect apply(retrying, proposal).int_at("freed_bytes") == 234 and discarded_ids() == "2 3 4"
   })
+}
+
+test "a cleanup is applied whole or not at all, and a retry finishes it" {
+  set_time_limit(5m)
+  apply_through_faults()
+}
+
+test "a transaction that a dead server left open doesn't outlast a retry" {
+  apply_through_faults("stalled(sql_request, 4), crash(Net.connect, 2)")
 }
 
 // ## What a new route couldn't do
