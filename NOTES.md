@@ -14,3 +14,17 @@
 5. A cleanup discards only what its report said, and only with the say of the files' owner or of staff.
 6. The recipes for a discarded file are never lost.
 7. A selected file is rescued only if it can't be rebuilt, and a wanted file would be lost without it.
+
+## Other rules
+- The catalog takes people's word that a recipe reproduces its outputs, and that a restored file is on disk. Delete an applied cleanup's files promptly, and don't restore one that's about to be deleted.
+- A path is absolute, has no empty, `.` or `..` part, and is entered once. It stays taken after its file is discarded. Links aren't followed, so enter each file under just one of its names.
+- A file's path and size never change. A file is at most 100 TB, and a list of files in a request has 1 to 10,000 ids. An id that's repeated counts once.
+- A run needs at least one input, and none of its outputs may be an input. So a sequencer's raw reads have no recipe.
+- A file may have several recipes, and any one will do. Its steps aren't always the shortest or the cheapest.
+- In a selection, the files that can be rebuilt go first, and then the irreplaceable ones that no wanted file needs. Each group is tried largest first, and newest first on a tie. So inputs are rescued in place of their results, and the space freed isn't always the most possible.
+- Only wanted files are protected. A file that nobody wants may be reported as rebuildable, and lose its inputs or its tool later.
+- A proposal is stale while any of its files would get another outcome. Applying it then gets 409 `stale`, and discards nothing.
+- A report's outcomes and freed bytes are those of its proposal, but its rebuild steps and each file's `is_stored` are from the catalog as it is now. A stale report has no steps.
+- Rebuild steps come in pages, with the selected files first. Pass `next` as `after` to `GET /cleanups/:id` or `GET /projects/:id/rebuilds`.
+- A project may want anyone's file, which then binds that file's owner.
+- Accounts are the lab's own people, so they have no quotas.
