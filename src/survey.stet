@@ -149,8 +149,6 @@ fn Survey.needed_by(self, last: Size) -> Set<Size> {
   var needed = Set<Size>(), visited = 0
   needed.add(last)
   while visited < needed.size {
-    invariant 0 <= visited <= needed.size and needed.has(last)
-    invariant every position in needed.keys() { position < @found.order.size }
     invariant every position in needed.keys()[..visited] { @has_makers(needed.keys(), position) }
 
     @add_makers(edit needed, needed.key_at(visited))

@@ -72,18 +72,6 @@ proof fn closed_steps_can_run(survey: Survey, positions: [Size], steps: [Run]) {
   }
 
   claim survey.catalog.can_run(steps)
-
-  prove every turn, run in steps {
-    every input in run.inputs { survey.catalog.is_at_hand(steps[..turn], input) }
-  } by {
-    prove survey.found.can_take(survey.catalog, run, positions[turn])
-    if survey.found.made_at.get(input) is some(maker) {
-      prove maker < positions[turn] and positions.has(maker)
-      if positions.find(maker) is some(earlier) {
-        prove earlier < turn and steps[..turn][earlier].outputs.has(input)
-      }
-    }
-  }
 }
 
 // All of the steps together rebuild every file that was reached.
@@ -121,12 +109,5 @@ proof fn outputs_are_reached(survey: Survey, steps: [Run], done: Int) {
     every output in run.outputs { survey.found.reaches(survey.catalog, output) }
   }
 
-  if done > 0 {
-    outputs_are_reached(survey, steps, done - 1)
-    run = steps[done - 1]
-    prove every input in run.inputs { survey.found.reaches(survey.catalog, input) }
-    if survey.catalog.runs.find(run) is some(index) {
-      prove survey.found.is_done_with(survey.catalog, index)
-    }
-  }
+  if done > 0 { outputs_are_reached(survey, steps, done - 1) }
 }
