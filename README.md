@@ -67,7 +67,7 @@ These hold for any catalog, once it has been read from the database.
 
 ## What's checked on every call
 
-- Every wanted file stays stored or rebuildable, so twins never go together on each other's account. The choice of what to rescue isn't proved, but each verdict is put to the proved check above. Each discard, want and tool retirement is checked again after it's written, and rolled back if it fails. It's proved that none of these succeeds without passing.
+- Every wanted file stays stored or rebuildable, so twins never go together on each other's account. The choice of what to rescue isn't proved, but each verdict is put to the proved check above. Each discard, want and tool retirement is checked again after it's written, and rolled back if it fails. One function makes all three, and it's proved not to succeed unless the catalog that it reads back is safe.
 - The database refuses to change a recipe, to remove a discarded file's recipe, or to apply a cleanup twice.
 
 ## What's only tested
