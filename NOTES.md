@@ -25,6 +25,7 @@
 - Only wanted files are protected. A file that nobody wants may be reported as rebuildable, and lose its inputs or its tool later.
 - A proposal is stale while any of its files would get another outcome. Applying it then gets 409 `stale`, and discards nothing.
 - A report's outcomes and freed bytes are those of its proposal, but its rebuild steps and each file's `is_stored` are from the catalog as it is now. A stale report has no steps.
+- A rescued file's `needed_for` is worked out afresh until its cleanup is applied. An applied report keeps the one from that moment, and a stale report has its proposal's. Both leave it out while no project wants that file.
 - Rebuild steps come in pages, with the selected files first. Pass `next` as `after` to `GET /cleanups/:id` or `GET /projects/:id/rebuilds`.
 - A project may want anyone's file, which then binds that file's owner.
 - Accounts are the lab's own people, so they have no quotas.

@@ -15,7 +15,7 @@ import ./inputs { FileIds, Paging }
 import ./ledger
 import ./rebuilds { Position, Rebuilds }
 import ./survey { Survey }
-import ./verdict { Outcome, Verdict }
+import ./verdict { Outcome, Ruling, Verdict }
 
 pub fn add_routes(edit router: http.Router<Text>) {
   router.change("POST /cleanups", propose)
@@ -33,7 +33,7 @@ data Cleanup is Json, Row {
   applied_at: Moment?,
 }
 
-// A selected file as it is now, with the ruling that it got when it was proposed.
+// A selected file as it is now, with the outcome that it got when it was proposed.
 data Entry is Json, Row { file: File, outcome: Outcome, needed_for: FileId? }
 
 // A proposal is stale if the catalog has changed so that some file would get another outcome.
@@ -56,15 +56,19 @@ fn propose(user: MaybeStaff<Text>, edit tx: Tx, selection: Selection) -> Created
     insert into {access.cleanups()} (proposed_by, freed_bytes)
     values ({access.account_id(user)}, {judged.freed_bytes}) returning *
     """))
-  rulings = judged.rulings.map(ruling => SavedRuling {
+  _ = tx.insert_all(access.rulings(), to_save(cleanup, judged.rulings))
+  Created(
+    report(edit tx, cleanup, :proposed, entries_of(edit tx, cleanup), judged.after, Position {})
+  )
+}
+
+fn to_save(cleanup: Cleanup, rulings: [Ruling]) -> List<SavedRuling> {
+  rulings.map(ruling => SavedRuling {
     cleanup_id: cleanup.id.value,
     file_id: ruling.file,
     outcome: ruling.outcome,
     needed_for: ruling.needed_for,
   })
-
-  _ = tx.insert_all(access.rulings(), rulings)
-  Created(report(edit tx, cleanup, :proposed, judged.after, Position {}))
 }
 
 fn list_cleanups(_: SignedIn<Text>, paging: Paging) -> Page<Cleanup> {
@@ -73,14 +77,17 @@ fn list_cleanups(_: SignedIn<Text>, paging: Paging) -> Page<Cleanup> {
 
 fn show_cleanup(_: SignedIn<Text>, edit tx: Tx, id: Int, position: Position) -> Report {
   cleanup = error.found(tx.find<Cleanup>(access.cleanups(), id))
+  var entries = entries_of(edit tx, cleanup)
   if cleanup.applied_at is not none {
-    return report(edit tx, cleanup, :applied, Survey.of(ledger.load(edit tx)), position)
+    return report(edit tx, cleanup, :applied, entries, Survey.of(ledger.load(edit tx)), position)
   }
 
-  entries = entries_of(edit tx, cleanup)
   judged = judge_again(edit tx, entries)
     else return Report { cleanup: Flat(cleanup), state: :stale, files: entries, rebuilds: none }
-  report(edit tx, cleanup, :proposed, judged.after, position)
+
+  // The same files may now be rescued for the sake of other wanted files.
+  for at, ruling in judged.rulings { entries[at].needed_for = ruling.needed_for }
+  report(edit tx, cleanup, :proposed, entries, judged.after, position)
 }
 
 // Discards exactly the files that the proposal said, or none of them.
@@ -96,11 +103,21 @@ fn apply(user: MaybeStaff<Text>, edit tx: Tx, id: Int) -> Report {
   judged = judge_again(edit tx, entries)
     else fail error.conflict("the catalog has changed, so propose it again", code: "stale")
   ledger.make(edit tx, :discard(leaving.map(file => file.id.value)))
+  save_reasons(edit tx, cleanup, judged)
   applied = row.required(tx.execute_one<Cleanup>("""
     update {access.cleanups()} set applied_by = {access.account_id(user)}, applied_at = now()
     where id = {id} returning *
     """))
-  report(edit tx, applied, :applied, judged.after, Position {})
+  report(edit tx, applied, :applied, entries_of(edit tx, applied), judged.after, Position {})
+}
+
+// Records what each rescued file is needed for now, which may not be what it was when proposed.
+fn save_reasons(edit tx: Tx, cleanup: Cleanup, judged: Verdict) {
+  _ = tx.insert_all(
+    access.rulings(),
+    to_save(cleanup, judged.rulings.filter(ruling => ruling.outcome is :rescued)),
+    on_conflict: "(cleanup_id, file_id) do update set needed_for = excluded.needed_for",
+  )
 }
 
 fn judge(edit tx: Tx, selected: [File]) -> Verdict {
@@ -118,9 +135,11 @@ fn judge_again(edit tx: Tx, entries: [Entry]) -> Verdict? {
   judged
 }
 
+// A saved `needed_for` is left out once nobody wants that file.
 fn entries_of(edit tx: Tx, cleanup: Cleanup) -> List<Entry> {
   tx.all<Entry>("""
-    select file.*, ruling.outcome, ruling.needed_for
+    select file.*, ruling.outcome,
+      (select file_id from {access.wants()} where file_id = ruling.needed_for limit 1) as needed_for
     from {access.rulings()} join {access.files()} on file.id = ruling.file_id
     where ruling.cleanup_id = {cleanup.id} order by file.id
     """)
@@ -131,10 +150,10 @@ fn report(
   edit tx: Tx,
   cleanup: Cleanup,
   state: State,
+  take entries: List<Entry>,
   after: Survey,
   position: Position,
 ) -> Report {
-  entries = entries_of(edit tx, cleanup)
   selected = Set.of(entries.map(entry => entry.file.id.value))
   steps = rebuilds.page(edit tx, after, after.catalog.wanted.keys(), position, first: selected)
   Report { cleanup: Flat(cleanup), state, files: entries, rebuilds: steps }

@@ -357,6 +357,44 @@ test "a file that was reported rebuildable isn't lost for good by a late apply" 
   })
 }
 
+// Files 2 and 3 are both made from file 1, and Ann's project wants them.
+fn set_up_two_results() -> TestClient {
+  (ann, tool) = (add_member("ann"), add_tool("pipeline"))
+  (a, b, c) = (add_file(ann, "/a", 1), add_file(ann, "/b", 1), add_file(ann, "/c", 1))
+  _ = [add_run(ann, tool, [a], [b]), add_run(ann, tool, [a], [c])]
+  expect want(ann, add_project(ann), [b, c]).status() == 204
+  ann
+}
+
+test "a rescue is for a file that's still wanted" {
+  with_server(() => {
+    ann = set_up_two_results()
+    proposal = propose(ann, [1, 2, 3])
+    named = proposal.int_at("files.0.needed_for")
+    other = if named == 2 { 3 } else { 2 }
+    expect ann.delete("/projects/1/wants/{named}").status() == 204
+    expect ann.get("/cleanups/1").int_at("files.0.needed_for") == other
+    expect apply(ann, proposal).int_at("files.0.needed_for") == other
+    expect ann.get("/cleanups/1").int_at("files.0.needed_for") == other
+  })
+}
+
+test "a stale or an applied report doesn't name a file that nobody wants any more" {
+  with_server(() => {
+    ann = set_up_two_results()
+    (proposal, is_applied) = (propose(ann, [1, 2, 3]), each(true, false))
+    if is_applied { expect apply(ann, proposal).status() == 200 }
+    for file in [2, 3] {
+      expect ann.delete("/projects/1/wants/{file}").status() == 204
+    }
+
+    report = ann.get("/cleanups/1")
+    expect report.text_at("state") == if is_applied { "applied" } else { "stale" }
+    expect outcomes(report) == "rescued rebuildable rebuildable"
+    expect not report.contains("needed_for")
+  })
+}
+
 // ## Races and failures
 
 // Sends both requests at once, in many orders.
