@@ -1,19 +1,17 @@
 // These tests run the real server beside an empty database, on a simulated network and clock.
 import keys { FakeKeys }
-import random
 import sql
 import tasks
 import server/access_test { Customer }
 import server/db { Schema }
 import server/scenarios { Reply, TestClient, anonymous }
 import server/test_db
-import ./catalog
+import ./history { Situation }
 import ./lab {
   add_file, add_member, add_tool, admin, admin_token, column, is_refusal, post_file, add_run,
   post_run, apply, discarded_ids, set_up_twins, propose, outcomes, set_up_pipeline, mark_tool,
   add_project, want,
 }
-import ./model
 
 with scenarios
 
@@ -537,87 +535,12 @@ test "each route needs a sign-in, and no member changes the tools or the account
 
 // ## The server against the model
 
-// The model's lab. A run has a tool of its own, whose id is the run's.
-type Lab { facts: catalog.Catalog = model.catalog_of([]) }
-
-fn is_safe(facts: catalog.Catalog) -> Bool {
-  not model.lost_files(facts.runs, facts.discarded.keys()).any(file => facts.wanted.has(file))
-}
-
-// Takes the change if it's safe, and expects that the server decided the same.
-fn Lab.attempt(edit self, changed: catalog.Catalog, reply: Reply, success: Int) {
-  expect reply.status() == if is_safe(changed) { success } else { 409 }
-  if is_safe(changed) { @facts = changed }
-}
-
-// File 1 is the largest, and each of the others is half the size of the one before.
-fn size_of(file: Int) -> Int { 64 >> file }
-
-fn Lab.clean_up(edit self, ann: TestClient, selected: [Int]) {
-  stored = Set.of(selected).difference(@facts.discarded).keys().sorted()
-  rescued = model.rescued_files(@facts, stored)
-  leaving = stored.filter(file => not rescued.has(file))
-  report = apply(ann, propose(ann, selected))
-  @facts.discarded.extend(leaving)
-  expect report.int_at("freed_bytes") == leaving.sum(file => size_of(file))
-
-  expect report.int_at("rebuilds.items.size") == @facts.wanted.intersection(@facts.discarded).size
-  for at in 0..report.int_at("rebuilds.items.size") {
-    item = "rebuilds.items.{at}"
-    steps = List.filled_by(report.int_at("{item}.steps.size"), step => {
-      copy @facts.runs[report.int_at("{item}.steps.{step}.id") - 1]
-    })
-
-    expect @facts.wanted.has(report.int_at("{item}.id"))
-    expect model.rebuilds(steps, @facts.discarded.keys(), report.int_at("{item}.id"))
-  }
-}
-
-fn Lab.act(edit self, ann: TestClient, edit rng: random.Rng) {
-  file = 1 + rng.below(6)
-  var changed = copy @facts
-  match rng.below(6) {
-    0 => @clean_up(ann, List.filled_by(1 + rng.below(5), _ => 1 + rng.below(6)))
-    1 | 2 => {
-      changed.wanted.add(file)
-      @attempt(changed, want(ann, 1, [file]), 204)
-    }
-    3 => {
-      was_wanted = @facts.wanted.swap_remove(file)
-      expect ann.delete("/projects/1/wants/{file}").status() == if was_wanted { 204 } else { 404 }
-    }
-    4 => {
-      @facts.discarded.swap_remove(file)
-      expect ann.post("/files/{file}/restore", "").status() == 200
-    }
-    else => {
-      (at, is_available) = (rng.below(changed.runs.size), rng.below(2) == 0)
-      changed.runs[at].has_tool = is_available
-      @attempt(changed, mark_tool(at + 1, is_available), 200)
-    }
-  }
-}
-
 test "the server agrees with the model through a lab's random history" {
-  set_time_limit(2m)
-  with_server(() => {
-    var rng = random.new(each(0..12)), lab = Lab {}
-    ann = add_member("ann")
-    _ = add_project(ann)
-    for file in 1..=6 { _ = add_file(ann, "/{file}", size_of(file)) }
-    for id in 1..=7 {
-      var shuffled: List<Int> = [1, 2, 3, 4, 5, 6]
-      rng.shuffle(edit shuffled)
-      (inputs, outputs) = (shuffled[..1 + rng.below(2)], shuffled[5 - rng.below(2)..])
-      lab.facts.runs.push(
-        model.run(add_run(ann, add_tool("tool {id}"), inputs, outputs), inputs, outputs)
-      )
-    }
+  set_time_limit(5m)
+  var met = Set<Situation>()
+  for seed in 0..12 {
+    with_server(() => met.add_all(history.play(seed, actions: 60)))
+  }
 
-    for _ in 0..50 {
-      lab.act(ann, edit rng)
-      expect is_safe(lab.facts)
-      expect discarded_ids() == lab.facts.discarded.keys().sorted().map(file => "{file}").join(" ")
-    }
-  })
+  expect Situation.all.filter(situation => not met.has(situation)) == []
 }
