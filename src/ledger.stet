@@ -5,6 +5,7 @@ import json
 import sql { Row }
 import server/db { Tx }
 import ./access
+import ./audit
 import ./catalog { Catalog, FileId, Run }
 import ./survey { Survey }
 
@@ -17,12 +18,28 @@ pub type Change =
 // this fails, which rolls the transaction back.
 pub fn make(edit tx: Tx, change: Change) {
   claim before load(_, _) { write returned _ }
-  claim before write(_, _) { load never called }
+  claim before write(_, _) { load never called and audit.find_missing never called }
   claim if succeeds { last load returned saved and saved.is_safe() }
+  claim if succeeds { write returned _ and last audit.find_missing returned none }
 
   write(edit tx, change)
-  stranded = Survey.of(load(edit tx)).stranded()
+  survey = Survey.of(load(edit tx))
+  stranded = survey.stranded()
   if not stranded.is_empty() { fail refusal(stranded) }
+  confirm(edit tx, change, survey)
+}
+
+// The verdict and the survey both rest on `load`, so the database has the last word.
+fn confirm(edit tx: Tx, change: Change, survey: Survey) {
+  // A want takes nothing away, so it only has to be confirmed for its own files.
+  (files, wants) = match change {
+    :want(_, added) => (copy added, access.wants().where("file_id = any({added})"))
+    :discard(_) | :retire_tool(_) => (survey.catalog.wanted.keys(), access.wants())
+  }
+
+  if audit.find_missing(edit tx, survey.step_ids_for(files), wants) is some(file) {
+    panic("the catalog was misread, since its steps don't rebuild file {file}")
+  }
 }
 
 fn write(edit tx: Tx, change: Change) {

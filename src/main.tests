@@ -12,6 +12,7 @@ import ./lab {
   post_run, apply, discarded_ids, set_up_twins, propose, outcomes, set_up_pipeline, mark_tool,
   add_project, want,
 }
+import ./audit
 
 with scenarios
 
@@ -496,6 +497,37 @@ test "a want can't be added behind the ledger's back" {
     _ = set_up_pipeline()
     expect is_refused("insert into {access.wants_to_remove()} (project_id, file_id) values (1, 4)")
     expect not is_refused("delete from {access.wants_to_remove()}")
+  })
+}
+
+// ## If the catalog were misread
+
+fn missing_after(steps: [Int]) -> Int? {
+  with db.Pool = db.new_pool(), db.Db = test_db.of_scene() {
+    db.snapshot(tx => audit.find_missing(edit tx, steps, access.wants()))
+  }
+}
+
+test "the audit only accepts steps that the tables bear out" {
+  with_discarded_files(() => {
+    expect missing_after([]) is none
+    _ = want(admin(), add_project(admin()), [1, 3])
+    expect missing_after([1, 2]) is none
+
+    expect missing_after([]) == 3   // as if the want had been missed
+    expect missing_after([2]) == 2  // as if an input had been missed, or taken to be stored
+    expect missing_after([1]) == 3 and missing_after([2, 1]) == 2 and missing_after([1, 9]) == 3
+
+    expect not is_refused("update {access.tools_for_ledger()} set is_available = (id = 2)")
+    expect missing_after([1, 2]) == 2
+  })
+}
+
+test "the audit doesn't take a cycle for a backup" {
+  with_server(() => {
+    _ = set_up_twins()
+    expect not is_refused("update {access.files_for_ledger()} set is_stored = false")
+    for steps in [[1, 2, 1], [2, 1, 2]] { expect missing_after(steps) is not none }
   })
 }
 

@@ -134,20 +134,25 @@ pub fn Survey.steps_for(self, file: FileId) -> List<Run>? {
 
   if not @can_recover(file) { return none }
   last = @found.made_at.get(file) else return some([])
-  positions = @needed_by(last).keys().sorted()
+  positions = @needed_by([last]).keys().sorted()
   steps = positions.map(position => copy @catalog.runs[@found.order[position]])
   proof closed_steps_can_run(self, positions, steps)
   steps
 }
 
-// The positions in `order` of this step, and of each that it depends on.
-fn Survey.needed_by(self, last: Size) -> Set<Size> {
-  proved require last < @found.order.size
-  claim result.has(last)
+// The ids of the runs that rebuild as many of these files as can be, in an order to run them in.
+pub fn Survey.step_ids_for(self, files: [FileId]) -> List<Int> {
+  positions = @needed_by(files.filter_map(file => @found.made_at.get(file))).keys().sorted()
+  positions.map(position => @catalog.runs[@found.order[position]].id)
+}
+
+// The positions in `order` of these steps, and of each that they depend on.
+fn Survey.needed_by(self, last: [Size]) -> Set<Size> {
+  proved require every position in last { position < @found.order.size }
+  claim every position in last { result.has(position) }
   claim every position in result.keys() { @has_makers(result.keys(), position) }
 
-  var needed = Set<Size>(), visited = 0
-  needed.add(last)
+  var needed = Set.of(last), visited = 0
   while visited < needed.size {
     invariant every position in needed.keys()[..visited] { @has_makers(needed.keys(), position) }
 

@@ -44,6 +44,12 @@ test "a survey agrees with the model, and its steps work" (small: SmallCatalog) 
   }
 }
 
+test "the steps for several files are shared, and leave out a file that's lost" {
+  runs = [run(30, [2], [4]), run(20, [2], [3]), run(10, [1], [2]), run(40, [1], [5])]
+  survey = Survey.of(catalog_of(runs, discarded: [2, 3, 4, 5, 6]))
+  expect survey.step_ids_for([1, 3, 4, 6]) == [10, 30, 20]
+}
+
 test "a long chain that was recorded backward is rebuilt" {
   runs = List.filled_by(20_000, at => run(at, [at + 1], [at]))
   expect step_ids(runs, List.filled_by(20_000, at => at), 0)?.size == 20_000
