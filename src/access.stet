@@ -164,7 +164,7 @@ pub type Rulings {}
 
 Rulings is tables.Shared {
   name = "ruling"
-  fixed = ["file_id", "outcome"]
+  fixed = ["cleanup_id", "file_id", "outcome"]
 }
 
 pub fn cleanups() -> sql.Writable<CleanupRows, sql.Everyone> { CleanupRows.rows() }

@@ -122,5 +122,27 @@ pub Migrations is db.Schema {
         """,
     ),
     db_rules.on_update("cleanup_is_applied_once", "cleanup", "old.applied_at is null"),
+    db_rules.on_insert(
+      "cleanup_frees_its_files_bytes",
+      "cleanup",
+      """
+        new.applied_at is null and new.freed_bytes = (
+          select coalesce(sum(file.bytes), 0) from ruling join file on file.id = ruling.file_id
+          where ruling.cleanup_id = new.id and ruling.outcome in ('rebuildable', 'gone_for_good'))
+        """,
+    ),
+    db_rules.on_update(
+      "applied_cleanup_did_as_it_said",
+      "cleanup",
+      """
+        new.freed_bytes = (
+          select coalesce(sum(file.bytes), 0) from ruling join file on file.id = ruling.file_id
+          where ruling.cleanup_id = new.id and ruling.outcome in ('rebuildable', 'gone_for_good'))
+        and not exists (
+          select 1 from ruling join file on file.id = ruling.file_id
+          where ruling.cleanup_id = new.id and file.is_stored <> (ruling.outcome = 'rescued'))
+        """,
+    ),
+    db_rules.on_delete("ruling_is_kept", "ruling", "false"),
   ]
 }

@@ -10,7 +10,7 @@ import ./catalog { Catalog, FileId, Run }
 import ./survey { Survey }
 
 pub type Change =
-  | discard(files: List<FileId>)
+  | discard(files: List<FileId>)  // stored files, each listed once
   | want(project_id: Int, files: List<FileId>)
   | retire_tool(id: Int)
 
@@ -44,8 +44,13 @@ fn confirm(edit tx: Tx, change: Change, survey: Survey) {
 
 fn write(edit tx: Tx, change: Change) {
   match change {
-    :discard(files) =>
-      tx.execute("update {access.files_for_ledger()} set is_stored = false where id = any({files})")
+    :discard(files) => {
+      changed = tx.execute_all<FileId>("""
+        update {access.files_for_ledger()} set is_stored = false
+        where id = any({files}) and is_stored returning id
+        """)
+      if changed.sorted() != files.sorted() { panic("a discard changed other files than it named") }
+    }
     :want(project_id, files) => tx.execute("""
       insert into {access.wants_for_ledger()} (project_id, file_id)
       select {project_id}, unnest({files}::bigint[]) on conflict (project_id, file_id) do nothing

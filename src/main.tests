@@ -4,6 +4,7 @@ import sql
 import tasks
 import server/access_test { Customer }
 import server/db { Schema }
+import server/row
 import server/scenarios { Reply, TestClient, anonymous }
 import server/test_db
 import ./history { Situation }
@@ -489,6 +490,66 @@ test "the database keeps recipes and applied cleanups as they are" {
     expect is_refused("delete from {access.run_outputs()} where run_id = 2")
     expect is_refused("update {access.cleanups()} set applied_by = null, applied_at = null")
     expect not is_refused("delete from {access.runs()} where id = 1")
+  })
+}
+
+// Writes a cleanup of the pipeline's log, which has 4 bytes, as a mistaken route might.
+fn is_forgery_refused(freed_bytes: Int) -> Bool {
+  with db.Pool = db.new_pool(), db.Db = test_db.of_scene() {
+    db.transaction(tx => {
+      id = row.required(tx.execute_one<Int>("""
+        insert into {access.cleanups()} (proposed_by, freed_bytes) values (1, {freed_bytes})
+        returning id
+        """))
+      tx.execute("""
+        insert into {access.rulings()} (cleanup_id, file_id, outcome)
+        values ({id}, 4, 'gone_for_good')
+        """)
+    }) catch _ {
+      return true
+    }
+  }
+
+  false
+}
+
+test "the database refuses a cleanup whose freed bytes aren't its files'" {
+  with_server(() => {
+    _ = set_up_pipeline()
+    expect is_forgery_refused(0) and is_forgery_refused(8) and not is_forgery_refused(4)
+  })
+}
+
+fn can_mark_applied() -> Bool {
+  not is_refused("update {access.cleanups()} set applied_by = 1, applied_at = now()")
+}
+
+fn store_only(files: [Int]) {
+  expect not is_refused("update {access.files_for_ledger()} set is_stored = (id = any({files}))")
+}
+
+test "the database only calls a cleanup applied once its files are as it said" {
+  with_server(() => {
+    expect outcomes(propose(set_up_pipeline(), [1, 2, 3])) == "rescued rebuildable rebuildable"
+    expect is_refused("delete from {access.rulings()} where file_id = 1")
+    expect not can_mark_applied()
+    store_only([1, 2, 4])
+    expect not can_mark_applied()
+    store_only([4])
+    expect not can_mark_applied()
+    store_only([1, 4])
+    expect can_mark_applied()
+  })
+}
+
+test "the database doesn't apply a cleanup that has gained a file since its bytes were counted" {
+  with_server(() => {
+    _ = propose(set_up_pipeline(), [2])
+    expect not is_refused("""
+      insert into {access.rulings()} (cleanup_id, file_id, outcome) values (1, 4, 'gone_for_good')
+      """)
+    store_only([1, 3])
+    expect not can_mark_applied()
   })
 }
 
