@@ -40,9 +40,15 @@ pub fn sign_in(request: http.SignInRequest, admin_token: keys.Key) -> auth.SignI
 
 // Refuses anyone but this account and staff.
 pub fn require_acts_for(user: MaybeStaff<Text>, owner_id: Int) {
+  claim succeeds == acts_for(user, owner_id)
+
   if user.staff is none and account_id(user) != owner_id {
     fail error.forbidden("only the owner or staff may do that", code: "not_owner")
   }
+}
+
+pub spec fn acts_for(user: MaybeStaff<Text>, owner_id: Int) -> Bool {
+  user.staff is not none or user.caller.id.to_int() == some(owner_id)
 }
 
 pub fn account_id(user: MaybeStaff<Text>) -> Int {

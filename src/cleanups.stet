@@ -92,6 +92,25 @@ fn show_cleanup(_: SignedIn<Text>, edit tx: Tx, id: Int, position: Position) -> 
 
 // Discards exactly the files that the proposal said, or none of them.
 fn apply(user: MaybeStaff<Text>, edit tx: Tx, id: Int) -> Report {
+  claim if succeeds { ledger.make returned _ }
+  claim ledger.make.calls.size <= 1
+
+  // It discards the files that the saved report said would go, with the say of each one's owner.
+  claim before ledger.make(_, change) {
+    change is :discard(ids)
+      and last entries_of(_, saved) returned listed
+      and saved.applied_at is none
+      and is_what_goes(ids, listed)
+      and every entry in listed {
+        if entry.outcome.discards { access.acts_for(user, entry.file.owner_id) }
+      }
+  }
+
+  // A fresh verdict has just given each of the report's files the same outcome.
+  claim before ledger.make(_, _) {
+    last entries_of returned listed and last verdict.judge returned fresh and agrees(fresh, listed)
+  }
+
   cleanup = error.found(tx.find<Cleanup>(access.cleanups(), id))
   entries = entries_of(edit tx, cleanup)
   leaving = entries.filter(entry => entry.outcome.discards).map(entry => copy entry.file)
@@ -111,6 +130,18 @@ fn apply(user: MaybeStaff<Text>, edit tx: Tx, id: Int) -> Report {
   report(edit tx, applied, :applied, entries_of(edit tx, applied), judged.after, Position {})
 }
 
+pub spec fn is_what_goes(ids: [FileId], entries: [Entry]) -> Bool {
+  ids == entries
+    .filter(entry => entry.outcome is :rebuildable | :gone_for_good)
+    .map(entry => entry.file.id.value)
+}
+
+spec fn agrees(judged: Verdict, entries: [Entry]) -> Bool {
+  judged.rulings.size == entries.size and every at, ruling in judged.rulings {
+    ruling.file == entries[at].file.id.value and ruling.outcome == entries[at].outcome
+  }
+}
+
 // Records what each rescued file is needed for now, which may not be what it was when proposed.
 fn save_reasons(edit tx: Tx, cleanup: Cleanup, judged: Verdict) {
   _ = tx.insert_all(
@@ -127,11 +158,11 @@ fn judge(edit tx: Tx, selected: [File]) -> Verdict {
 
 // Judges a proposal against the catalog as it is now. Returns none if it's stale.
 fn judge_again(edit tx: Tx, entries: [Entry]) -> Verdict? {
-  judged = judge(edit tx, entries.map(entry => copy entry.file))
-  if judged.rulings.map(ruling => ruling.outcome) != entries.map(entry => entry.outcome) {
-    return none
-  }
+  claim if succeeds and result is some(judged) { agrees(judged, entries) }
 
+  judged = judge(edit tx, entries.map(entry => copy entry.file))
+  outcomes = judged.rulings.map(ruling => (ruling.file, ruling.outcome))
+  if outcomes != entries.map(entry => (entry.file.id.value, entry.outcome)) { return none }
   judged
 }
 
