@@ -13,6 +13,7 @@ import ./catalog { FileId }
 import ./files { File }
 import ./inputs { FileIds, Paging }
 import ./ledger
+import ./pages { Listing }
 import ./rebuilds { Position, Rebuilds }
 import ./survey { Survey }
 import ./verdict { Outcome, Ruling, Verdict }
@@ -186,6 +187,7 @@ fn report(
   position: Position,
 ) -> Report {
   selected = Set.of(entries.map(entry => entry.file.id.value))
-  steps = rebuilds.page(edit tx, after, after.catalog.wanted.keys(), position, first: selected)
+  listing = Listing { wanted: after.catalog.wanted, first: selected }
+  steps = rebuilds.page(edit tx, after, listing, position)
   Report { cleanup: Flat(cleanup), state, files: entries, rebuilds: steps }
 }
