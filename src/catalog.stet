@@ -34,9 +34,12 @@ pub spec fn Catalog.is_rebuilt_by(self, steps: [Run], file: FileId) -> Bool {
   @can_run(steps) and @is_at_hand(steps, file)
 }
 
+// Any number of runs, where a List in a quantifier would have a limit.
+pub spec data Steps { runs: List<Run> }
+
 // The file is stored, or can be rebuilt from stored files with available tools.
 pub spec fn Catalog.is_recoverable(self, file: FileId) -> Bool {
-  any steps: List<Run> { @is_rebuilt_by(steps, file) }
+  any steps: Steps { @is_rebuilt_by(steps.runs, file) }
 }
 
 pub spec fn Catalog.is_safe(self) -> Bool {
@@ -56,8 +59,10 @@ pub proof fn a_cycle_is_no_backup(catalog: Catalog, a: FileId, b: FileId) {
   require catalog.discarded.has(a), catalog.discarded.has(b)
   claim not catalog.is_recoverable(a)
 
-  prove every steps: List<Run> { not catalog.is_rebuilt_by(steps, a) } by {
-    if catalog.can_run(steps) { cycle_is_never_entered(catalog, a, b, steps, steps.size) }
+  prove every steps: Steps { not catalog.is_rebuilt_by(steps.runs, a) } by {
+    if catalog.can_run(steps.runs) {
+      cycle_is_never_entered(catalog, a, b, steps.runs, steps.runs.size)
+    }
   }
 }
 
@@ -68,4 +73,82 @@ proof fn cycle_is_never_entered(catalog: Catalog, a: FileId, b: FileId, steps: [
   claim not catalog.is_at_hand(steps[..done], a) and not catalog.is_at_hand(steps[..done], b)
 
   if done > 0 { cycle_is_never_entered(catalog, a, b, steps, done - 1) }
+}
+
+// If every way to make one of some discarded files needs another of them, they're all lost.
+pub proof fn no_way_in(catalog: Catalog, is_lost: fn(FileId) -> Bool, file: FileId) {
+  require catalog.has_no_way_in(is_lost), is_lost(file)
+  claim not catalog.is_recoverable(file)
+
+  prove every steps: Steps { not catalog.is_rebuilt_by(steps.runs, file) } by {
+    if catalog.can_run(steps.runs) { never_gets_in(catalog, is_lost, steps.runs, steps.runs.size) }
+  }
+}
+
+pub spec fn Catalog.has_no_way_in(self, is_lost: fn(FileId) -> Bool) -> Bool {
+  (every file: FileId {
+    if is_lost(file) { @discarded.has(file) }
+  })
+    and every run in @runs, output in run.outputs {
+      if run.has_tool and is_lost(output) {
+        any input in run.inputs { is_lost(input) }
+      }
+    }
+}
+
+proof fn never_gets_in(catalog: Catalog, is_lost: fn(FileId) -> Bool, steps: [Run], done: Int) {
+  require catalog.has_no_way_in(is_lost), catalog.can_run(steps), 0 <= done <= steps.size
+  claim every run in steps[..done], output in run.outputs { not is_lost(output) }
+
+  if done > 0 { never_gets_in(catalog, is_lost, steps, done - 1) }
+}
+
+// If a run's inputs can each be recovered, so can what it makes.
+pub proof fn one_step_more(catalog: Catalog, run: Run, output: FileId) {
+  require catalog.runs.has(run), run.has_tool, run.outputs.has(output)
+  require every input in run.inputs { catalog.is_recoverable(input) }
+  claim catalog.is_recoverable(output)
+
+  recoverable_together(catalog, run.inputs)
+  prove every steps: Steps {
+    if catalog.is_all_rebuilt_by(steps, run.inputs) { catalog.is_recoverable(output) }
+  } by {
+    rebuilt_is_recoverable(catalog, Steps { runs: steps.runs + [run] }, output)
+  }
+}
+
+pub proof fn rebuilt_is_recoverable(catalog: Catalog, steps: Steps, file: FileId) {
+  require catalog.is_rebuilt_by(steps.runs, file)
+  claim catalog.is_recoverable(file)
+}
+
+spec fn Catalog.is_all_rebuilt_by(self, steps: Steps, files: [FileId]) -> Bool {
+  @can_run(steps.runs) and every file in files { @is_at_hand(steps.runs, file) }
+}
+
+proof fn recoverable_together(catalog: Catalog, files: [FileId]) {
+  require every file in files { catalog.is_recoverable(file) }
+  claim any steps: Steps { catalog.is_all_rebuilt_by(steps, files) }
+
+  if files.is_empty() {
+    prove catalog.is_all_rebuilt_by(Steps { runs: [] }, files)
+  } else {
+    recoverable_together(catalog, files[1..])
+    prove every a: Steps, b: Steps {
+      if catalog.is_rebuilt_by(a.runs, files[0]) and catalog.is_all_rebuilt_by(b, files[1..]) {
+        any steps: Steps { catalog.is_all_rebuilt_by(steps, files) }
+      }
+    } by {
+      steps_join(catalog, a.runs, b.runs)
+      prove catalog.is_all_rebuilt_by(Steps { runs: a.runs + b.runs }, files)
+    }
+  }
+}
+
+proof fn steps_join(catalog: Catalog, a: [Run], b: [Run]) {
+  require catalog.can_run(a), catalog.can_run(b)
+  claim catalog.can_run(a + b)
+  claim every file: FileId {
+    catalog.is_at_hand(a + b, file) == (catalog.is_at_hand(a, file) or catalog.is_at_hand(b, file))
+  }
 }

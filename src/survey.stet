@@ -2,7 +2,7 @@
 //
 // The search goes forward from the stored files, and only takes a run once it has every input. So
 // files that can only be made from each other are never reached.
-import ./catalog { Catalog, FileId, Run }
+import ./catalog { Catalog, FileId, Run, Steps }
 
 part proofs/survey
 

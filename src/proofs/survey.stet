@@ -89,17 +89,19 @@ proof fn reached_is_recoverable(survey: Survey, file: FileId) {
   }
 
   if survey.found.made_at.get(file) is some(maker) { prove steps[maker].outputs.has(file) }
-  prove if survey.found.reaches(survey.catalog, file) { survey.catalog.is_rebuilt_by(steps, file) }
+  if survey.found.reaches(survey.catalog, file) {
+    catalog.rebuilt_is_recoverable(survey.catalog, Steps { runs: steps }, file)
+  }
 }
 
 // No other steps make a file that wasn't reached.
 proof fn recoverable_is_reached(survey: Survey, file: FileId) {
   claim if survey.catalog.is_recoverable(file) { survey.found.reaches(survey.catalog, file) }
 
-  prove every steps: List<Run> {
-    if survey.catalog.is_rebuilt_by(steps, file) { survey.found.reaches(survey.catalog, file) }
+  prove every steps: Steps {
+    if survey.catalog.is_rebuilt_by(steps.runs, file) { survey.found.reaches(survey.catalog, file) }
   } by {
-    outputs_are_reached(survey, steps, steps.size)
+    outputs_are_reached(survey, steps.runs, steps.runs.size)
   }
 }
 
