@@ -46,6 +46,22 @@ pub spec fn Catalog.is_safe(self) -> Bool {
   every file in @wanted { @is_recoverable(file) }
 }
 
+// The file would be lost if `source` were discarded too, alone or with any others.
+pub spec fn Catalog.needs(self, file: FileId, source: FileId) -> Bool {
+  every later: Catalog {
+    if later.runs == @runs
+        and later.discarded.has(source)
+        and (every gone in @discarded { later.discarded.has(gone) }) {
+      not later.is_recoverable(file)
+    }
+  }
+}
+
+// The file can't be rebuilt, and a wanted file would be lost without it.
+pub spec fn Catalog.must_keep(self, file: FileId, needed_for: FileId) -> Bool {
+  @needs(file, file) and @wanted.has(needed_for) and @needs(needed_for, file)
+}
+
 // Every recipe for `file` needs `source`.
 pub spec fn Catalog.is_only_made_from(self, file: FileId, source: FileId) -> Bool {
   every run in @runs {

@@ -1,23 +1,31 @@
 // Chooses which of the selected files have to stay.
 //
 // Freeing the most bytes is a set cover problem, so this tries one file at a time, largest first.
-// Nothing here is trusted with safety, since the caller surveys what would remain.
 import ./catalog { Catalog, FileId }
-import ./trial { Trial }
+import ./trial as trials { Trial }
 
 // Takes stored files and their sizes. Returns those to keep, each with a wanted file that would be
 // lost without it.
 pub fn choose(catalog: Catalog, sizes: Map<FileId, Int>) -> Map<FileId, FileId> {
   proved require every file, _ in sizes { not catalog.discarded.has(file) }
+  claim every file, _ in result { sizes.has(file) }
+  claim every after: Catalog {
+    if is_what_remains(after, catalog, sizes, result) {
+      (if catalog.is_safe() { after.is_safe() })
+        and every file, needed_for in result { after.must_keep(file, needed_for) }
+    }
+  }
 
   // Of two files of one size, the older is likelier to be the original, so it's tried last.
   files = sizes.keys().sorted_by(file => (sizes[file], file)).reversed()
   var trial = Trial.new(catalog, files)
+  proof trials.is_safe_exactly(trial, catalog)
 
   // What can be rebuilt goes first. Otherwise large raw reads would be given up for good, just to
   // keep a small result that they could have rebuilt.
   var irreplaceable = Set<FileId>()
   for at, file in files {
+    invariant identical(trial.catalog(), catalog) and if catalog.is_safe() { trial.is_safe() }
     invariant every each in irreplaceable { sizes.has(each) and files[..at].has(each) }
     invariant every each: FileId {
       trial.is_stored(each)
@@ -31,6 +39,11 @@ pub fn choose(catalog: Catalog, sizes: Map<FileId, Int>) -> Map<FileId, FileId> 
 
   var rescued = Map<FileId, FileId>()
   for at, file in irreplaceable.keys() {
+    invariant identical(trial.catalog(), catalog) and if catalog.is_safe() { trial.is_safe() }
+    invariant every each, needed_for in rescued {
+      catalog.wanted.has(needed_for) and trial.needs(needed_for, each) and trial.needs(each, each)
+    }
+
     invariant every each, _ in rescued { irreplaceable.keys()[..at].has(each) }
     invariant every each: FileId {
       trial.is_stored(each)
@@ -45,5 +58,24 @@ pub fn choose(catalog: Catalog, sizes: Map<FileId, Int>) -> Map<FileId, FileId> 
     if trial.discard_unless_needed(file) is some(wanted) { rescued[file] = wanted }
   }
 
+  prove every after: Catalog {
+    if is_what_remains(after, catalog, sizes, rescued) { after.is_safe() == trial.is_safe() }
+  } by {
+    trials.is_safe_exactly(trial, after)
+  }
+
   rescued
+}
+
+// `after` is the catalog without the selected files, apart from the rescued ones.
+pub spec fn is_what_remains(
+  after: Catalog,
+  before: Catalog,
+  selected: Map<FileId, Int>,
+  rescued: Map<FileId, FileId>,
+) -> Bool {
+  after.runs == before.runs and identical(after.wanted, before.wanted) and every file: FileId {
+    after.discarded.has(file)
+      == (before.discarded.has(file) or (selected.has(file) and not rescued.has(file)))
+  }
 }

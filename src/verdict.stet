@@ -23,6 +23,8 @@ pub data Verdict { rulings: List<Ruling>, freed_bytes: Int, after: Survey }
 
 // Takes the selected files with their sizes, and a catalog in which no wanted file is lost already.
 pub fn judge(before: Catalog, selection: Map<FileId, Int>) -> Verdict {
+  // It only gives up if a wanted file was lost before this cleanup.
+  claim before already_lost() { not before.is_safe() }
   claim result.after.catalog.is_safe()
   claim identical(result.after.catalog.wanted, before.wanted)
   claim result.after.catalog.runs == before.runs
@@ -52,7 +54,8 @@ pub fn judge(before: Catalog, selection: Map<FileId, Int>) -> Verdict {
   stored = selection.filter((file, _) => not before.discarded.has(file))
   rescued = rescue.choose(before, stored)
   after = Survey.of(before.after_discarding(stored.keys().filter(file => not rescued.has(file))))
-  if not after.stranded().is_empty() { panic("a cleanup would leave a wanted file lost") }
+  prove rescue.is_what_remains(after.catalog, before, stored, rescued)
+  if not after.stranded().is_empty() { already_lost() }
 
   prove every file in before.wanted, twin: FileId {
     if before.is_only_made_from(file, twin) and before.is_only_made_from(twin, file) {
@@ -67,12 +70,16 @@ pub fn judge(before: Catalog, selection: Map<FileId, Int>) -> Verdict {
   var rulings = List<Ruling>(), freed_bytes = 0
   for file, bytes in selection {
     outcome = outcome_of(file, before, after)
-    rulings.push(Ruling { file, outcome, needed_for: rescued.get(file) })
+    ruling = Ruling { file, outcome, needed_for: rescued.get(file) }
+    prove is_true(ruling, before, after.catalog)
+    rulings.push(ruling)
     if outcome.discards { freed_bytes += bytes }
   }
 
   Verdict { rulings, freed_bytes, after }
 }
+
+fn already_lost() -> never { panic("a wanted file was already lost before this cleanup") }
 
 fn outcome_of(file: FileId, before: Catalog, after: Survey) -> Outcome {
   if before.discarded.has(file) { return :already_discarded }
@@ -86,10 +93,14 @@ spec fn is_freed(file: FileId, before: Catalog, after: Catalog) -> Bool {
 
 spec fn is_true(ruling: Ruling, before: Catalog, after: Catalog) -> Bool {
   file = ruling.file
-  ruling.outcome.discards == is_freed(file, before, after) and match ruling.outcome {
-    :rebuildable => after.is_recoverable(file)
-    :gone_for_good => not after.is_recoverable(file) and not before.wanted.has(file)
-    :rescued => not after.discarded.has(file)
-    :already_discarded => before.discarded.has(file)
-  }
+  ruling.outcome.discards == is_freed(file, before, after)
+    and (ruling.needed_for is none or ruling.outcome is :rescued)
+    and match ruling.outcome {
+      :rebuildable => after.is_recoverable(file)
+      :gone_for_good => not after.is_recoverable(file) and not before.wanted.has(file)
+      :rescued => not after.discarded.has(file)
+        and ruling.needed_for is some(wanted)
+        and after.must_keep(file, wanted)
+      :already_discarded => before.discarded.has(file)
+    }
 }
