@@ -8,6 +8,8 @@ import ./trial as trials { Trial }
 // lost without it.
 pub fn choose(catalog: Catalog, sizes: Map<FileId, Int>) -> Map<FileId, FileId> {
   proved require every file, _ in sizes { not catalog.discarded.has(file) }
+  claim never panics
+  claim terminates
   claim every file, _ in result { sizes.has(file) }
   claim every after: Catalog {
     if is_what_remains(after, catalog, sizes, result) {
@@ -25,6 +27,7 @@ pub fn choose(catalog: Catalog, sizes: Map<FileId, Int>) -> Map<FileId, FileId> 
   // keep a small result that they could have rebuilt.
   var irreplaceable = Set<FileId>()
   for at, file in files {
+    invariant every each, _ in sizes { trial.has(each) }
     invariant identical(trial.catalog(), catalog) and if catalog.is_safe() { trial.is_safe() }
     invariant every each in irreplaceable { sizes.has(each) and files[..at].has(each) }
     invariant every each: FileId {
@@ -39,6 +42,7 @@ pub fn choose(catalog: Catalog, sizes: Map<FileId, Int>) -> Map<FileId, FileId> 
 
   var rescued = Map<FileId, FileId>()
   for at, file in irreplaceable.keys() {
+    invariant every each, _ in sizes { trial.has(each) }
     invariant identical(trial.catalog(), catalog) and if catalog.is_safe() { trial.is_safe() }
     invariant every each, needed_for in rescued {
       catalog.wanted.has(needed_for) and trial.needs(needed_for, each) and trial.needs(each, each)

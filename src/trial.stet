@@ -16,6 +16,7 @@ type Source = stored | recipe(Size) | lost
 // Only the `selected` files can be discarded.
 pub fn Trial.new(catalog: Catalog, selected: [FileId]) -> Trial {
   claim identical(result.catalog(), catalog)
+  claim every file in selected { result.has(file) }
   claim every file: FileId { result.is_stored(file) == not catalog.discarded.has(file) }
 
   graph = Graph.of(catalog, selected)
@@ -24,7 +25,7 @@ pub fn Trial.new(catalog: Catalog, selected: [FileId]) -> Trial {
   })
 
   var supply = Supply {
-    lost_inputs: graph.inputs.map(inputs => inputs.count(input => sources[input] is :lost)),
+    lost_inputs: graph.inputs.map(inputs => count_lost(inputs, sources)),
     ages: proof_only(Ages { of: sources.map(_ => 0), now: 1 }),
     sources,
   }
@@ -35,7 +36,8 @@ pub fn Trial.new(catalog: Catalog, selected: [FileId]) -> Trial {
 
 // Returns whether the file was discarded.
 pub fn Trial.discard_if_rebuildable(edit self, file: FileId) -> Bool {
-  proved require @is_stored(file)
+  proved require @has(file) and @is_stored(file)
+  claim never panics
   claim @follows(old self, file, is_gone: result)
 
   node = @node_of(file)
@@ -53,7 +55,8 @@ pub fn Trial.discard_if_rebuildable(edit self, file: FileId) -> Bool {
 
 // If the file has to stay, returns a wanted file that would be lost without it.
 pub fn Trial.discard_unless_needed(edit self, file: FileId) -> FileId? {
-  proved require @is_stored(file)
+  proved require @has(file) and @is_stored(file)
+  claim never panics
   claim @follows(old self, file, is_gone: result is none)
   claim if result is some(wanted) {
     @catalog().wanted.has(wanted) and @needs(wanted, file) and @needs(file, file)
@@ -67,7 +70,7 @@ pub fn Trial.discard_unless_needed(edit self, file: FileId) -> FileId? {
     return none
   }
 
-  wanted = try in_doubt.first_where(each => @graph.is_wanted[each] and @supply.is_lost(each))
+  wanted = try @supply.first_wanted_loss(@graph, in_doubt)
   spec without = Trial { graph: @graph, supply: @supply }
   @supply.regain(@graph, node, :stored)
   proof loses_nothing(@graph, before, @supply)
@@ -77,10 +80,34 @@ pub fn Trial.discard_unless_needed(edit self, file: FileId) -> FileId? {
 }
 
 fn Trial.node_of(self, file: FileId) -> Size {
+  proved require @has(file)
+  claim never panics
+
   @graph.files.position(file) else panic("only a selected file is tried")
 }
 
 fn Supply.is_lost(self, node: Size) -> Bool { @sources[node] is :lost }
+
+fn Supply.first_wanted_loss(self, graph: Graph, nodes: [Size]) -> Size? {
+  proved require @sources.size == graph.files.size and every node in nodes { node < @sources.size }
+  claim never panics
+
+  nodes.first_where(node => graph.is_wanted[node] and @is_lost(node))
+}
+
+fn Supply.first_ready(self, recipes: [Size]) -> Size? {
+  proved require every recipe in recipes { recipe < @lost_inputs.size }
+  claim never panics
+
+  recipes.first_where(recipe => @lost_inputs[recipe] == 0)
+}
+
+fn count_lost(nodes: [Size], sources: [Source]) -> Int {
+  proved require every node in nodes { node < sources.size }
+  claim never panics
+
+  nodes.count(node => sources[node] is :lost)
+}
 
 // Discards a stored file. Returns the nodes that relied on it, among which are all that it lost.
 fn Supply.discard(edit self, graph: Graph, node: Size) -> List<Size> {
@@ -97,6 +124,7 @@ fn Supply.discard(edit self, graph: Graph, node: Size) -> List<Size> {
   var in_doubt: List<Size> = [node], broken = Deque<Size>()
   @lose(graph, node, edit broken)
   while broken.pop_front() is some(recipe) {
+    decreases (@sources.size - @lost_count(), broken.size)
     invariant @is_tidy(graph)
     invariant every each in broken.items() { each < @lost_inputs.size }
     invariant every each in in_doubt { each < @sources.size }
@@ -127,6 +155,8 @@ fn Supply.lose_outputs(
   edit in_doubt: List<Size>,
 ) {
   proved require @is_tidy(graph) and recipe < @lost_inputs.size
+  claim @lost_count() > (old self).lost_count()
+    or (@lost_count() == (old self).lost_count() and broken.size == (old broken).size)
   claim @is_tidy(graph) and @has_broken(old self, (old broken).items(), broken.items())
   claim every node in 0..@sources.size {
     @sources[node]
@@ -139,6 +169,8 @@ fn Supply.lose_outputs(
   }
 
   for at, output in graph.outputs[recipe] {
+    invariant @lost_count() > (old self).lost_count()
+      or (@lost_count() == (old self).lost_count() and broken.size == (old broken).size)
     invariant @is_tidy(graph) and @has_broken(old self, (old broken).items(), broken.items())
     invariant every node in 0..@sources.size {
       @sources[node]
@@ -174,7 +206,7 @@ fn Supply.rebuild(edit self, graph: Graph, nodes: [Size]) {
     invariant every each in 0..@sources.size { nodes[at..].has(each) or not @is_due(graph, each) }
 
     if not @is_lost(node) { continue }
-    recipe = graph.made_by[node].first_where(each => @lost_inputs[each] == 0) else continue
+    recipe = @first_ready(graph.made_by[node]) else continue
     @regain(graph, node, :recipe(recipe))
   }
 }
@@ -194,6 +226,7 @@ fn Supply.regain(edit self, graph: Graph, node: Size, source: Source) {
   var ready = List<Size>()
   @gain(graph, node, source, edit ready)
   while ready.pop() is some(recipe) {
+    decreases (@lost_count(), ready.size)
     invariant @is_sound(graph) and @sources[node] == source
     invariant every each in 0..@sources.size {
       each == node or is_same_or_rebuilt((old @sources)[each], @sources[each])
@@ -214,12 +247,16 @@ fn Supply.regain(edit self, graph: Graph, node: Size, source: Source) {
 // Has a recipe that lacks no input make whichever of its outputs are lost.
 fn Supply.gain_outputs(edit self, graph: Graph, recipe: Size, edit ready: List<Size>) {
   proved require @is_sound(graph) and recipe < @lost_inputs.size and @lost_inputs[recipe] == 0
+  claim @lost_count() < (old self).lost_count()
+    or (@lost_count() == (old self).lost_count() and ready.size == (old ready).size)
   claim @is_sound(graph)
     and @has_only_rebuilt(old self)
     and @has_readied(old self, old ready, ready)
   claim every output in graph.outputs[recipe] { @sources[output] is not :lost }
 
   for at, output in graph.outputs[recipe] {
+    invariant @lost_count() < (old self).lost_count()
+      or (@lost_count() == (old self).lost_count() and ready.size == (old ready).size)
     invariant @is_sound(graph)
       and @has_only_rebuilt(old self)
       and @has_readied(old self, old ready, ready)
@@ -255,6 +292,8 @@ fn Supply.gain(edit self, graph: Graph, node: Size, source: Source, edit ready: 
 
 fn count_up(edit counts: List<Int>, recipes: [Size], edit broken: Deque<Size>) {
   proved require every recipe in recipes { recipe < counts.size }
+  proved require every count in counts { 0 <= count <= Size.max_items() }
+  claim never panics
   claim counts.size == (old counts).size
   claim every recipe in 0..counts.size {
     counts[recipe] == (old counts)[recipe] + recipes.count_of(recipe)
@@ -266,7 +305,11 @@ fn count_up(edit counts: List<Int>, recipes: [Size], edit broken: Deque<Size>) {
         or (recipe < counts.size and (old counts)[recipe] <= 0 < counts[recipe]))
   }
 
-  for recipe in recipes {
+  for at, recipe in recipes {
+    invariant every each in 0..counts.size {
+      counts[each] == (old counts)[each] + recipes[..at].count_of(each)
+    }
+
     counts[recipe] += 1
     if counts[recipe] == 1 { broken.push_back(recipe) }
   }
@@ -274,6 +317,8 @@ fn count_up(edit counts: List<Int>, recipes: [Size], edit broken: Deque<Size>) {
 
 fn count_down(edit counts: List<Int>, recipes: [Size], edit ready: List<Size>) {
   proved require every recipe in recipes { recipe < counts.size }
+  proved require every count in counts { 0 <= count <= Size.max_items() }
+  claim never panics
   claim counts.size == (old counts).size
   claim every recipe in 0..counts.size {
     counts[recipe] == (old counts)[recipe] - recipes.count_of(recipe)
@@ -285,7 +330,11 @@ fn count_down(edit counts: List<Int>, recipes: [Size], edit ready: List<Size>) {
         or (recipe < counts.size and counts[recipe] <= 0 < (old counts)[recipe]))
   }
 
-  for recipe in recipes {
+  for at, recipe in recipes {
+    invariant every each in 0..counts.size {
+      counts[each] == (old counts)[each] - recipes[..at].count_of(each)
+    }
+
     counts[recipe] -= 1
     if counts[recipe] == 0 { ready.push(recipe) }
   }
@@ -294,6 +343,8 @@ fn count_down(edit counts: List<Int>, recipes: [Size], edit ready: List<Size>) {
 // ## What a trial stands for
 
 pub spec fn Trial.catalog(self) -> Catalog { @graph.catalog }
+
+pub spec fn Trial.has(self, file: FileId) -> Bool { @graph.files.has(file) }
 
 pub spec fn Trial.is_stored(self, file: FileId) -> Bool {
   every node, each in @graph.files.keys() { each != file or @supply.sources[node] is :stored }

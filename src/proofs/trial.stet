@@ -9,6 +9,8 @@ spec fn lost_among(nodes: [Size], sources: [Source]) -> Int {
   nodes.count(node => sources.get(node) is some(:lost))
 }
 
+spec fn Supply.lost_count(self) -> Int { @sources.count(source => source is :lost) }
+
 // This holds even partway through a discard.
 spec fn Supply.is_tidy(self, graph: Graph) -> Bool {
   @sources.size == graph.files.size
@@ -17,7 +19,7 @@ spec fn Supply.is_tidy(self, graph: Graph) -> Bool {
     and (every recipe, inputs in graph.inputs {
       @lost_inputs[recipe] == lost_among(inputs, @sources)
     })
-    and (every count in @lost_inputs { count >= 0 })
+    and (every count in @lost_inputs { 0 <= count <= Size.max_items() })
     and (every age in @ages.of { 0 <= age < @ages.now })
     and every node, source in @sources {
       if source is :recipe(recipe) {
