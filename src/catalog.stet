@@ -146,9 +146,7 @@ proof fn recoverable_together(catalog: Catalog, files: [FileId]) {
   require every file in files { catalog.is_recoverable(file) }
   claim any steps: Steps { catalog.is_all_rebuilt_by(steps, files) }
 
-  if files.is_empty() {
-    prove catalog.is_all_rebuilt_by(Steps { runs: [] }, files)
-  } else {
+  if not files.is_empty() {
     recoverable_together(catalog, files[1..])
     prove every a: Steps, b: Steps {
       if catalog.is_rebuilt_by(a.runs, files[0]) and catalog.is_all_rebuilt_by(b, files[1..]) {
@@ -156,7 +154,6 @@ proof fn recoverable_together(catalog: Catalog, files: [FileId]) {
       }
     } by {
       steps_join(catalog, a.runs, b.runs)
-      prove catalog.is_all_rebuilt_by(Steps { runs: a.runs + b.runs }, files)
     }
   }
 }

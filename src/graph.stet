@@ -58,16 +58,7 @@ fn invert(by_recipe: [List<Size>], node_count: Size) -> List<List<Size>> {
   claim result.size == node_count and are_inverse(by_recipe, result)
 
   var by_node = List.filled(node_count, List<Size>())
-  for recipe, nodes in by_recipe {
-    invariant by_node.size == node_count
-    invariant every node in 0..node_count, other: Size {
-      by_node[node].count_of(other)
-        == if other < recipe { by_recipe[other].count_of(node) } else { 0 }
-    }
-
-    add_to_each(edit by_node, nodes, recipe)
-  }
-
+  for recipe, nodes in by_recipe { add_to_each(edit by_node, nodes, recipe) }
   by_node
 }
 

@@ -106,13 +106,7 @@ proof fn rest_comes_once(
   claim times_listed(pages, file) == if listing.is_due(catalog, after, file) { 1 } else { 0 }
 
   page = pages[0]
-  comes_at_most_once(page.plans, file)
   if page.next is not none {
     rest_comes_once(listing, catalog, page.next, pages[1..], file)
   }
-}
-
-proof fn comes_at_most_once(plans: [Plan], file: FileId) {
-  require every i in 0..plans.size, j in i + 1..plans.size { plans[i].file != plans[j].file }
-  claim plans.count(plan => plan.file == file) <= 1
 }

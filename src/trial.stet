@@ -125,16 +125,10 @@ fn Supply.discard(edit self, graph: Graph, node: Size) -> List<Size> {
   @lose(graph, node, edit broken)
   while broken.pop_front() is some(recipe) {
     decreases (@sources.size - @lost_count(), broken.size)
-    invariant @is_tidy(graph)
     invariant every each in broken.items() { each < @lost_inputs.size }
     invariant every each in in_doubt { each < @sources.size }
-    invariant every each in 0..@sources.size {
-      @sources[each] == if in_doubt.has(each) { :lost } else { (old @sources)[each] }
-    }
 
-    invariant in_doubt.has(node)
-      and every each in in_doubt { each == node or (old @sources)[each] is :recipe(_) }
-    invariant every each in 0..@lost_inputs.size { @lost_inputs[each] >= (old @lost_inputs)[each] }
+    // A node that comes from a broken recipe is only waiting for that recipe's turn.
     invariant every source in @sources {
       if source is :recipe(each) { @lost_inputs[each] == 0 or broken.items().has(each) }
     }
@@ -169,9 +163,6 @@ fn Supply.lose_outputs(
   }
 
   for at, output in graph.outputs[recipe] {
-    invariant @lost_count() > (old self).lost_count()
-      or (@lost_count() == (old self).lost_count() and broken.size == (old broken).size)
-    invariant @is_tidy(graph) and @has_broken(old self, (old broken).items(), broken.items())
     invariant every node in 0..@sources.size {
       @sources[node]
         == if (old @sources)[node] == :recipe(recipe) and graph.outputs[recipe][..at].has(node) {
@@ -254,13 +245,10 @@ fn Supply.gain_outputs(edit self, graph: Graph, recipe: Size, edit ready: List<S
     and @has_readied(old self, old ready, ready)
   claim every output in graph.outputs[recipe] { @sources[output] is not :lost }
 
-  for at, output in graph.outputs[recipe] {
-    invariant @lost_count() < (old self).lost_count()
-      or (@lost_count() == (old self).lost_count() and ready.size == (old ready).size)
+  for output in graph.outputs[recipe] {
     invariant @is_sound(graph)
       and @has_only_rebuilt(old self)
       and @has_readied(old self, old ready, ready)
-    invariant every done in graph.outputs[recipe][..at] { @sources[done] is not :lost }
 
     if @is_lost(output) { @gain(graph, output, :recipe(recipe), edit ready) }
   }
@@ -273,6 +261,8 @@ fn Supply.lose(edit self, graph: Graph, node: Size, edit broken: Deque<Size>) {
   claim @is_tidy(graph) and @has_broken(old self, (old broken).items(), broken.items())
 
   count_up(edit @lost_inputs, graph.used_by[node], edit broken)
+
+  // Each count rose by as many times as its recipe lists the node, so it's exact again.
   proof counts_follow(graph, @sources, node, :lost)
   @sources[node] = :lost
 }
@@ -284,7 +274,6 @@ fn Supply.gain(edit self, graph: Graph, node: Size, source: Source, edit ready: 
   claim @is_sound(graph) and @has_readied(old self, old ready, ready)
 
   proof counts_follow(graph, @sources, node, source)
-  proof ready_means_none_lost(graph, self)
   count_down(edit @lost_inputs, graph.used_by[node], edit ready)
   @sources[node] = source
   @ages = proof_only(Ages { of: @ages.of.with_item_at(node, @ages.now), now: @ages.now + 1 })
@@ -393,12 +382,6 @@ pub proof fn is_safe_exactly(trial: Trial, now: Catalog) {
       lost_is_unrecoverable(trial, now, file)
     } else {
       sourced_is_recoverable(trial, now, node)
-    }
-  }
-
-  prove every file: FileId { trial.graph.files.has(file) or now.is_recoverable(file) } by {
-    if not now.discarded.has(file) {
-      catalog.rebuilt_is_recoverable(now, Steps { runs: [] }, file)
     }
   }
 }

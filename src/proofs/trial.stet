@@ -157,11 +157,7 @@ proof fn none_older_is_lost(graph: Graph, before: Supply, after: Supply, age: In
     if source is not :lost and before.ages.of[node] < age { after.sources[node] is not :lost }
   }
 
-  if age > 0 {
-    none_older_is_lost(graph, before, after, age - 1)
-    ready_means_none_lost(graph, before)
-    ready_means_none_lost(graph, after)
-  }
+  if age > 0 { none_older_is_lost(graph, before, after, age - 1) }
 }
 
 proof fn sourced_is_recoverable(trial: Trial, now: Catalog, node: Int) {
@@ -173,19 +169,13 @@ proof fn sourced_is_recoverable(trial: Trial, now: Catalog, node: Int) {
 
   file = trial.graph.files.keys()[node]
   if trial.supply.sources[node] is :recipe(recipe) {
-    ready_means_none_lost(trial.graph, trial.supply)
     prove every input in now.runs[recipe].inputs { now.is_recoverable(input) } by {
       if trial.graph.files.keys().find(input) is some(other) {
-        prove trial.graph.inputs[recipe].has(other)
         sourced_is_recoverable(trial, now, other)
-      } else {
-        catalog.rebuilt_is_recoverable(now, Steps { runs: [] }, input)
       }
     }
 
     catalog.one_step_more(now, now.runs[recipe], file)
-  } else {
-    catalog.rebuilt_is_recoverable(now, Steps { runs: [] }, file)
   }
 }
 
