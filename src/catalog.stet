@@ -165,3 +165,61 @@ proof fn steps_join(catalog: Catalog, a: [Run], b: [Run]) {
     catalog.is_at_hand(a + b, file) == (catalog.is_at_hand(a, file) or catalog.is_at_hand(b, file))
   }
 }
+
+// ## Why it's enough to load part of a catalog
+
+// `loaded` has the same discarded files. It may leave out the wants and the recipes of any file
+// that is neither discarded nor `selected`.
+pub spec fn is_enough(loaded: Catalog, whole: Catalog, selected: [FileId]) -> Bool {
+  (every file: FileId {
+    loaded.discarded.has(file) == whole.discarded.has(file)
+      and if whole.discarded.has(file) or selected.has(file) {
+        loaded.wanted.has(file) == whole.wanted.has(file)
+      }
+  })
+    and (every run in loaded.runs { whole.runs.has(run) })
+    and every run in whole.runs, output in run.outputs {
+      if whole.discarded.has(output) or selected.has(output) { loaded.runs.has(run) }
+    }
+}
+
+// The part and the whole then agree on what's recoverable and on whether that's safe. If they
+// both lose some of the selected files, the part is still enough, so they agree afterward too.
+pub proof fn loaded_agrees_with_whole(loaded: Catalog, whole: Catalog, selected: [FileId]) {
+  require is_enough(loaded, whole, selected)
+  claim every file: FileId { loaded.is_recoverable(file) == whole.is_recoverable(file) }
+  claim loaded.is_safe() == whole.is_safe()
+
+  prove every file: FileId { loaded.is_recoverable(file) == whole.is_recoverable(file) } by {
+    recovers_as_much(loaded, whole, file)
+    recovers_as_much(whole, loaded, file)
+  }
+
+  prove every file: FileId { whole.discarded.has(file) or whole.is_recoverable(file) } by {
+    if not whole.discarded.has(file) { rebuilt_is_recoverable(whole, Steps { runs: [] }, file) }
+  }
+}
+
+// Only the runs that make a discarded file matter.
+proof fn recovers_as_much(a: Catalog, b: Catalog, file: FileId) {
+  require every each: FileId { a.discarded.has(each) == b.discarded.has(each) }
+  require every run in b.runs, output in run.outputs {
+    if b.discarded.has(output) { a.runs.has(run) }
+  }
+
+  claim if b.is_recoverable(file) { a.is_recoverable(file) }
+
+  prove every each: FileId { a.discarded.has(each) or a.is_recoverable(each) } by {
+    if not a.discarded.has(each) { rebuilt_is_recoverable(a, Steps { runs: [] }, each) }
+  }
+
+  prove every run in b.runs, output in run.outputs {
+    if run.has_tool and not a.is_recoverable(output) {
+      any input in run.inputs { not a.is_recoverable(input) }
+    }
+  } by {
+    if every input in run.inputs { a.is_recoverable(input) } { one_step_more(a, run, output) }
+  }
+
+  if not a.is_recoverable(file) { no_way_in(b, each => not a.is_recoverable(each), file) }
+}

@@ -1,8 +1,11 @@
 // Puts the server and a plain model of the lab through one random history, and compares them.
 import random
+import server/db
 import server/scenarios { Reply, TestClient }
+import server/test_db
 import ./catalog { Catalog, FileId, Run }
 import ./lab { admin, column, is_refusal }
+import ./ledger
 import ./model
 
 // What a history may come across. The test expects each, so that it can't quietly stop trying one.
@@ -215,7 +218,7 @@ fn Lab.add_run(edit self) {
   (inputs, outputs) = (files[..1 + @rng.below(2)], files[5 - @rng.below(2)..])
   tool = 1 + @rng.below(3)
   id = lab.add_run(@client(in_charge_of(outputs)), tool, inputs, outputs)
-  @records.recipes.push(Recipe { id, tool, inputs, outputs })
+  @records.recipes.push(Recipe { id, tool, inputs: inputs.sorted(), outputs: outputs.sorted() })
 }
 
 fn Lab.retract_run(edit self) {
@@ -295,10 +298,23 @@ fn Lab.act(edit self) {
   }
 }
 
+// The proofs start from what `load` returns, so that has to be enough in the sense of
+// `catalog.is_enough`.
+fn Records.check_load(self, selected: [FileId]) {
+  at_risk = @discarded.keys() + selected
+  with db.Pool = db.new_pool(), db.Db = test_db.of_scene() {
+    loaded = db.snapshot(tx => ledger.load(edit tx, selected))
+    expect loaded.discarded == @discarded
+    expect loaded.wanted == Set.of(at_risk.filter(file => @is_wanted(file)))
+    expect loaded.runs == @runs().filter(run => run.outputs.any(file => at_risk.has(file)))
+  }
+}
+
 fn Lab.compare(edit self) {
   expect @records.stranded().is_empty()
   gone = @records.discarded.keys().sorted()
   expect lab.discarded_ids() == spaced(gone)
+  @records.check_load(@some_files(3)[1..])
 
   proposal = @proposals[@recent_proposal()]
   @records.check_report(admin().get("/cleanups/{proposal.id}"), proposal)

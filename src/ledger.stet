@@ -63,7 +63,8 @@ fn write(edit tx: Tx, change: Change) {
 data RunRow is Row { id: Int, has_tool: Bool, inputs: List<FileId>, outputs: List<FileId> }
 
 // Loads as much of the catalog as bears on the files that are discarded or `selected`. The other
-// files are stored and will stay so, so it doesn't matter who wants them or what makes them.
+// files are stored and will stay so, so it doesn't matter who wants them or what makes them
+// (catalog.loaded_agrees_with_whole).
 pub fn load(edit tx: Tx, selected: [FileId] = []) -> Catalog {
   discarded = tx.all<FileId>("select id from {access.files()} where not is_stored order by id")
   at_risk = discarded + selected
