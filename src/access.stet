@@ -128,8 +128,13 @@ pub type RunOutputs {}
 RunOutputs is tables.Shared { name = "run_output" }
 
 pub fn runs() -> sql.Writable<Runs, sql.Everyone> { Runs.rows() }
-pub fn run_inputs() -> sql.Writable<RunInputs, sql.Everyone> { RunInputs.rows() }
-pub fn run_outputs() -> sql.Writable<RunOutputs, sql.Everyone> { RunOutputs.rows() }
+pub fn run_inputs() -> sql.Rows<RunInputs> { RunInputs.rows().read_only() }
+pub fn run_outputs() -> sql.Rows<RunOutputs> { RunOutputs.rows().read_only() }
+
+// The database can't tell a new run's files from ones that are added to an old recipe. So main.stet
+// lets only the route that records a run call these.
+pub fn new_run_inputs() -> sql.Writable<RunInputs, sql.Everyone> { RunInputs.rows() }
+pub fn new_run_outputs() -> sql.Writable<RunOutputs, sql.Everyone> { RunOutputs.rows() }
 
 // ## Projects
 

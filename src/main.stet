@@ -28,6 +28,10 @@ claim before ledger.make(_, change) inside db.change {
   }
 }
 
+// A recipe gets its files when it's recorded, and no other route can add to them.
+claim never uses access.new_run_inputs except [runs.add_run]
+claim never uses access.new_run_outputs except [runs.add_run]
+
 fn add_routes(edit router: http.Router<Text>) {
   accounts.add_routes(edit router)
   files.add_routes(edit router)

@@ -484,10 +484,10 @@ test "the database keeps recipes and applied cleanups as they are" {
     ann = set_up_pipeline()
     expect apply(ann, propose(ann, [3])).status() == 200
     expect is_refused("update {access.runs()} set command = 'another'")
-    expect is_refused("update {access.run_inputs()} set file_id = 4")
-    expect is_refused("update {access.run_outputs()} set file_id = 4")
-    expect is_refused("delete from {access.run_inputs()}")
-    expect is_refused("delete from {access.run_outputs()} where run_id = 2")
+    expect is_refused("update {access.new_run_inputs()} set file_id = 4")
+    expect is_refused("update {access.new_run_outputs()} set file_id = 4")
+    expect is_refused("delete from {access.new_run_inputs()}")
+    expect is_refused("delete from {access.new_run_outputs()} where run_id = 2")
     expect is_refused("update {access.cleanups()} set applied_by = null, applied_at = null")
     expect not is_refused("delete from {access.runs()} where id = 1")
   })

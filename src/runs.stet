@@ -63,11 +63,11 @@ fn add_run(user: MaybeStaff<Text>, edit tx: Tx, new: NewRun) -> Created<Recipe> 
     returning id
     """))
   _ = tx.insert_all(
-    access.run_inputs(),
+    access.new_run_inputs(),
     read_files.map(file => Link { run_id, file_id: file.id.value }),
   )
   _ = tx.insert_all(
-    access.run_outputs(),
+    access.new_run_outputs(),
     made_files.map(file => Link { run_id, file_id: file.id.value }),
   )
   Created(row.required(tx.find<Recipe>(recipes(), run_id)))
