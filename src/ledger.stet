@@ -32,12 +32,12 @@ pub fn make(edit tx: Tx, change: Change) {
 // The verdict and the survey both rest on `load`, so the database has the last word.
 fn confirm(edit tx: Tx, change: Change, survey: Survey) {
   // A want takes nothing away, so it only has to be confirmed for its own files.
-  (files, wants) = match change {
-    :want(_, added) => (copy added, access.wants().where("file_id = any({added})"))
-    :discard(_) | :retire_tool(_) => (survey.catalog.wanted.keys(), access.wants())
+  (files, goals) = match change {
+    :want(_, added) => (copy added, audit.just(added))
+    :discard(_) | :retire_tool(_) => (survey.catalog.wanted.keys(), audit.every_want())
   }
 
-  if audit.find_missing(edit tx, survey.step_ids_for(files), wants) is some(file) {
+  if audit.find_missing(edit tx, survey.step_ids_for(files), goals) is some(file) {
     panic("the catalog was misread, since its steps don't rebuild file {file}")
   }
 }

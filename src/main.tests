@@ -563,9 +563,11 @@ test "a want can't be added behind the ledger's back" {
 
 // ## If the catalog were misread
 
-fn missing_after(steps: [Int]) -> Int? {
+// With no `files`, the goals are all that the projects want.
+fn missing_after(steps: [Int], files: [Int] = []) -> Int? {
+  goals = if files.is_empty() { audit.every_want() } else { audit.just(files) }
   with db.Pool = db.new_pool(), db.Db = test_db.of_scene() {
-    db.snapshot(tx => audit.find_missing(edit tx, steps, access.wants()))
+    db.snapshot(tx => audit.find_missing(edit tx, steps, goals))
   }
 }
 
@@ -573,7 +575,8 @@ test "the audit only accepts steps that the tables bear out" {
   with_discarded_files(() => {
     expect missing_after([]) is none
     _ = want(admin(), add_project(admin()), [1, 3])
-    expect missing_after([1, 2]) is none
+    expect missing_after([1, 2]) is none and missing_after([1], files: [1, 2]) is none
+    expect missing_after([1, 2], files: [3, 4]) == 4
 
     expect missing_after([]) == 3   // as if the want had been missed
     expect missing_after([2]) == 2  // as if an input had been missed, or taken to be stored

@@ -85,6 +85,19 @@ def pipeline():
     assert len(call("GET", f"/files/{vcfs[-1]}/rebuild")["steps"]) == 2
 
 
+def first_cleanup():
+    """The planner's statistics say that nothing is discarded, which once made a query quadratic."""
+    sql("update file set is_stored = true where not is_stored")
+    reads, bams, vcfs = (add_files(f"first-{name}", MOST_FILES, 1) for name in ["reads", "bam", "vcf"])
+    add_runs("align", reads, bams)
+    add_runs("call", bams, vcfs)
+    sql("analyze file, run, run_input, run_output")
+    want(vcfs)
+    for files in [bams, vcfs]:
+        assert clean_up(files)["freed_bytes"] == MOST_FILES
+    want(bams)
+
+
 def widest_run():
     inputs, outputs = add_files("joint-in", MOST_FILES, 1), add_files("joint-out", MOST_FILES, 1)
     add_run(inputs, outputs)
@@ -146,7 +159,7 @@ try:
     wait_until_up()
     call("POST", "/tools", {"name": "pipeline"}, 201)
     call("POST", "/projects", {"name": "cohort"}, 201)
-    for scene in [racing_twins, busy_lab, widest_run, longest_chain, pipeline]:
+    for scene in [racing_twins, busy_lab, widest_run, longest_chain, pipeline, first_cleanup]:
         print(scene.__name__, flush=True)
         scene()
 except AssertionError:
