@@ -53,26 +53,39 @@ A cleanup's report has its `state` (`proposed`, `stale` or `applied`), its `free
 |-|-|
 | `rebuildable` | Discarded, and can be rebuilt from what remains |
 | `gone_for_good` | Discarded, and can't be rebuilt. No project wants it |
-| `rescued` | Kept, since the wanted file in `needed_for` would be lost without it |
+| `rescued` | Kept, since the wanted file in `needed_for` would be lost without it. A stale or an applied report leaves that out if nobody wants the file any more |
 | `already_discarded` | Gone before this cleanup, so it frees nothing |
 
 ## What's proved
 
-These hold for any catalog, once it has been read from the database.
+The proofs can't see what a SQL statement reads or writes. So these hold for any catalog and any saved report, once they have been read from the database.
 
+**Rebuilds**
 - A file is called recoverable exactly when it's stored, or some sequence of recorded runs with available tools makes it from stored files. Two discarded files that are only made from each other never are.
 - The steps worked out for a file can be run in their order, and make that file.
+- While the catalog stays the same, the pages of a list of rebuilds have each of its wanted files that isn't stored just once, and no other file. Each page has those files' steps, in their order. Fetching the list of wanted files, and the steps' commands, is only tested.
+- Reading just the wants and the recipes of the discarded and the selected files gives the same answers about what's recoverable as reading the whole catalog would.
+
+**Verdicts**
+- If no wanted file is lost before a cleanup, none is lost by its verdict, and twins that are each other's only backup never go together if either is wanted. Choosing the rescues always ends, and never panics.
 - A verdict rules once on each selected file, and discards no other. What it calls rebuildable is, and what it calls gone for good is neither rebuildable nor wanted.
+- A file that it rescues couldn't be rebuilt from what remains, and its `needed_for` is a wanted file that would be lost without it.
 - Its freed bytes are the sizes of the files that were stored and that it discards, each counted once.
+
+**Applying**
+- An apply asks to discard exactly the files that its report calls rebuildable or gone for good. It does so only if the cleanup hasn't been applied, a fresh verdict gives every file the same outcome, and the caller is staff or owns all that goes. That a valid apply is accepted, and that sign-in finds the right caller, are only tested.
+- No route asks for a discard without such a report and a fresh verdict.
 
 ## What's checked on every call
 
-- Every wanted file stays stored or rebuildable, so twins never go together on each other's account. The choice of what to rescue isn't proved, but each verdict is put to the proved check above. Each discard, want and tool retirement is checked again after it's written, and rolled back if it fails. One function makes all three, and it's proved not to succeed unless the catalog that it reads back is safe.
-- The database refuses to change a recipe, to remove a discarded file's recipe, or to apply a cleanup twice.
+- Each discard, want and tool retirement is checked twice after it's written, and rolled back if a wanted file would be lost. First the catalog is read back and searched. Then a query that shares no SQL with that reading tries the search's steps against the tables, so a want, an input or a discarded file that was missed is caught. For a want, that query covers just the files that it adds. One function makes all three changes, and it's proved not to succeed unless both checks pass.
+- A discard changes the rows of just the files that it was asked to.
+- The database refuses to save or apply a cleanup whose freed bytes aren't the sizes of the files that it discards. It refuses to call one applied unless those are discarded and its rescued files are stored, or to apply one twice.
+- The database refuses to edit a recipe, to take an input from one, or to remove a discarded file's recipe. The compiler lets only `POST /runs` add a recipe's files.
 
 ## What's only tested
 
-- That a file is rescued only if it's irreplaceable and needed, against a slow model.
-- The SQL, the replies and their pages, who may do what, and that an apply discards just what was proposed. The whole server is compared with the model.
+- Which files are rescued, where there's a choice, against a slow model.
+- The SQL, including what's read for the proofs above and the second check's query, the replies, and who may do what on the other routes. The whole server is compared with the model through random histories. Those have two owners and two projects that share files, runs that are added and retracted, and proposals that are applied late, twice or by the wrong person.
 - Requests that race, crashes and retries.
-- Size. With 300,000 discarded files in the catalog, a selection of 10,000 took about 3 s to propose and 4 s to apply, in 210 MB. Every want and cleanup reads all of the discarded files' recipes, so those slow down as more are discarded.
+- Size. With 300,000 discarded files in the catalog, a selection of 10,000 took about 3 s to propose and 5 s to apply, in 220 MB. Every want and cleanup reads all of the discarded files' recipes, so those slow down as more are discarded.
