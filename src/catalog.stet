@@ -192,11 +192,9 @@ pub proof fn loaded_agrees_with_whole(loaded: Catalog, whole: Catalog, selected:
 
   prove every file: FileId { loaded.is_recoverable(file) == whole.is_recoverable(file) } by {
     recovers_as_much(loaded, whole, file)
-    recovers_as_much(whole, loaded, file)
-  }
 
-  prove every file: FileId { whole.discarded.has(file) or whole.is_recoverable(file) } by {
-    if not whole.discarded.has(file) { rebuilt_is_recoverable(whole, Steps { runs: [] }, file) }
+    // The same argument works in the other direction.
+    recovers_as_much(whole, loaded, file)
   }
 }
 
@@ -208,10 +206,6 @@ proof fn recovers_as_much(a: Catalog, b: Catalog, file: FileId) {
   }
 
   claim if b.is_recoverable(file) { a.is_recoverable(file) }
-
-  prove every each: FileId { a.discarded.has(each) or a.is_recoverable(each) } by {
-    if not a.discarded.has(each) { rebuilt_is_recoverable(a, Steps { runs: [] }, each) }
-  }
 
   prove every run in b.runs, output in run.outputs {
     if run.has_tool and not a.is_recoverable(output) {

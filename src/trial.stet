@@ -246,10 +246,6 @@ fn Supply.gain_outputs(edit self, graph: Graph, recipe: Size, edit ready: List<S
   claim every output in graph.outputs[recipe] { @sources[output] is not :lost }
 
   for output in graph.outputs[recipe] {
-    invariant @is_sound(graph)
-      and @has_only_rebuilt(old self)
-      and @has_readied(old self, old ready, ready)
-
     if @is_lost(output) { @gain(graph, output, :recipe(recipe), edit ready) }
   }
 }
