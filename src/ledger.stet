@@ -21,25 +21,27 @@ pub fn make(edit tx: Tx, change: Change) {
   claim before write(_, _) { load never called and audit.find_missing never called }
   claim if succeeds { last load returned saved and saved.is_safe() }
   claim if succeeds { write returned _ and last audit.find_missing returned none }
+  claim before find_unconfirmed(_, checked, _) { checked == change }
 
   write(edit tx, change)
   survey = Survey.of(load(edit tx))
   stranded = survey.stranded()
   if not stranded.is_empty() { fail refusal(stranded) }
-  confirm(edit tx, change, survey)
+  if find_unconfirmed(edit tx, change, survey) is some(file) {
+    panic("the catalog was misread, since its steps don't rebuild file {file}")
+  }
 }
 
-// The verdict and the survey both rest on `load`, so the database has the last word.
-fn confirm(edit tx: Tx, change: Change, survey: Survey) {
+// The verdict and the survey both rest on `load`, so the database has the last word. Returns a
+// file that it says is missing.
+pub fn find_unconfirmed(edit tx: Tx, change: Change, survey: Survey) -> FileId? {
   // A want takes nothing away, so it only has to be confirmed for its own files.
   (files, goals) = match change {
     :want(_, added) => (copy added, audit.just(added))
     :discard(_) | :retire_tool(_) => (survey.catalog.wanted.keys(), audit.every_want())
   }
 
-  if audit.find_missing(edit tx, survey.step_ids_for(files), goals) is some(file) {
-    panic("the catalog was misread, since its steps don't rebuild file {file}")
-  }
+  audit.find_missing(edit tx, survey.step_ids_for(files), goals)
 }
 
 fn write(edit tx: Tx, change: Change) {

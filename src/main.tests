@@ -7,6 +7,7 @@ import server/db { Schema }
 import server/row
 import server/scenarios { Reply, TestClient, anonymous }
 import server/test_db
+import ./catalog { Catalog }
 import ./history { Situation }
 import ./lab {
   add_file, add_member, add_tool, admin, admin_token, column, is_refusal, post_file, add_run,
@@ -14,6 +15,8 @@ import ./lab {
   add_project, want,
 }
 import ./audit
+import ./model { catalog_of }
+import ./survey { Survey }
 
 with scenarios
 
@@ -584,6 +587,32 @@ test "the audit only accepts steps that the tables bear out" {
 
     expect not is_refused("update {access.tools_for_ledger()} set is_available = (id = 2)")
     expect missing_after([1, 2]) == 2
+  })
+}
+
+fn unconfirmed(change: ledger.Change, as_read: Catalog) -> Int? {
+  with db.Pool = db.new_pool(), db.Db = test_db.of_scene() {
+    db.snapshot(tx => ledger.find_unconfirmed(edit tx, change, Survey.of(as_read)))
+  }
+}
+
+test "no change is confirmed on a reading that missed an input, a discarded file or a want" {
+  with_discarded_files(() => {
+    _ = want(admin(), add_project(admin()), [3])
+    (align, call) = (model.run(1, [1], [2]), model.run(2, [2], [3]))
+    changes: List<ledger.Change> = [:discard([4]), :retire_tool(9), :want(1, [3])]
+    for change in changes {
+      expect unconfirmed(change, catalog_of([align, call], [3], [2, 3, 4])) is none
+      expect unconfirmed(change, catalog_of([align, model.run(2, [], [3])], [3], [2, 3, 4])) == 2
+      expect unconfirmed(change, catalog_of([call], [3], [3, 4])) == 2
+      expect unconfirmed(change, catalog_of([align], [], [2, 4])) == 3
+    }
+
+    for change in changes[..2] {
+      expect unconfirmed(change, catalog_of([align, call], [], [2, 3, 4])) == 3
+    }
+
+    expect unconfirmed(:want(1, [4]), catalog_of([align, call], [3], [2, 3, 4])) == 4
   })
 }
 
