@@ -39,6 +39,13 @@ test "only staff hand out tokens, and a new token ends the last one" {
   })
 }
 
+test "the admin isn't told that its token was replaced, since that's a setting" {
+  with_server(() => {
+    expect is_refusal(admin().post("/accounts/1/token", ""), 409, "token_is_a_setting")
+    expect admin().get("/tools").status() == 200
+  })
+}
+
 test "a file is entered once, under one spelling and with a real size" {
   with_server(() => {
     ann = add_member("ann")
