@@ -12,7 +12,7 @@ import ./history { Situation }
 import ./lab {
   add_file, add_member, add_tool, admin, admin_token, column, is_refusal, post_file, add_run,
   post_run, apply, discarded_ids, set_up_twins, propose, outcomes, set_up_pipeline, mark_tool,
-  add_project, want,
+  add_project, want, with_token,
 }
 import ./audit
 import ./model { catalog_of }
@@ -43,6 +43,30 @@ test "the admin isn't told that its token was replaced, since that's a setting" 
   with_server(() => {
     expect is_refusal(admin().post("/accounts/1/token", ""), 409, "token_is_a_setting")
     expect admin().get("/tools").status() == 200
+  })
+}
+
+test "any account has just one token that works, whoever asks for another" {
+  with_server(() => {
+    _ = admin().post("/accounts", `{"name":"ann","role":"member"}`)
+    _ = admin().post("/accounts", `{"name":"bo","role":"staff"}`)
+    bo_token = admin().post("/accounts/3/token", "").text_at("token")
+    asker = with_token("asker", each(copy admin_token, bo_token))
+    account = each(1, 2, 3)
+
+    // Each token that the account has had, oldest first.
+    var tokens: List<Text> = match account {
+      1 => [admin_token]
+      3 => [bo_token]
+      else => []
+    }
+
+    for _ in 0..2 {
+      reply = asker.post("/accounts/{account}/token", "")
+      if reply.status() == 201 { tokens.push(reply.text_at("token")) }
+      working = tokens.filter(token => with_token("holder", token).get("/tools").status() == 200)
+      expect working == tokens.last_items(1)
+    }
   })
 }
 
