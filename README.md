@@ -30,7 +30,7 @@ Each needs a bearer token, apart from `GET /healthz`. Everyone in the lab may re
 | Route | What it does | Who |
 |-|-|-|
 | `POST /accounts` `{name, role}` | Adds a `member`, or `staff` | staff |
-| `POST /accounts/:id/token` | Gives a new token, and ends the last | staff |
+| `POST /accounts/:id/token` | Gives a new token, and ends the last. Account 1 gets 409, since its token is `ADMIN_TOKEN` | staff |
 | `POST /tools` `{name}` | Adds a tool | staff |
 | `PATCH /tools/:id` `{is_available}` | Marks it available or not | staff |
 | `POST /files` `{path, bytes, owner_id?}` | Enters a stored file | its owner |

@@ -144,5 +144,12 @@ pub Migrations is db.Schema {
         """,
     ),
     db_rules.on_delete("ruling_is_kept", "ruling", "false"),
+    db.step(
+      "admin_has_no_stored_token",
+      """
+        update account set token_hash = null where id = 1;
+        alter table account add check (id <> 1 or token_hash is null)
+        """,
+    ),
   ]
 }

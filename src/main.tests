@@ -70,6 +70,17 @@ test "any account has just one token that works, whoever asks for another" {
   })
 }
 
+test "an upgrade ends a token that the admin's account was given, and no other" {
+  before_upgrade = database.Migrations.steps[..18]
+  tokens: List<sql.Sql> = [
+    "update account set token_hash = 'a'",
+    "insert into account (name, role, token_hash) values ('bo', 'staff', 'b')",
+  ]
+  test_db.run(main, before_upgrade, inserts: tokens, () => {
+    expect test_db.rows("select name from account where token_hash is not null") == [[some("bo")]]
+  })
+}
+
 test "a file is entered once, under one spelling and with a real size" {
   with_server(() => {
     ann = add_member("ann")
