@@ -54,3 +54,10 @@ test "a long chain that was recorded backward is rebuilt" {
   runs = List.filled_by(20_000, at => run(at, [at + 1], [at]))
   expect step_ids(runs, List.filled_by(20_000, at => at), 0)?.size == 20_000
 }
+
+test "runs that read all of such a chain don't start over at each link" {
+  links = List.filled_by(10_000, at => at)
+  chain = List.filled_by(9999, at => run(at, [9998 - at], [9999 - at]))
+  gathers = List.filled_by(70, at => run(10_000 + at, links, [10_000]))
+  expect step_ids(chain + gathers, links[1..] + [10_000], 10_000)?.size == 10_000
+}
