@@ -1,3 +1,4 @@
+import random
 import ./model { SmallCatalog, catalog_of, run }
 
 fn step_ids(runs: [Run], discarded: [FileId], file: FileId) -> List<Int>? {
@@ -60,4 +61,25 @@ test "runs that read all of such a chain don't start over at each link" {
   chain = List.filled_by(9999, at => run(at, [9998 - at], [9999 - at]))
   gathers = List.filled_by(70, at => run(10_000 + at, links, [10_000]))
   expect step_ids(chain + gathers, links[1..] + [10_000], 10_000)?.size == 10_000
+}
+
+// Each catalog has under a million links, but work that's quadratic in them runs out of steps.
+test "a survey is quick for long, wide and many runs together, in any order" {
+  last = 60_000
+  var rng = random.new(1), files = List.filled_by(last + 1, at => at)
+  if each(false, true) { files.reverse() }
+
+  // A chain, a run that makes it again from its end, runs that read all of it, and many runs that
+  // read their result.
+  var runs = List.filled_by(last, at => run(at, [files[at]], [files[at + 1]]))
+  runs.push(run(runs.size, [files[last]], files[1..last]))
+  for _ in 0..8 { runs.push(run(runs.size, files.sorted(), [-1])) }
+  for file in files { runs.push(run(runs.size, [file, -1], [-2])) }
+  match each("forward", "backward", "shuffled") {
+    "backward" => runs.reverse()
+    "shuffled" => rng.shuffle(edit runs)
+    else => {}
+  }
+
+  expect step_ids(runs, files[1..] + [-1, -2], -2)?.size == last + 2
 }
