@@ -22,6 +22,9 @@ pub fn Survey.of(take catalog: Catalog) -> Survey {
 
   var found = Found {}
   var agenda = Agenda { due: Deque.of(List.filled_by(catalog.runs.size, index => Size(index))) }
+
+  // How many of each run's first inputs have been reached, so that a wide run needn't start over.
+  var checked = List.filled(catalog.runs.size, Size(0))
   while agenda.due.pop_front() is some(index) {
     invariant found.is_sound(catalog)
     invariant agenda.is_within(catalog.runs.size)
@@ -29,11 +32,16 @@ pub fn Survey.of(take catalog: Catalog) -> Survey {
       is_accounted_for(catalog, found, agenda, other)
     }
 
+    invariant checked.size == catalog.runs.size
+    invariant every other, count in checked { found.reaches_first(catalog, other, count) }
+
     run = catalog.runs[index]
     if not run.has_tool { continue }
 
-    if run.inputs.first_where(input => not found.reaches(catalog, input)) is some(missing) {
-      agenda.wait(index, missing)
+    unchecked = run.inputs[checked[index]..]
+    if unchecked.find_where(input => not found.reaches(catalog, input)) is some(at) {
+      checked[index] += at
+      agenda.wait(index, unchecked[at])
     } else {
       found.take_run(catalog, index)
       agenda.wake(run.outputs)

@@ -19,6 +19,11 @@ spec fn Found.can_take(self, catalog: Catalog, run: Run, position: Int) -> Bool 
   }
 }
 
+spec fn Found.reaches_first(self, catalog: Catalog, index: Int, count: Int) -> Bool {
+  run = catalog.runs.get(index) else return true
+  count <= run.inputs.size and every at in 0..count { @reaches(catalog, run.inputs[at]) }
+}
+
 // Taking this run now would add nothing, or isn't possible.
 spec fn Found.is_done_with(self, catalog: Catalog, index: Int) -> Bool {
   run = catalog.runs.get(index) else return true
