@@ -74,3 +74,16 @@ test "the same holds in larger, tangled catalogs" {
     check_choice(facts, some_files(edit rng, 40))
   }
 }
+
+test "a cohort's reads are judged in time, though many discarded results rest on them" {
+  (samples, results) = (10_000, 100_000)
+  reads = List.filled_by(samples, at => at)
+  calls = reads.map(file => samples + file)
+  joint = 2 * samples
+  made = List.filled_by(results, at => joint + 1 + at)
+  runs = reads.map(file => run(file, [file], [calls[file]]))
+    + [run(joint, calls, [joint])]
+    + made.map(file => run(file, [joint], [file]))
+  facts = catalog_of(runs, wanted: made, discarded: calls + [joint] + made)
+  expect choose(facts, Map.of(reads, file => (file, 9))).size == samples
+}
