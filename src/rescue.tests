@@ -87,3 +87,46 @@ test "a cohort's reads are judged in time, though many discarded results rest on
   facts = catalog_of(runs, wanted: made, discarded: calls + [joint] + made)
   expect choose(facts, Map.of(reads, file => (file, 9))).size == samples
 }
+
+// A sample has files 0 to 2, and its file 0 goes on to the joint run.
+fn sample_of(kind: Str) -> Catalog {
+  pipeline = [run(0, [2], [1]), run(1, [1], [0])]
+  match kind {
+    "all stored" => catalog_of(pipeline)
+    "only reads" => catalog_of(pipeline, discarded: [0, 1])
+    else => catalog_of([run(0, [1], [0]), run(1, [0], [1])])
+  }
+}
+
+// Visiting the results for each selected file would run out of steps.
+test "many samples that share many results are judged in time, and each as it would be alone" {
+  (samples, results) = (4000, 100_000)
+  var sample = sample_of(each("all stored", "only reads", "twins"))
+  (is_chain, is_wanted) = each((true, true), (false, true), (true, false))
+
+  var facts = catalog_of([]), sizes = Map<FileId, Int>()
+  selected = [0, 1, 2].filter(file => not sample.discarded.has(file))
+  for first in 0..3 * samples by 3 {
+    facts.discarded.extend(sample.discarded.map(file => first + file))
+    for file in selected { sizes[first + file] = 9 - file }
+    for step in sample.runs {
+      facts.runs.push(run(facts.runs.size, [first + step.inputs[0]], [first + step.outputs[0]]))
+    }
+  }
+
+  joint = 3 * samples
+  facts.runs.push(run(facts.runs.size, List.filled_by(samples, at => 3 * at), [joint]))
+  facts.discarded.add(joint)
+  for file in joint + 1..=joint + results {
+    facts.runs.push(run(facts.runs.size, [if is_chain { file - 1 } else { joint }], [file]))
+    facts.discarded.add(file)
+  }
+
+  if is_wanted {
+    facts.wanted.add(joint + results)
+    sample.wanted.add(0)
+  }
+
+  kept = model.rescued_files(sample, selected)
+  expect choose(facts, sizes).keys().sorted() == sizes.keys().filter(file => kept.has(file % 3))
+}
