@@ -89,3 +89,4 @@ The proofs can't see what a SQL statement reads or writes. So these hold for any
 - The SQL, including what's read for the proofs above and the second check's query, the replies, and who may do what on the other routes. The whole server is compared with the model through random histories. Those have two owners and two projects that share files, runs that are added and retracted, and proposals that are applied late, twice or by the wrong person.
 - Requests that race, crashes and retries.
 - Size. With 300,000 discarded files in the catalog, a selection of 10,000 took about 3 s to propose and 5 s to apply, in 220 MB. Every want and cleanup reads all of the discarded files' recipes, so those slow down as more are discarded.
+- Shared results. 10,000 samples with 60,000 discarded results of their joint run took 1 s to judge. But each selected file still costs a visit to those of its discarded results that have several recipes and are needed, or that lead to such a file or to another selected one. With 100,000 of those, 1,000 files took 7 s, and 10,000 got 500 at the limit of 10 s of CPU time. Then select fewer at once.

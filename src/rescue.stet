@@ -2,6 +2,7 @@
 //
 // Freeing the most bytes is a set cover problem, so this tries one file at a time, largest first.
 import ./catalog { Catalog, FileId }
+import ./focus as focuses { Focus }
 import ./trial as trials { Trial }
 
 // Takes stored files and their sizes. Returns those to keep, each with a wanted file that would be
@@ -12,10 +13,44 @@ pub fn choose(catalog: Catalog, sizes: Map<FileId, Int>) -> Map<FileId, FileId> 
   claim terminates
   claim every file, _ in result { sizes.has(file) }
   claim every after: Catalog {
-    if is_what_remains(after, catalog, sizes, result) {
-      (if catalog.is_safe() { after.is_safe() })
-        and every file, needed_for in result { after.must_keep(file, needed_for) }
+    if is_what_remains(after, catalog, sizes, result) { is_just_enough(after, catalog, result) }
+  }
+
+  selected = Set.of(sizes.keys())
+  focus = Focus.of(catalog, selected)
+  stand_ins = try_each(focus.catalog, sizes)
+  rescued = Map.of(stand_ins.keys(), file => (file, focus.needed_for[stand_ins[file]]))
+  prove every file: FileId {
+    rescued.get(file) == stand_ins.get(file).map(stand_in => focus.needed_for[stand_in])
+  }
+
+  prove every after: Catalog {
+    if is_what_remains(after, catalog, sizes, rescued) { is_just_enough(after, catalog, rescued) }
+  } by {
+    prove focuses.is_cleanup_of(after, catalog, selected)
+    prove is_what_remains(focus.as_of(after), focus.catalog, sizes, stand_ins)
+    if catalog.is_safe() {
+      focuses.starts_safe(focus, catalog, selected)
+      prove focus.as_of(after).is_safe()
+      focuses.ends_safe(focus, catalog, selected, after)
     }
+
+    prove every file, needed_for in rescued { after.must_keep(file, needed_for) } by {
+      focuses.rescue_is_needed(focus, catalog, selected, after, file, stand_ins[file])
+    }
+  }
+
+  rescued
+}
+
+// Chooses in the same way, at the cost of visiting all that's made from each file.
+fn try_each(catalog: Catalog, sizes: Map<FileId, Int>) -> Map<FileId, FileId> {
+  proved require every file, _ in sizes { not catalog.discarded.has(file) }
+  claim never panics
+  claim terminates
+  claim every file, needed_for in result { sizes.has(file) and catalog.wanted.has(needed_for) }
+  claim every after: Catalog {
+    if is_what_remains(after, catalog, sizes, result) { is_just_enough(after, catalog, result) }
   }
 
   // Of two files of one size, the older is likelier to be the original, so it's tried last.
@@ -69,6 +104,12 @@ pub fn choose(catalog: Catalog, sizes: Map<FileId, Int>) -> Map<FileId, FileId> 
   }
 
   rescued
+}
+
+// No wanted file is lost, and each rescue is needed.
+pub spec fn is_just_enough(after: Catalog, before: Catalog, rescued: Map<FileId, FileId>) -> Bool {
+  (if before.is_safe() { after.is_safe() })
+    and every file, needed_for in rescued { after.must_keep(file, needed_for) }
 }
 
 // `after` is the catalog without the selected files, apart from the rescued ones.
