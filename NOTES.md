@@ -5,6 +5,10 @@
 - **May an irreplaceable file that nobody wants be discarded?** Yes, if no wanted file needs it, since SPEC.md permits a deletion when the result is unwanted. The report calls it `gone_for_good`. To protect raw data, have a project want it.
 - **Who deletes the bytes?** The service is a catalog and touches no disk. Applying a cleanup is the permission to delete the files that it lists as discarded.
 - **Who may discard a file?** SPEC.md names owners but no rights. Anyone in the lab may propose a cleanup, and only the owner of all that it discards, or staff, may apply it.
+- **How large will the catalog get, and how many will work on it at once?** SPEC.md doesn't say. Each want and cleanup checks the whole lab's discarded files, so past about 2 million of those no cleanup can be applied, and callers crowd each other out well before that (README.md, Size). The alternative is to read just the files that a change is connected to, and to report just their rebuilds.
+- **What if a recipe turns out to be wrong after one of its outputs has gone?** It can't be retracted, even if what went was a log that nobody wants, so later cleanups still count on it for its other outputs. The alternative is to let a run be marked unsound whenever that strands no wanted file.
+- **Can an entry be a folder?** Each is taken to be a separate file, so `/d` can be discarded for good while `/d/x` is wanted, and both sizes count. Paths that differ only in case or in Unicode form are separate too. The alternative is to refuse a path that's inside another or that folds to the same name.
+- **Should a report name the unwanted files that it makes unrebuildable?** It lists just the selected files, so discarding an input for good silently ends the rebuilds of results that were discarded earlier and that nobody wants. The alternative is to list those too.
 
 ## Rules that must always hold
 1. Every file that a project wants is stored, or can be rebuilt from stored files with tools that are still marked available.
@@ -17,7 +21,7 @@
 
 ## Other rules
 - The catalog takes people's word that a recipe reproduces its outputs, and that a restored file is on disk. Delete an applied cleanup's files promptly, and don't restore one that's about to be deleted.
-- A path is absolute, has no empty, `.` or `..` part, and is entered once. It stays taken after its file is discarded. Links aren't followed, so enter each file under just one of its names.
+- A path is absolute, has no ASCII control character and no empty, `.` or `..` part, and is entered once. It stays taken after its file is discarded. Links aren't followed, so enter each file under just one of its names.
 - A file's path and size never change. A file is at most 100 TB, and a list of files in a request has 1 to 10,000 ids. An id that's repeated counts once.
 - A run needs at least one input, and none of its outputs may be an input. So a sequencer's raw reads have no recipe.
 - A file may have several recipes, and any one will do. Its steps aren't always the shortest or the cheapest.
@@ -27,5 +31,6 @@
 - A report's outcomes and freed bytes are those of its proposal, but its rebuild steps and each file's `is_stored` are from the catalog as it is now. A stale report has no steps.
 - A rescued file's `needed_for` is worked out afresh until its cleanup is applied. An applied report keeps the one from that moment, and a stale report has its proposal's. Both leave it out while no project wants that file.
 - Rebuild steps come in pages, with the selected files first. Pass `next` as `after` to `GET /cleanups/:id` or `GET /projects/:id/rebuilds`.
+- Where several wanted files need a rescued one, its `needed_for` is any one of them.
 - A project may want anyone's file, which then binds that file's owner.
 - Accounts are the lab's own people, so they have no quotas.

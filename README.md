@@ -25,7 +25,7 @@ The report rescues the reads, frees 4000 bytes, and gives run 1 as the step that
 
 ## Routes
 
-Each needs a bearer token, apart from `GET /healthz`. Everyone in the lab may read everything, and staff may act for any owner. A list takes `limit`, and its `next` is the `after` for the following page. A write may have an `idempotency-key` header.
+Each needs a bearer token, apart from `GET /healthz`. Everyone in the lab may read everything, and staff may act for any owner. A list's `next` is the `after` for the following page, and all but the lists of rebuilds take a `limit`. A write may have an `idempotency-key` header.
 
 | Route | What it does | Who |
 |-|-|-|
@@ -74,7 +74,7 @@ The proofs can't see what a SQL statement reads or writes. So these hold for any
 
 **Applying**
 - An apply asks to discard exactly the files that its report calls rebuildable or gone for good. It does so only if the cleanup hasn't been applied, a fresh verdict gives every file the same outcome, and the caller is staff or owns all that goes. That a valid apply is accepted, and that sign-in finds the right caller, are only tested.
-- No route asks for a discard without such a report and a fresh verdict.
+- No route asks for a discard of other files than those that a report lets go, or without a fresh verdict that agrees with it. The checks of the caller and of an earlier apply are proved just for the one route that discards today.
 
 ## What's checked on every call
 
@@ -85,8 +85,9 @@ The proofs can't see what a SQL statement reads or writes. So these hold for any
 
 ## What's only tested
 
-- Which files are rescued, where there's a choice, against a slow model.
+- Which files are rescued, where there's a choice, against a slow model. That includes keeping an input in place of the results that it can rebuild.
+- That the search for a file's steps comes to an end.
 - The SQL, including what's read for the proofs above and the second check's query, the replies, and who may do what on the other routes. The whole server is compared with the model through random histories. Those have two owners and two projects that share files, runs that are added and retracted, and proposals that are applied late, twice or by the wrong person.
 - Requests that race, crashes and retries.
-- Size. With 300,000 discarded files in the catalog, a selection of 10,000 took about 3 s to propose and 5 s to apply, in 220 MB. Every want and cleanup reads all of the discarded files' recipes, so those slow down as more are discarded.
+- Size. With 300,000 discarded files in the catalog, a selection of 10,000 took about 3 s to propose and 5 s to apply, in 220 MB. Every want and cleanup reads all of the discarded files' recipes, so those slow down as more are discarded. At 300,000, four proposals at once took 6 s, and 3 of 12 at once got 503 after 30 s. At 2.2 million, a want took 9 s, and applying a cleanup of one file got 500 at the limit of 1 GiB.
 - Shared results. 10,000 samples with 60,000 discarded results of their joint run took 1 s to judge. But each selected file still costs a visit to those of its discarded results that have several recipes and are needed, or that lead to such a file or to another selected one. With 100,000 of those, 1,000 files took 7 s, and 10,000 got 500 at the limit of 10 s of CPU time. Then select fewer at once.

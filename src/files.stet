@@ -21,7 +21,7 @@ pub fn add_routes(edit router: http.Router<Text>) {
 // wants would delete the one that somebody does.
 type FilePath = Text
   where is_plain_path(it),
-    "must be an absolute path of up to 1024 bytes, with no control characters and no empty, . or .. parts"
+    "must be an absolute path of up to 1024 bytes, with no ASCII control characters and no empty, . or .. parts"
 
 fn is_plain_path(path: Str) -> Bool {
   parts = path.strip_prefix("/") else return false
