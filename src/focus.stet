@@ -2,7 +2,7 @@
 //
 // Trying a file visits all that's made from it, and a cohort's samples can share a great many
 // results. So the results that leave no choice are settled here, once.
-import ./catalog { Catalog, FileId, Run, Steps }
+import ./catalog { Catalog, FileId, Run }
 
 part proofs/focus
 
@@ -42,8 +42,6 @@ fn find_makers(runs: [Run]) -> Makers {
 
   var makers = Makers {}
   for index, run in runs {
-    invariant makers.are_of(runs[..index])
-
     if run.has_tool { makers.add(run.outputs, index) }
   }
 

@@ -60,8 +60,6 @@ spec fn hinges_on(whole: Catalog, file: FileId, source: FileId) -> Bool {
 pub proof fn starts_safe(focus: Focus, whole: Catalog, selected: Set<FileId>) {
   require focus.stands_for(whole, selected), whole.is_safe()
   claim focus.catalog.is_safe()
-
-  prove identical(focus.as_of(whole), focus.catalog) and is_later(whole, whole)
 }
 
 pub proof fn ends_safe(focus: Focus, whole: Catalog, selected: Set<FileId>, after: Catalog) {
@@ -87,8 +85,6 @@ pub proof fn rescue_is_needed(
       not later.is_recoverable(file) and not later.is_recoverable(focus.needed_for[stand_in])
     }
   } by {
-    prove not focus.as_of(later).is_recoverable(file)
-    prove not focus.as_of(later).is_recoverable(stand_in)
     prove is_later(later, whole)
   }
 }
@@ -138,14 +134,6 @@ proof fn inputs_are_needed_too(whole: Catalog, root: FileId, file: FileId) {
       if makes(run, file) { hinges_on(whole, root, input) }
     }
   }
-
-  if has_one_way_back(whole, file) {
-    prove every run in whole.runs, input in run.inputs, later: Catalog, steps: Steps {
-      if makes(run, file) and is_later(later, whole) and later.is_rebuilt_by(steps.runs, file) {
-        later.is_rebuilt_by(steps.runs, input)
-      }
-    }
-  }
 }
 
 proof fn upstream_is_enough(
@@ -172,6 +160,8 @@ proof fn upstream_is_enough(
     }
   } by {
     recovers_upstream(focus.as_of(later), later, upstream, file)
+
+    // The same argument works in the other direction.
     recovers_upstream(later, focus.as_of(later), upstream, file)
   }
 }
