@@ -1,14 +1,8 @@
 # Notes
 
 ## Open questions
-- **What if a tool really is gone, or a disk fails?** SPEC.md says that every wanted file is always stored or rebuildable. So marking a tool unavailable is refused while a wanted file depends on it, and a stored file can only leave through a cleanup. To record a real loss, the projects have to stop wanting the files first.
-- **May an irreplaceable file that nobody wants be discarded?** Yes, if no wanted file needs it, since SPEC.md permits a deletion when the result is unwanted. The report calls it `gone_for_good`. To protect raw data, have a project want it.
-- **Who deletes the bytes?** The service is a catalog and touches no disk. Applying a cleanup is the permission to delete the files that it lists as discarded.
-- **Who may discard a file?** SPEC.md names owners but no rights. Anyone in the lab may propose a cleanup, and only the owner of all that it discards, or staff, may apply it.
-- **How large will the catalog get, and how many will work on it at once?** SPEC.md doesn't say. Each want and cleanup checks the whole lab's discarded files, so past about 2 million of those no cleanup can be applied, and callers crowd each other out well before that (README.md, Size). The alternative is to read just the files that a change is connected to, and to report just their rebuilds.
 - **What if a recipe turns out to be wrong after one of its outputs has gone?** It can't be retracted, even if what went was a log that nobody wants, so later cleanups still count on it for its other outputs. The alternative is to let a run be marked unsound whenever that strands no wanted file.
 - **Can an entry be a folder?** Each is taken to be a separate file, so `/d` can be discarded for good while `/d/x` is wanted, and both sizes count. Paths that differ only in case or in Unicode form are separate too. The alternative is to refuse a path that's inside another or that folds to the same name.
-- **Should a report name the unwanted files that it makes unrebuildable?** It lists just the selected files, so discarding an input for good silently ends the rebuilds of results that were discarded earlier and that nobody wants. The alternative is to list those too.
 
 ## Rules that must always hold
 1. Every file that a project wants is stored, or can be rebuilt from stored files with tools that are still marked available.
@@ -20,6 +14,13 @@
 7. A selected file is rescued only if it can't be rebuilt, and a wanted file would be lost without it.
 
 ## Other rules
+- Projects have to stop wanting the lost files before a lost tool, disk or recipe can be recorded. A stored file only leaves through a cleanup.
+- An irreplaceable file that nobody wants or needs may go. To protect raw data, have a project want it.
+- The service deletes no bytes. Applying a cleanup is the permission to delete the files that it discards.
+- Anyone may propose a cleanup, and the owner of all that goes, or staff, applies it.
+- A few hundred thousand discarded files, and a few callers at once, are enough.
+- Paths that differ in case or in Unicode form are separate.
+- A report gives outcomes just for the selected files. It doesn't name the unwanted files, discarded earlier, that it makes unrebuildable.
 - The catalog takes people's word that a recipe reproduces its outputs, and that a restored file is on disk. Delete an applied cleanup's files promptly, and don't restore one that's about to be deleted.
 - A path is absolute, has no ASCII control character and no empty, `.` or `..` part, and is entered once. It stays taken after its file is discarded. Links aren't followed, so enter each file under just one of its names.
 - A file's path and size never change. A file is at most 100 TB, and a list of files in a request has 1 to 10,000 ids. An id that's repeated counts once.
