@@ -99,6 +99,34 @@ test "a file is entered once, under one spelling and with a real size" {
   })
 }
 
+test "nothing is entered inside a folder that's an entry, or around it" {
+  with_server(() => {
+    ann = add_member("ann")
+    _ = add_file(ann, "/seq/run7", 900)
+    for path in ["/seq/run7/s1.fastq", "/seq/run7/a/b", "/seq"] {
+      refused = post_file(ann, path, 900)
+      expect is_refusal(refused, 409, "path_overlaps") and refused.text_at("path") == "/seq/run7"
+      expect refused.text_at("error").contains("/seq/run7")
+    }
+
+    expect is_refusal(post_file(ann, "/seq/run7", 900), 409, "path_taken")
+    expect column(ann.get("/files"), "items", "path") == "/seq/run7"
+    for path in ["/seq/run70", "/seq/run7.md5", "/seq/Run7/x"] {
+      expect post_file(ann, path, 900).status() == 201
+    }
+  })
+}
+
+test "a discarded entry still can't be overlapped, by its owner or anyone else" {
+  with_server(() => {
+    (ann, bo) = (add_member("ann"), add_member("bo"))
+    expect outcomes(apply(ann, propose(ann, [add_file(ann, "/old/a/x", 1)]))) == "gone_for_good"
+    expect is_refusal(post_file(ann, "/old/a", 1), 409, "path_overlaps")
+    expect is_refusal(post_file(bo, "/old/a", 1), 409, "path_overlaps")
+    for path in ["/old/_", "/old/%"] { expect post_file(ann, path, 1).status() == 201 }
+  })
+}
+
 test "only staff enter a file for someone else" {
   with_server(() => {
     ann = add_member("ann")
