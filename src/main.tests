@@ -1,5 +1,6 @@
 // These tests run the real server beside an empty database, on a simulated network and clock.
 import keys { FakeKeys }
+import random
 import sql
 import tasks
 import server/access_test { Customer }
@@ -124,6 +125,44 @@ test "a discarded entry still can't be overlapped, by its owner or anyone else" 
     expect is_refusal(post_file(ann, "/old/a", 1), 409, "path_overlaps")
     expect is_refusal(post_file(bo, "/old/a", 1), 409, "path_overlaps")
     for path in ["/old/_", "/old/%"] { expect post_file(ann, path, 1).status() == 201 }
+  })
+}
+
+// Deleting one of the two would delete the other.
+fn share_bytes(a: Str, b: Str) -> Bool {
+  (first, second) = (a.split('/').list(), b.split('/').list())
+  depth = min(first.size, second.size)
+  first[..depth] == second[..depth]
+}
+
+test "a path is entered just when it shares no bytes on disk with an entry" {
+  // These sort on both sides of a slash, are special in a pattern, or differ just in form.
+  parts = ["a", "a.", "a0", "A", "_", "%", "\\", "\u{e9}", "e\u{301}", "\u{10ffff}", `"{,'`]
+  var rng = random.new(each(1, 2, 3))
+  with_server(() => {
+    members = [add_member("ann"), add_member("bo")]
+    var entered = List<Text>()
+    for turn in 0..200 {
+      // Deep paths come first, so that folders have entries to go around.
+      depth = if turn < 40 { 2 + rng.below(3) } else { 1 + rng.below(4) }
+      path = List.filled_by(depth, _ => "/{parts[rng.below(parts.size)]}").join("")
+      member = members[rng.below(2)]
+      reply = post_file(member, path, 1)
+      overlapped = entered.filter(other => share_bytes(path, other))
+      if entered.has(path) {
+        expect is_refusal(reply, 409, "path_taken")
+      } else if not overlapped.is_empty() {
+        expect is_refusal(reply, 409, "path_overlaps") and overlapped.has(reply.text_at("path"))
+      } else {
+        expect reply.status() == 201
+        entered.push(path)
+        if rng.below(4) == 0 {
+          expect apply(member, propose(member, [reply.int_at("id")])).status() == 200
+        }
+      }
+    }
+
+    expect column(admin().get("/files?limit=200"), "items", "path") == entered.join(" ")
   })
 }
 
@@ -475,6 +514,16 @@ fn race(first: concurrent fn() -> Reply, second: concurrent fn() -> Reply) -> Li
   replies =
     simulate(only: [], () => tasks.map_index(2, i => if i == 0 { first() } else { second() }))
   replies.map(reply => Int(reply.status()))
+}
+
+test "of two paths that are entered at once, both get in only if they're apart" {
+  with_server(() => {
+    (ann, bo) = (add_member("ann"), add_member("bo"))
+    (first, second) = ("/seq/run7", each("/seq", "/seq/run7", "/seq/run7/a/b", "/seq/run70"))
+    statuses = race(() => post_file(ann, first, 1), () => post_file(bo, second, 1))
+    expect statuses.sorted() == [201, if share_bytes(first, second) { 409 } else { 201 }]
+    expect ann.get("/files").int_at("items.size") == statuses.count(status => status == 201)
+  })
 }
 
 test "of two cleanups at once that each count on the other's twin, one is applied" {
