@@ -2,7 +2,6 @@
 
 ## Open questions
 - **What if a recipe turns out to be wrong after one of its outputs has gone?** It can't be retracted, even if what went was a log that nobody wants, so later cleanups still count on it for its other outputs. The alternative is to let a run be marked unsound whenever that strands no wanted file.
-- **Can an entry be a folder?** Each is taken to be a separate file, so `/d` can be discarded for good while `/d/x` is wanted, and both sizes count. Paths that differ only in case or in Unicode form are separate too. The alternative is to refuse a path that's inside another or that folds to the same name.
 
 ## Rules that must always hold
 1. Every file that a project wants is stored, or can be rebuilt from stored files with tools that are still marked available.
@@ -12,6 +11,7 @@
 5. A cleanup discards only what its report said, and only with the say of the files' owner or of staff.
 6. The recipes for a discarded file are never lost.
 7. A selected file is rescued only if it can't be rebuilt, and a wanted file would be lost without it.
+8. No new entry lies inside another or contains one, even when both are entered at the same moment.
 
 ## Other rules
 - Projects have to stop wanting the lost files before a lost tool, disk or recipe can be recorded. A stored file only leaves through a cleanup.

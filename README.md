@@ -33,7 +33,7 @@ Each needs a bearer token, apart from `GET /healthz`. Everyone in the lab may re
 | `POST /accounts/:id/token` | Gives a new token, and ends the last. Account 1 gets 409, since its token is `ADMIN_TOKEN` | staff |
 | `POST /tools` `{name}` | Adds a tool | staff |
 | `PATCH /tools/:id` `{is_available}` | Marks it available or not | staff |
-| `POST /files` `{path, bytes, owner_id?}` | Enters a stored file | its owner |
+| `POST /files` `{path, bytes, owner_id?}` | Enters a stored file or folder | its owner |
 | `POST /files/:id/restore` | Records that a discarded file is on disk again | its owner |
 | `POST /runs` `{tool_id, command, inputs, outputs}` | Records a recipe | its outputs' owner |
 | `DELETE /runs/:id` | Retracts one, if its outputs are all stored | its outputs' owner |
@@ -44,6 +44,10 @@ Each needs a bearer token, apart from `GET /healthz`. Everyone in the lab may re
 | `GET /files/:id/rebuild`, `/projects/:id/rebuilds` | The steps for one file, or for each discarded file that a project wants | anyone |
 | `GET /accounts`, `/tools`, `/projects`, `/projects/:id/wants`, `/cleanups`, `/files?owner_id=&is_stored=&path=`, `/runs?input=&output=` | Lists | anyone |
 | `GET /files/:id`, `/runs/:id`, `/cleanups/:id` | One file, run or report | anyone |
+
+An entry may be a folder, but entries can't overlap. A path that lies inside an entry's, or has one inside it, gets 409 `path_overlaps`, with one such entry's path in `path`. That holds at any depth, whoever owns the entry, and even if it's discarded. Paths are compared exactly, by whole parts, and the same path twice gets 409 `path_taken`.
+
+A catalog that already has overlapping entries still opens, and treats them as separate files. So both of their sizes count, and such a folder can be discarded while a file in it is wanted. Check those by hand before you delete them.
 
 A want or a tool's retirement that would leave wanted files lost gets 409 `would_strand`, with their ids in `files`.
 
@@ -88,6 +92,7 @@ The proofs can't see what a SQL statement reads or writes. So these hold for any
 - Which files are rescued, where there's a choice, against a slow model. That includes keeping an input in place of the results that it can rebuild.
 - That the search for a file's steps comes to an end.
 - The SQL, including what's read for the proofs above and the second check's query, the replies, and who may do what on the other routes. The whole server is compared with the model through random histories. Those have two owners and two projects that share files, runs that are added and retracted, and proposals that are applied late, twice or by the wrong person.
+- That no new entry overlaps another, on drawn paths and on two that are entered at once.
 - Requests that race, crashes and retries.
 - Size. With 300,000 discarded files in the catalog, a selection of 10,000 took about 3 s to propose and 5 s to apply, in 220 MB. Every want and cleanup reads all of the discarded files' recipes, so those slow down as more are discarded. At 300,000, four proposals at once took 6 s, and 3 of 12 at once got 503 after 30 s. At 2.2 million, a want took 9 s, and applying a cleanup of one file got 500 at the limit of 1 GiB.
 - Shared results. 10,000 samples with 60,000 discarded results of their joint run took 1 s to judge. But each selected file still costs a visit to those of its discarded results that have several recipes and are needed, or that lead to such a file or to another selected one. With 100,000 of those, 1,000 files took 7 s, and 10,000 got 500 at the limit of 10 s of CPU time. Then select fewer at once.

@@ -151,5 +151,9 @@ pub Migrations is db.Schema {
         alter table account add check (id <> 1 or token_hash is null)
         """,
     ),
+    db.step(
+      "index_file_by_path_bytes",
+      `create index concurrently if not exists file_by_path_bytes on file (path collate "C")`,
+    ),
   ]
 }

@@ -43,13 +43,53 @@ fn add_file(user: MaybeStaff<Text>, edit tx: Tx, new: NewFile) -> Created<File> 
     fail error.new(422, "there's no account {owner_id}", code: "unknown_account")
   }
 
-  Created(
-    tx.execute_one<File>("""
-      insert into {files} (path, bytes, owner_id) values ({new.path}, {new.bytes}, {owner_id})
-      on conflict (path) do nothing returning *
-      """)
-      else fail error.conflict("that path is already in the catalog", code: "path_taken")
-  )
+  file = tx.execute_one<File>("""
+    insert into {files} (path, bytes, owner_id) values ({new.path}, {new.bytes}, {owner_id})
+    on conflict (path) do nothing returning *
+    """)
+    else fail error.conflict("that path is already in the catalog", code: "path_taken")
+
+  // An entry may be a folder, and discarding that would delete any entry inside it.
+  if find_overlap(edit tx, new.path) is some(other) { fail overlap_refusal(other) }
+  Created(file)
+}
+
+// Returns the path of an entry that's around this one or inside it.
+fn find_overlap(edit tx: Tx, path: Str) -> Text? {
+  // In the order of bytes, which may not be the database's own, "0" comes just after "/".
+  (start, end) = ("{path}/", "{path}0")
+
+  // Without the `order by`, the planner may scan the table in the hope of an early match.
+  tx.one<Text>("""
+    select path from {access.files()} where path = any({folders_around(path)})
+    union all (
+      select path from {access.files()}
+      where path collate "C" > {start} and path collate "C" < {end}
+      order by path collate "C" limit 1)
+    limit 1
+    """)
+}
+
+fn folders_around(path: Str) -> List<Text> {
+  var folders = List<Text>()
+  for at in 1..path.size {
+    if path[at] == '/' { folders.push(path[..at]) }
+  }
+
+  folders
+}
+
+const overlap_attachment: Str = "overlapped path"
+
+fn overlap_refusal(take other: Text) -> error.Error {
+  failure = error.conflict("that path overlaps an entry", code: "path_overlaps")
+  error.with_attachment(failure, overlap_attachment, other.into_bytes())
+}
+
+// If a new path was refused with this, returns the entry's path that it overlaps.
+pub fn overlapped_by(failure: error.Error) -> Text? {
+  (_, path) = try failure.attachments().first_where(((name, _)) => name == overlap_attachment)
+  path.utf8()
 }
 
 data Filter is http.Query { owner_id: Int? = none, is_stored: Bool? = none, path: FilePath? = none }

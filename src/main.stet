@@ -43,8 +43,14 @@ fn add_routes(edit router: http.Router<Text>) {
   router.health("/healthz", () => true)
 }
 
-// A change that would strand wanted files says which, so that they can be rebuilt or given up.
+// A path that overlaps an entry says which. So does a change that would strand wanted files, so
+// that they can be rebuilt or given up.
 fn error_reply(request: http.Request, failure: error.Error) -> http.Response {
+  if files.overlapped_by(failure) is some(path) {
+    body = json.object().put("error", "{failure.public_message()}: {path}")
+    return http.json(409, body.put("code", failure.client_code()).put("path", path).finish())
+  }
+
   stranded = ledger.stranded_by(failure) else return http.json_errors(request, failure)
   body = json.object().put("error", failure.public_message()).put("code", failure.client_code())
   http.json(409, body.put("files", stranded).finish())

@@ -128,6 +128,22 @@ test "a discarded entry still can't be overlapped, by its owner or anyone else" 
   })
 }
 
+test "entries that overlapped before an upgrade stay, and are still judged as separate files" {
+  before_upgrade = database.Migrations.steps[..19]
+  rows: [Sql] = ["insert into file (path, bytes, owner_id) values ('/d', 9, 1), ('/d/x', 9, 1)"]
+  test_db.run(main, before_upgrade, inserts: rows, () => {
+    for path in ["/d", "/d/x"] {
+      expect is_refusal(post_file(admin(), path, 1), 409, "path_taken")
+    }
+
+    expect is_refusal(post_file(admin(), "/d/y", 1), 409, "path_overlaps")
+    expect propose(admin(), [1, 2]).int_at("freed_bytes") == 18
+    expect want(admin(), add_project(admin()), [2]).status() == 204
+    expect outcomes(apply(admin(), propose(admin(), [1]))) == "gone_for_good"
+    expect admin().post("/files/1/restore", "").status() == 200
+  })
+}
+
 // Deleting one of the two would delete the other.
 fn share_bytes(a: Str, b: Str) -> Bool {
   (first, second) = (a.split('/').list(), b.split('/').list())

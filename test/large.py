@@ -129,6 +129,17 @@ def racing_twins():
         assert sum(call("GET", f"/files/{file}")["is_stored"] for file in pair) == 1
 
 
+def racing_folders():
+    """A folder and the paths nested in it are all entered at once, and just one gets in."""
+    def enter(path):
+        return call("POST", "/files", {"path": path, "bytes": 1}, None)
+
+    with ThreadPoolExecutor(8) as pool:
+        for folder in range(20):
+            statuses = list(pool.map(enter, [f"/nested/{folder}" + "/a" * depth for depth in range(8)]))
+            assert sorted(statuses) == [201] + [409] * 7, statuses
+
+
 def busy_lab():
     """Pipelines record, want and discard their results side by side, and none is turned away."""
     def sample(name):
@@ -159,7 +170,7 @@ try:
     wait_until_up()
     call("POST", "/tools", {"name": "pipeline"}, 201)
     call("POST", "/projects", {"name": "cohort"}, 201)
-    for scene in [racing_twins, busy_lab, widest_run, longest_chain, pipeline, first_cleanup]:
+    for scene in [racing_twins, racing_folders, busy_lab, widest_run, longest_chain, pipeline, first_cleanup]:
         print(scene.__name__, flush=True)
         scene()
 except AssertionError:
