@@ -47,6 +47,10 @@ pub fn add_run(client: TestClient, tool_id: Int, inputs: [Int], outputs: [Int]) 
   post_run(client, tool_id, inputs, outputs).int_at("id")
 }
 
+pub fn mark_run(client: TestClient, id: Int, is_sound: Bool) -> Reply {
+  client.patch("/runs/{id}", json.object().put("is_sound", is_sound).finish())
+}
+
 pub fn add_project(client: TestClient) -> Int {
   client.post("/projects", `{"name":"a study"}`).int_at("id")
 }

@@ -13,7 +13,7 @@ import ./history { Situation }
 import ./lab {
   add_file, add_member, add_tool, admin, admin_token, column, is_refusal, post_file, add_run,
   post_run, apply, discarded_ids, set_up_twins, propose, outcomes, set_up_pipeline, mark_tool,
-  add_project, want, with_token,
+  add_project, want, with_token, mark_run,
 }
 import ./audit
 import ./model { catalog_of }
@@ -520,6 +520,89 @@ test "a stale or an applied report doesn't name a file that nobody wants any mor
     expect report.text_at("state") == if is_applied { "applied" } else { "stale" }
     expect outcomes(report) == "rescued rebuildable rebuildable"
     expect not report.contains("needed_for")
+  })
+}
+
+// ## Unsound runs
+
+// Ann's run 1 made a BAM and a log, files 2 and 3, from file 1. She wants the BAM, and has
+// discarded the log.
+fn set_up_bam_without_log() -> TestClient {
+  (ann, tool) = (add_member("ann"), add_tool("bwa"))
+  for (path, bytes) in [("/reads", 90), ("/bam", 40), ("/log", 1)] {
+    _ = add_file(ann, path, bytes)
+  }
+
+  expect post_run(ann, tool, [1], [2, 3]).status() == 201
+  expect want(ann, add_project(ann), [2]).status() == 204
+  expect apply(ann, propose(ann, [3])).status() == 200
+  ann
+}
+
+test "an unsound run stays on record, but permits no deletion and gives no steps" {
+  with_server(() => {
+    ann = set_up_bam_without_log()
+    marked = mark_run(ann, 1, false)
+    expect marked.status() == 200 and marked.json_at("is_sound") == "false"
+    expect mark_run(ann, 1, false).body == marked.body and ann.get("/runs/1").body == marked.body
+
+    report = propose(ann, [2])
+    expect outcomes(report) == "rescued" and report.int_at("files.0.needed_for") == 2
+    expect report.int_at("freed_bytes") == 0
+    expect is_refusal(ann.get("/files/3/rebuild"), 409, "not_rebuildable")
+    expect is_refusal(want(ann, 1, [3]), 409, "would_strand")
+    expect ann.get("/runs?output=3").json_at("items") == "[{marked.body}]"
+    expect ann.delete("/runs/1").status() == 409
+  })
+}
+
+test "a proposal is stale while its run is unsound, and once it's applied the run stays sound" {
+  with_server(() => {
+    ann = set_up_bam_without_log()
+    expect mark_run(ann, 1, false).status() == 200
+    for _ in 0..2 { expect mark_run(ann, 1, true).json_at("is_sound") == "true" }
+    proposal = propose(ann, [2])
+    expect outcomes(proposal) == "rebuildable" and proposal.int_at("freed_bytes") == 40
+
+    expect mark_run(ann, 1, false).status() == 200
+    expect ann.get("/cleanups/{proposal.int_at("id")}").text_at("state") == "stale"
+    expect is_refusal(apply(ann, proposal), 409, "stale")
+    expect mark_run(ann, 1, true).status() == 200 and apply(ann, proposal).status() == 200
+
+    refused = mark_run(ann, 1, false)
+    expect is_refusal(refused, 409, "would_strand") and refused.json_at("files") == "[2]"
+    expect ann.get("/runs/1").json_at("is_sound") == "true"
+  })
+}
+
+test "a file with two recipes rests on the one that's still sound" {
+  with_server(() => {
+    ann = set_up_bam_without_log()
+    tool = add_tool("bowtie")
+    second = add_run(ann, tool, [1], [2])
+    expect apply(ann, propose(ann, [2])).status() == 200
+    expect mark_run(ann, 1, false).status() == 200
+    expect column(ann.get("/files/2/rebuild"), "steps", "id") == "{second}"
+    expect is_refusal(mark_run(ann, second, false), 409, "would_strand")
+    expect is_refusal(mark_tool(tool, false), 409, "would_strand")
+  })
+}
+
+test "only the owner of all its outputs, or staff, says whether a run is sound" {
+  with_server(() => {
+    (ann, bo, tool) = (add_member("ann"), add_member("bo"), add_tool("bwa"))
+    (a, b, c) = (add_file(ann, "/a", 1), add_file(ann, "/b", 1), add_file(bo, "/c", 1))
+    run = add_run(admin(), tool, [a], [b, c])
+    for is_sound in [false, true] {
+      expect is_refusal(mark_run(ann, run, is_sound), 403, "not_owner")
+      expect is_refusal(mark_run(bo, run, is_sound), 403, "not_owner")
+      expect mark_run(admin(), run, is_sound).json_at("is_sound") == "{is_sound}"
+      expect mark_run(ann, 9, is_sound).status() == 404
+    }
+
+    for body in [`{}`, `{"is_sound":null}`, `{"is_sound":true,"command":"another"}`] {
+      expect admin().patch("/runs/{run}", body).status() == 400
+    }
   })
 }
 
