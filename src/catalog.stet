@@ -2,8 +2,14 @@
 
 pub type FileId = Int
 
-// A recipe: given all of its inputs and its tool, it makes all of its outputs.
-pub data Run { id: Int, has_tool: Bool, inputs: List<FileId>, outputs: List<FileId> }
+// A recipe: if it's sound, then given all of its inputs and its tool, it makes all of its outputs.
+pub data Run {
+  id: Int,
+  is_sound: Bool,
+  has_tool: Bool,
+  inputs: List<FileId>,
+  outputs: List<FileId>,
+}
 
 // Every file that isn't in `discarded` is stored.
 pub data Catalog { discarded: Set<FileId>, wanted: Set<FileId>, runs: List<Run> }
@@ -21,10 +27,11 @@ pub spec fn Catalog.is_at_hand(self, done: [Run], file: FileId) -> Bool {
   not @discarded.has(file) or any run in done { run.outputs.has(file) }
 }
 
-// Each step is a recorded run whose tool is available, and whose inputs are at hand by its turn.
+// Each step is a recorded run that's sound, has its tool, and has its inputs at hand by its turn.
 pub spec fn Catalog.can_run(self, steps: [Run]) -> Bool {
   every turn, run in steps {
     @runs.has(run)
+      and run.is_sound
       and run.has_tool
       and every input in run.inputs { @is_at_hand(steps[..turn], input) }
   }

@@ -13,6 +13,9 @@ pub type Situation =
   | want_refused
   | want_outlasts_another
   | retirement_refused
+  | unsound_refused
+  | lost_by_unsound_run
+  | sound_again
   | run_retracted
   | retraction_refused
   | applied_late
@@ -48,12 +51,14 @@ data Records {
   discarded: Set<FileId> = Set(),
   wants: Set<(Int, FileId)> = Set(),
   retired_tools: Set<Int> = Set(),
+  unsound_runs: Set<Int> = Set(),
   recipes: List<Recipe> = [],
 }
 
 fn Records.runs(self) -> List<Run> {
   @recipes.map(each => {
-    model.run(each.id, each.inputs, each.outputs, not @retired_tools.has(each.tool))
+    (has_tool, is_sound) = (not @retired_tools.has(each.tool), not @unsound_runs.has(each.id))
+    model.run(each.id, each.inputs, each.outputs, has_tool, is_sound)
   })
 }
 
@@ -221,6 +226,24 @@ fn Lab.add_run(edit self) {
   @records.recipes.push(Recipe { id, tool, inputs: inputs.sorted(), outputs: outputs.sorted() })
 }
 
+fn Lab.mark_run(edit self) {
+  recipe = @rng.choice(@records.recipes) else return
+  is_sound = @rng.below(3) == 0
+  var changed = copy @records
+  if not is_sound {
+    changed.unsound_runs.add(recipe.id)
+  } else if changed.unsound_runs.swap_remove(recipe.id) {
+    @met.add(:sound_again)
+  }
+
+  lost_before = @records.lost()
+  reply = lab.mark_run(@client(in_charge_of(recipe.outputs)), recipe.id, is_sound)
+  @attempt(changed, reply, 200, :unsound_refused)
+  if @records.lost().size > lost_before.size { @met.add(:lost_by_unsound_run) }
+  expect column(admin().get("/runs"), "items", "is_sound")
+    == @records.runs().map(run => "{run.is_sound}").join(" ")
+}
+
 fn Lab.retract_run(edit self) {
   recipe = @rng.choice(@records.recipes) else return
   status = @client(in_charge_of(recipe.outputs)).delete("/runs/{recipe.id}").status()
@@ -285,7 +308,7 @@ fn Lab.recent_proposal(edit self) -> Int {
 }
 
 fn Lab.act(edit self) {
-  match @rng.below(18) {
+  match @rng.below(20) {
     0 => @propose()
     1..=2 => @clean_up()
     3..=5 => @apply(@recent_proposal(), Person.all[@rng.below(3)])
@@ -293,7 +316,8 @@ fn Lab.act(edit self) {
     9..=10 => if @rng.choice(@records.wants.keys()) is some(want) { @stop_wanting(want.0, want.1) }
     11..=13 => @restore()
     14..=15 => @mark_tool()
-    16 => @add_run()
+    16..=17 => @mark_run()
+    18 => @add_run()
     else => @retract_run()
   }
 }

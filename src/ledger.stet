@@ -88,6 +88,7 @@ pub fn load(edit tx: Tx, selected: [FileId] = []) -> Catalog {
     wanted: Set.of(wanted),
     runs: runs.map(run => Run {
       id: run.id,
+      is_sound: true,
       has_tool: run.has_tool,
       inputs: run.inputs,
       outputs: run.outputs,

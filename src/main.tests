@@ -647,14 +647,34 @@ test "a file isn't wanted and discarded for good at once" {
 test "a file isn't discarded just as its tool or its recipe goes" {
   with_server(() => {
     ann = set_up_pipeline()
-    (proposal, retires_tool) = (propose(ann, [3]), each(true, false))
+    (proposal, change) = (propose(ann, [3]), each("retire", "mark unsound", "retract"))
     statuses = race(
       () => apply(ann, proposal),
-      () => {
-        if retires_tool { mark_tool(1, false) } else { ann.delete("/runs/2") }
+      () => match change {
+        "retire" => mark_tool(1, false)
+        "mark unsound" => mark_run(ann, 2, false)
+        else => ann.delete("/runs/2")
       },
     )
-    expect statuses == [200, 409] or statuses == [409, if retires_tool { 200 } else { 204 }]
+    expect statuses == [200, 409] or statuses == [409, if change == "retract" { 204 } else { 200 }]
+  })
+}
+
+test "a wanted file's two recipes aren't both marked unsound at once" {
+  with_server(() => {
+    ann = set_up_bam_without_log()
+    second = add_run(ann, 1, [1], [2])
+    expect apply(ann, propose(ann, [2])).status() == 200
+    statuses = race(() => mark_run(ann, 1, false), () => mark_run(ann, second, false))
+    expect statuses.sorted() == [200, 409]
+  })
+}
+
+test "a discarded file isn't wanted just as its recipe is marked unsound" {
+  with_server(() => {
+    ann = set_up_bam_without_log()
+    statuses = race(() => mark_run(ann, 1, false), () => want(ann, 1, [3]))
+    expect statuses == [200, 409] or statuses == [409, 204]
   })
 }
 

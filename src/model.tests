@@ -1,8 +1,14 @@
 // A slow, plain reading of SPEC.md for the tests to compare with, and small catalogs to try it on.
 import ./catalog { Catalog, FileId, Run }
 
-pub fn run(id: Int, inputs: [FileId], outputs: [FileId], has_tool: Bool = true) -> Run {
-  Run { id, has_tool, inputs, outputs }
+pub fn run(
+  id: Int,
+  inputs: [FileId],
+  outputs: [FileId],
+  has_tool: Bool = true,
+  is_sound: Bool = true,
+) -> Run {
+  Run { id, is_sound, has_tool, inputs, outputs }
 }
 
 pub fn catalog_of(runs: [Run], wanted: [FileId] = [], discarded: [FileId] = []) -> Catalog {
@@ -13,13 +19,15 @@ pub fn catalog_of(runs: [Run], wanted: [FileId] = [], discarded: [FileId] = []) 
 pub const file_count = 6
 pub type SmallId = Int where 0 <= it < file_count
 pub type FewFiles = List<SmallId> where 1 <= it.size <= 3
-pub data SmallRun { lacks_tool: Bool, inputs: FewFiles, outputs: FewFiles }
+pub type Flaw = no_tool | unsound
+pub data SmallRun { flaw: Flaw?, inputs: FewFiles, outputs: FewFiles }
 pub data SmallCatalog { runs: List<SmallRun>, wanted: List<SmallId>, discarded: List<SmallId> }
 
 pub fn build(small: SmallCatalog) -> Catalog {
   var runs = List<Run>()
   for id, each in small.runs {
-    runs.push(run(id, widened(each.inputs), widened(each.outputs), not each.lacks_tool))
+    (has_tool, is_sound) = (each.flaw is not some(:no_tool), each.flaw is not some(:unsound))
+    runs.push(run(id, widened(each.inputs), widened(each.outputs), has_tool, is_sound))
   }
 
   catalog_of(runs, widened(small.wanted), widened(small.discarded))
@@ -32,7 +40,7 @@ pub fn lost_files(runs: [Run], discarded: [FileId]) -> List<FileId> {
   var lost = copy discarded
   for _ in discarded {
     for each in runs {
-      if each.has_tool and not each.inputs.any(input => lost.has(input)) {
+      if each.is_sound and each.has_tool and not each.inputs.any(input => lost.has(input)) {
         lost.retain(file => not each.outputs.has(file))
       }
     }
@@ -45,7 +53,8 @@ pub fn lost_files(runs: [Run], discarded: [FileId]) -> List<FileId> {
 pub fn rebuilds(steps: [Run], discarded: [FileId], file: FileId) -> Bool {
   var missing = copy discarded
   for step in steps {
-    if not step.has_tool or step.inputs.any(input => missing.has(input)) { return false }
+    if not step.is_sound or not step.has_tool { return false }
+    if step.inputs.any(input => missing.has(input)) { return false }
     missing.retain(each => not step.outputs.has(each))
   }
 
