@@ -1,13 +1,13 @@
 # Notes
 
 ## Open questions
-- **What if a recipe turns out to be wrong after one of its outputs has gone?** It can't be retracted, even if what went was a log that nobody wants, so later cleanups still count on it for its other outputs. The alternative is to let a run be marked unsound whenever that strands no wanted file.
+None.
 
 ## Rules that must always hold
-1. Every file that a project wants is stored, or can be rebuilt from stored files with tools that are still marked available.
+1. Every file that a project wants is stored, or can be rebuilt from stored files by sound runs whose tools are available.
 2. Two files that can each be made from the other are never both discarded on that basis alone.
 3. Freed bytes count each file once.
-4. The steps that I'm given work: in that order, each has its tool and its inputs, and they end with my file.
+4. The steps that I'm given work: in that order, each is sound and has its tool and its inputs, and they end with my file.
 5. A cleanup discards only what its report said, and only with the say of the files' owner or of staff.
 6. The recipes for a discarded file are never lost.
 7. A selected file is rescued only if it can't be rebuilt, and a wanted file would be lost without it.
@@ -21,13 +21,14 @@
 - A few hundred thousand discarded files, and a few callers at once, are enough.
 - Paths that differ in case or in Unicode form are separate.
 - A report gives outcomes just for the selected files. It doesn't name the unwanted files, discarded earlier, that it makes unrebuildable.
-- The catalog takes people's word that a recipe reproduces its outputs, and that a restored file is on disk. Delete an applied cleanup's files promptly, and don't restore one that's about to be deleted.
+- The catalog takes people's word that a recipe reproduces its outputs until it's marked unsound, and that a restored file is on disk. Delete an applied cleanup's files promptly, and don't restore one that's about to be deleted.
 - A path is absolute, has no ASCII control character and no empty, `.` or `..` part, and is entered once. It stays taken after its file is discarded. Links aren't followed, so enter each file under just one of its names.
 - A file's path and size never change. A file is at most 100 TB, and a list of files in a request has 1 to 10,000 ids. An id that's repeated counts once.
 - A run needs at least one input, and none of its outputs may be an input. So a sequencer's raw reads have no recipe.
-- A file may have several recipes, and any one will do. Its steps aren't always the shortest or the cheapest.
+- A run is sound or unsound for all of its outputs together.
+- A file may have several recipes, and any sound one will do. Its steps aren't always the shortest or the cheapest.
 - In a selection, the files that can be rebuilt go first, and then the irreplaceable ones that no wanted file needs. Each group is tried largest first, and newest first on a tie. So inputs are rescued in place of their results, and the space freed isn't always the most possible.
-- Only wanted files are protected. A file that nobody wants may be reported as rebuildable, and lose its inputs or its tool later.
+- Only wanted files are protected. A file that nobody wants may be reported as rebuildable, and lose its inputs, its tool or its recipe's soundness later.
 - A proposal is stale while any of its files would get another outcome. Applying it then gets 409 `stale`, and discards nothing.
 - A report's outcomes and freed bytes are those of its proposal, but its rebuild steps and each file's `is_stored` are from the catalog as it is now. A stale report has no steps.
 - A rescued file's `needed_for` is worked out afresh until its cleanup is applied. An applied report keeps the one from that moment, and a stale report has its proposal's. Both leave it out while no project wants that file.

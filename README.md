@@ -4,7 +4,7 @@ A sequencing lab's file catalog, as an HTTP service on Postgres. It records file
 
 ## Running it
 
-Build it with `stet build`, and give it a database on Postgres 14 or later. It makes its own tables, and listens on 127.0.0.1:8080 unless you set `HOST` or `PORT`. Several copies can share a database.
+Build it with `stet build`, and give it a database on Postgres 14 or later. It makes its own tables, and listens on 127.0.0.1:8080 unless you set `HOST` or `PORT`. Several copies can share a database. Stop any copy that's older than `is_sound` before you mark a run, since it would still rely on that run. It won't start again on an upgraded database.
 
     export ADMIN_TOKEN=$(openssl rand -hex 16)
     DATABASE_URL=postgres://user:password@localhost/lab tmp/main
@@ -36,6 +36,7 @@ Each needs a bearer token, apart from `GET /healthz`. Everyone in the lab may re
 | `POST /files` `{path, bytes, owner_id?}` | Enters a stored file or folder | its owner |
 | `POST /files/:id/restore` | Records that a discarded file is on disk again | its owner |
 | `POST /runs` `{tool_id, command, inputs, outputs}` | Records a recipe | its outputs' owner |
+| `PATCH /runs/:id` `{is_sound}` | Marks it sound or not | its outputs' owner |
 | `DELETE /runs/:id` | Retracts one, if its outputs are all stored | its outputs' owner |
 | `POST /projects` `{name}` | Starts a project | anyone |
 | `POST /projects/:id/wants` `{files}`, `DELETE /projects/:id/wants/:file_id` | Says what it wants | its owner |
@@ -49,7 +50,9 @@ An entry may be a folder, but entries can't overlap. A path that lies inside an 
 
 A catalog that already has overlapping entries still opens, and treats them as separate files. So both of their sizes count, and such a folder can be discarded while a file in it is wanted. Check those by hand before you delete them.
 
-A want or a tool's retirement that would leave wanted files lost gets 409 `would_strand`, with their ids in `files`.
+A run has `is_sound`, which starts true. Mark it unsound if it doesn't reproduce its outputs. It then stays on record, but no verdict, want, tool's retirement or rebuild step relies on it.
+
+A want, a tool's retirement or a mark of unsound that would leave wanted files lost gets 409 `would_strand`, with their ids in `files`.
 
 A cleanup's report has its `state` (`proposed`, `stale` or `applied`), its `freed_bytes`, the `rebuilds` of every wanted file that won't be stored, and an `outcome` for each selected file:
 
@@ -65,7 +68,7 @@ A cleanup's report has its `state` (`proposed`, `stale` or `applied`), its `free
 The proofs can't see what a SQL statement reads or writes. So these hold for any catalog and any saved report, once they have been read from the database.
 
 **Rebuilds**
-- A file is called recoverable exactly when it's stored, or some sequence of recorded runs with available tools makes it from stored files. Two discarded files that are only made from each other never are.
+- A file is called recoverable exactly when it's stored, or some sequence of sound runs with available tools makes it from stored files. Two discarded files that are only made from each other never are.
 - The steps worked out for a file can be run in their order, and make that file.
 - While the catalog stays the same, the pages of a list of rebuilds have each of its wanted files that isn't stored just once, and no other file. Each page has those files' steps, in their order. Fetching the list of wanted files, and the steps' commands, is only tested.
 - Reading just the wants and the recipes of the discarded and the selected files gives the same answers about what's recoverable as reading the whole catalog would.
@@ -82,16 +85,16 @@ The proofs can't see what a SQL statement reads or writes. So these hold for any
 
 ## What's checked on every call
 
-- Each discard, want and tool retirement is checked twice after it's written, and rolled back if a wanted file would be lost. First the catalog is read back and searched. Then a query that shares no SQL with that reading tries the search's steps against the tables, so a want, an input or a discarded file that was missed is caught. For a want, that query covers just the files that it adds. One function makes all three changes, and it's proved not to succeed unless both checks pass.
+- Each discard, want, tool retirement and mark of unsound is checked twice after it's written, and rolled back if a wanted file would be lost. First the catalog is read back and searched. Then a query that shares no SQL with that reading tries the search's steps against the tables, so a want, an input or a discarded file that was missed is caught. For a want, that query covers just the files that it adds. One function makes all four changes, and it's proved not to succeed unless both checks pass.
 - A discard changes the rows of just the files that it was asked to.
 - The database refuses to save or apply a cleanup whose freed bytes aren't the sizes of the files that it discards. It refuses to call one applied unless those are discarded and its rescued files are stored, or to apply one twice.
-- The database refuses to edit a recipe, to take an input from one, or to remove a discarded file's recipe. The compiler lets only `POST /runs` add a recipe's files.
+- The database refuses to edit a recipe apart from its `is_sound`, to take an input from one, or to remove a discarded file's recipe. The compiler lets only `POST /runs` add a recipe's files.
 
 ## What's only tested
 
 - Which files are rescued, where there's a choice, against a slow model. That includes keeping an input in place of the results that it can rebuild.
 - That the search for a file's steps comes to an end.
-- The SQL, including what's read for the proofs above and the second check's query, the replies, and who may do what on the other routes. The whole server is compared with the model through random histories. Those have two owners and two projects that share files, runs that are added and retracted, and proposals that are applied late, twice or by the wrong person.
+- The SQL, including what's read for the proofs above and the second check's query, the replies, and who may do what on the other routes. The whole server is compared with the model through random histories. Those have two owners and two projects that share files, runs that are added, marked and retracted, and proposals that are applied late, twice or by the wrong person.
 - That no new entry overlaps another, on drawn paths and on two that are entered at once.
 - Requests that race, crashes and retries.
 - Size. With 300,000 discarded files in the catalog, a selection of 10,000 took about 3 s to propose and 5 s to apply, in 220 MB. Every want and cleanup reads all of the discarded files' recipes, so those slow down as more are discarded. At 300,000, four proposals at once took 6 s, and 3 of 12 at once got 503 after 30 s. At 2.2 million, a want took 9 s, and applying a cleanup of one file got 500 at the limit of 1 GiB.

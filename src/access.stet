@@ -127,9 +127,14 @@ RunInputs is tables.Shared { name = "run_input" }
 pub type RunOutputs {}
 RunOutputs is tables.Shared { name = "run_output" }
 
-pub fn runs() -> sql.Writable<Runs, sql.Everyone> { Runs.rows() }
+pub fn runs() -> sql.Rows<Runs> { Runs.rows().read_only() }
 pub fn run_inputs() -> sql.Rows<RunInputs> { RunInputs.rows().read_only() }
 pub fn run_outputs() -> sql.Rows<RunOutputs> { RunOutputs.rows().read_only() }
+
+// A write to these has to leave the run sound, unless it deletes it.
+pub fn runs_to_change() -> sql.Writable<Runs, sql.Everyone> {
+  Runs.rows().restrict_to("true", after_write: "is_sound")
+}
 
 // The database can't tell a new run's files from ones that are added to an old recipe. So main.stet
 // lets only the route that records a run call these.
@@ -187,3 +192,4 @@ pub fn rulings() -> sql.Writable<Rulings, sql.Everyone> { Rulings.rows() }
 pub fn files_for_ledger() -> sql.Writable<Files, sql.Everyone> { Files.rows() }
 pub fn wants_for_ledger() -> sql.Writable<Wants, sql.Everyone> { Wants.rows() }
 pub fn tools_for_ledger() -> sql.Writable<Tools, sql.Everyone> { Tools.rows() }
+pub fn runs_for_ledger() -> sql.Writable<Runs, sql.Everyone> { Runs.rows() }

@@ -30,7 +30,8 @@ pub fn find_missing(edit tx: Tx, steps: [Int], goals: sql.Rows<Goal>) -> FileId?
       select run_input.file_id, step.turn as needed_at, null::bigint as made_at
         from step join {access.run_inputs()} on run_input.run_id = step.run_id
       union all select goal.file_id, {steps.size + 1}, null from {goals} goal
-      union all select run_output.file_id, null, case when tool.is_available then step.turn end
+      union all select run_output.file_id, null,
+          case when run.is_sound and tool.is_available then step.turn end
         from step join {access.run_outputs()} on run_output.run_id = step.run_id
           join {access.runs()} on run.id = step.run_id
           join {access.tools()} on tool.id = run.tool_id) event

@@ -11,6 +11,8 @@ pub data Run {
   outputs: List<FileId>,
 }
 
+pub fn Run.is_usable(self) -> Bool { @is_sound and @has_tool }
+
 // Every file that isn't in `discarded` is stored.
 pub data Catalog { discarded: Set<FileId>, wanted: Set<FileId>, runs: List<Run> }
 
@@ -44,7 +46,7 @@ pub spec fn Catalog.is_rebuilt_by(self, steps: [Run], file: FileId) -> Bool {
 // Any number of runs, where a List in a quantifier would have a limit.
 pub spec data Steps { runs: List<Run> }
 
-// The file is stored, or can be rebuilt from stored files with available tools.
+// The file is stored, or can be rebuilt from stored files by sound runs with available tools.
 pub spec fn Catalog.is_recoverable(self, file: FileId) -> Bool {
   any steps: Steps { @is_rebuilt_by(steps.runs, file) }
 }
@@ -113,7 +115,7 @@ pub spec fn Catalog.has_no_way_in(self, is_lost: fn(FileId) -> Bool) -> Bool {
     if is_lost(file) { @discarded.has(file) }
   })
     and every run in @runs, output in run.outputs {
-      if run.has_tool and is_lost(output) {
+      if run.is_usable() and is_lost(output) {
         any input in run.inputs { is_lost(input) }
       }
     }
@@ -128,7 +130,7 @@ proof fn never_gets_in(catalog: Catalog, is_lost: fn(FileId) -> Bool, steps: [Ru
 
 // If a run's inputs can each be recovered, so can what it makes.
 pub proof fn one_step_more(catalog: Catalog, run: Run, output: FileId) {
-  require catalog.runs.has(run), run.has_tool, run.outputs.has(output)
+  require catalog.runs.has(run), run.is_usable(), run.outputs.has(output)
   require every input in run.inputs { catalog.is_recoverable(input) }
   claim catalog.is_recoverable(output)
 
@@ -215,7 +217,7 @@ proof fn recovers_as_much(a: Catalog, b: Catalog, file: FileId) {
   claim if b.is_recoverable(file) { a.is_recoverable(file) }
 
   prove every run in b.runs, output in run.outputs {
-    if run.has_tool and not a.is_recoverable(output) {
+    if run.is_usable() and not a.is_recoverable(output) {
       any input in run.inputs { not a.is_recoverable(input) }
     }
   } by {

@@ -155,5 +155,14 @@ pub Migrations is db.Schema {
       "index_file_by_path_bytes",
       `create index concurrently if not exists file_by_path_bytes on file (path collate "C")`,
     ),
+    // An older build would rely on unsound runs, so it mustn't start.
+    db.step("add_run_is_sound", "alter table run add is_sound boolean not null default true")
+      .block_rollback(),
+    db_rules.on_update(
+      "run_only_changes_soundness",
+      "run",
+      "new.id = old.id and new.tool_id = old.tool_id and new.command = old.command",
+    ),
+    db_rules.drop("run_is_final"),
   ]
 }

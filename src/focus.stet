@@ -10,7 +10,7 @@ part proofs/focus
 // would be lost without it.
 pub data Focus { catalog: Catalog, needed_for: Map<FileId, FileId> }
 
-// For each file, the positions of the runs that make it and have their tool.
+// For each file, the positions of the usable runs that make it.
 data Makers { of: Map<FileId, List<Size>> = Map() }
 
 pub fn Focus.of(whole: Catalog, selected: Set<FileId>) -> Focus {
@@ -42,7 +42,7 @@ fn find_makers(runs: [Run]) -> Makers {
 
   var makers = Makers {}
   for index, run in runs {
-    if run.has_tool { makers.add(run.outputs, index) }
+    if run.is_usable() { makers.add(run.outputs, index) }
   }
 
   makers

@@ -19,10 +19,10 @@ pub type Graph {
   claim @made_by.size == @files.size and are_inverse(@outputs, @made_by)
   claim every node, file in @files.keys() { @is_wanted[node] == @catalog.wanted.has(file) }
 
-  // A run that has no tool is left with no inputs and no outputs.
+  // A run that isn't usable is left with no inputs and no outputs.
   claim every recipe, run in @catalog.runs, node, file in @files.keys() {
-    @inputs[recipe].has(node) == (run.has_tool and run.inputs.has(file))
-      and @outputs[recipe].has(node) == (run.has_tool and run.outputs.has(file))
+    @inputs[recipe].has(node) == (run.is_usable() and run.inputs.has(file))
+      and @outputs[recipe].has(node) == (run.is_usable() and run.outputs.has(file))
   }
 
 pub fn Graph.of(catalog: Catalog, selected: [FileId]) -> Graph {
@@ -47,9 +47,11 @@ pub fn Graph.of(catalog: Catalog, selected: [FileId]) -> Graph {
 
 fn nodes_of(nodes: Set<FileId>, run: Run, files: [FileId]) -> List<Size> {
   claim every node in result { node < nodes.size }
-  claim every node, file in nodes.keys() { result.has(node) == (run.has_tool and files.has(file)) }
+  claim every node, file in nodes.keys() {
+    result.has(node) == (run.is_usable() and files.has(file))
+  }
 
-  if not run.has_tool { return [] }
+  if not run.is_usable() { return [] }
   files.filter_map(file => nodes.position(file).map(position => Size(position)))
 }
 

@@ -226,9 +226,17 @@ fn Lab.add_run(edit self) {
   @records.recipes.push(Recipe { id, tool, inputs: inputs.sorted(), outputs: outputs.sorted() })
 }
 
-fn Lab.mark_run(edit self) {
-  recipe = @rng.choice(@records.recipes) else return
-  is_sound = @rng.below(3) == 0
+// Marks one run either way, or doubts all of a discarded file's recipes, since most have several.
+fn Lab.mark_runs(edit self) {
+  if @rng.choice(@records.discarded.keys()) is some(file) and @rng.below(3) == 0 {
+    doubted = @records.recipes.filter(each => each.outputs.has(file))
+    for recipe in doubted { @mark_run(recipe, is_sound: false) }
+  } else if @rng.choice(@records.recipes) is some(recipe) {
+    @mark_run(recipe, is_sound: @rng.below(3) > 0)
+  }
+}
+
+fn Lab.mark_run(edit self, recipe: Recipe, is_sound: Bool) {
   var changed = copy @records
   if not is_sound {
     changed.unsound_runs.add(recipe.id)
@@ -289,7 +297,8 @@ fn Lab.apply(edit self, at: Int, person: Person) {
   }
 }
 
-// Proposes and applies. In between, the projects may give up a file that another was rescued for.
+// Proposes and applies. In between, the projects may give up a file that another was rescued for,
+// runs may be marked, and another cleanup may be proposed.
 fn Lab.clean_up(edit self) {
   @propose()
   last = @proposals.size - 1
@@ -299,6 +308,8 @@ fn Lab.clean_up(edit self) {
     }
   }
 
+  if @rng.below(6) == 0 { @mark_runs() }
+  if @rng.below(6) == 0 { @propose() }
   @apply(last, in_charge_of(@proposals[last].leaving()))
 }
 
@@ -316,7 +327,7 @@ fn Lab.act(edit self) {
     9..=10 => if @rng.choice(@records.wants.keys()) is some(want) { @stop_wanting(want.0, want.1) }
     11..=13 => @restore()
     14..=15 => @mark_tool()
-    16..=17 => @mark_run()
+    16..=17 => @mark_runs()
     18 => @add_run()
     else => @retract_run()
   }

@@ -13,6 +13,7 @@ pub type Change =
   | discard(files: List<FileId>)  // stored files, each listed once
   | want(project_id: Int, files: List<FileId>)
   | retire_tool(id: Int)
+  | mark_unsound(run_id: Int)
 
 // Makes the change, and then surveys the catalog as the database has it. If a wanted file is lost,
 // this fails, which rolls the transaction back.
@@ -38,7 +39,8 @@ pub fn find_unconfirmed(edit tx: Tx, change: Change, survey: Survey) -> FileId? 
   // A want takes nothing away, so it only has to be confirmed for its own files.
   (files, goals) = match change {
     :want(_, added) => (copy added, audit.just(added))
-    :discard(_) | :retire_tool(_) => (survey.catalog.wanted.keys(), audit.every_want())
+    :discard(_) | :retire_tool(_) | :mark_unsound(_) =>
+      (survey.catalog.wanted.keys(), audit.every_want())
   }
 
   audit.find_missing(edit tx, survey.step_ids_for(files), goals)
@@ -59,10 +61,18 @@ fn write(edit tx: Tx, change: Change) {
       """)
     :retire_tool(id) =>
       tx.must_change("update {access.tools_for_ledger()} set is_available = false where id = {id}")
+    :mark_unsound(id) =>
+      tx.must_change("update {access.runs_for_ledger()} set is_sound = false where id = {id}")
   }
 }
 
-data RunRow is Row { id: Int, has_tool: Bool, inputs: List<FileId>, outputs: List<FileId> }
+data RunRow is Row {
+  id: Int,
+  is_sound: Bool,
+  has_tool: Bool,
+  inputs: List<FileId>,
+  outputs: List<FileId>,
+}
 
 // Loads as much of the catalog as bears on the files that are discarded or `selected`. The other
 // files are stored and will stay so, so it doesn't matter who wants them or what makes them
@@ -75,7 +85,7 @@ pub fn load(edit tx: Tx, selected: [FileId] = []) -> Catalog {
   )
 
   runs = tx.all<RunRow>("""
-    select run.id, tool.is_available as has_tool,
+    select run.id, run.is_sound, tool.is_available as has_tool,
       array(select file_id from {access.run_inputs()} where run_id = run.id order by 1) as inputs,
       array(select file_id from {access.run_outputs()} where run_id = run.id order by 1) as outputs
     from {access.runs()} join {access.tools()} on tool.id = run.tool_id
@@ -88,7 +98,7 @@ pub fn load(edit tx: Tx, selected: [FileId] = []) -> Catalog {
     wanted: Set.of(wanted),
     runs: runs.map(run => Run {
       id: run.id,
-      is_sound: true,
+      is_sound: run.is_sound,
       has_tool: run.has_tool,
       inputs: run.inputs,
       outputs: run.outputs,

@@ -225,7 +225,7 @@ test "a run is recorded with each of its files once, and found by them" {
     (ann, tool) = (add_member("ann"), add_tool("bwa"))
     (reads, genome, bam) =
       (add_file(ann, "/a", 1), add_file(admin(), "/b", 1), add_file(ann, "/c", 1))
-    recipe = `{"id":1,"tool_id":1,"tool":"bwa","command":"make it","inputs":[1,2],"outputs":[3]}`
+    recipe = `{"id":1,"tool_id":1,"tool":"bwa","command":"make it","inputs":[1,2],"outputs":[3],"is_sound":true}`
     expect post_run(ann, tool, [genome, reads, reads], [bam, bam]).body == recipe
     _ = add_run(ann, tool, [bam], [reads])
     expect ann.get("/runs/1").body == recipe and ann.get("/runs/3").status() == 404
@@ -283,7 +283,7 @@ test "only a project's owner, or staff, says what it wants" {
 
 // Tool 1 made file 2 from file 1, and tool 2 made file 3 from that. Only file 1 is stored, and
 // nothing makes file 4.
-fn with_discarded_files(scene: fn()) {
+fn with_discarded_files(migrations: [db.Step] = database.Migrations.steps, scene: fn()) {
   rows: [Sql] = [
     """
       insert into file (path, bytes, owner_id, is_stored) values
@@ -295,7 +295,7 @@ fn with_discarded_files(scene: fn()) {
     "insert into run_output values (1, 2), (2, 3)",
   ]
 
-  test_db.run(main, database.Migrations.steps, inserts: rows, scene)
+  test_db.run(main, migrations, inserts: rows, scene)
 }
 
 test "a discarded file can only be wanted if it can be rebuilt" {
@@ -349,7 +349,7 @@ test "a file's steps start from what's stored now" {
   with_discarded_files(() => {
     expect column(admin().get("/files/3/rebuild"), "steps", "command") == "align call"
     _ = admin().post("/files/2/restore", "")
-    step = `{"id":2,"tool_id":2,"tool":"gatk","command":"call","inputs":[2],"outputs":[3]}`
+    step = `{"id":2,"tool_id":2,"tool":"gatk","command":"call","inputs":[2],"outputs":[3],"is_sound":true}`
     expect admin().get("/files/3/rebuild").body == `{"id":3,"path":"/vcf","steps":[` + step + "]}"
     expect admin().get("/files/2/rebuild").json_at("steps") == "[]"
     expect is_refusal(admin().get("/files/4/rebuild"), 409, "not_rebuildable")
@@ -606,6 +606,22 @@ test "only the owner of all its outputs, or staff, says whether a run is sound" 
   })
 }
 
+test "an unsound run whose outputs are stored can still be retracted" {
+  with_server(() => {
+    ann = set_up_pipeline()
+    expect mark_run(ann, 1, false).status() == 200 and ann.delete("/runs/1").status() == 204
+  })
+}
+
+test "the runs from before an upgrade are sound, and can be marked" {
+  before_upgrade = database.Migrations.steps[..19]
+  with_discarded_files(before_upgrade, () => {
+    expect column(admin().get("/files/3/rebuild"), "steps", "is_sound") == "true true"
+    expect mark_run(admin(), 2, false).status() == 200
+    expect column(admin().get("/runs"), "items", "is_sound") == "true false"
+  })
+}
+
 // ## Races and failures
 
 // Sends both requests at once, in many orders.
@@ -724,13 +740,14 @@ test "the database keeps recipes and applied cleanups as they are" {
   with_server(() => {
     ann = set_up_pipeline()
     expect apply(ann, propose(ann, [3])).status() == 200
-    expect is_refused("update {access.runs()} set command = 'another'")
+    expect is_refused("update {access.runs_for_ledger()} set command = 'another'")
+    expect is_refused("update {access.runs_for_ledger()} set tool_id = {add_tool("another")}")
     expect is_refused("update {access.new_run_inputs()} set file_id = 4")
     expect is_refused("update {access.new_run_outputs()} set file_id = 4")
     expect is_refused("delete from {access.new_run_inputs()}")
     expect is_refused("delete from {access.new_run_outputs()} where run_id = 2")
     expect is_refused("update {access.cleanups()} set applied_by = null, applied_at = null")
-    expect not is_refused("delete from {access.runs()} where id = 1")
+    expect not is_refused("delete from {access.runs_to_change()} where id = 1")
   })
 }
 
@@ -802,6 +819,13 @@ test "a want can't be added behind the ledger's back" {
   })
 }
 
+test "a run can't be marked unsound behind the ledger's back" {
+  with_server(() => {
+    _ = set_up_pipeline()
+    expect is_refused("update {access.runs_to_change()} set is_sound = false")
+  })
+}
+
 // ## If the catalog were misread
 
 // With no `files`, the goals are all that the projects want.
@@ -823,6 +847,9 @@ test "the audit only accepts steps that the tables bear out" {
     expect missing_after([2]) == 2  // as if an input had been missed, or taken to be stored
     expect missing_after([1]) == 3 and missing_after([2, 1]) == 2 and missing_after([1, 9]) == 3
 
+    expect not is_refused("update {access.runs_for_ledger()} set is_sound = (id = 1)")
+    expect missing_after([1, 2]) == 3
+
     expect not is_refused("update {access.tools_for_ledger()} set is_available = (id = 2)")
     expect missing_after([1, 2]) == 2
   })
@@ -838,7 +865,7 @@ test "no change is confirmed on a reading that missed an input, a discarded file
   with_discarded_files(() => {
     _ = want(admin(), add_project(admin()), [3])
     (align, call) = (model.run(1, [1], [2]), model.run(2, [2], [3]))
-    changes: List<ledger.Change> = [:discard([4]), :retire_tool(9), :want(1, [3])]
+    changes: List<ledger.Change> = [:discard([4]), :retire_tool(9), :mark_unsound(9), :want(1, [3])]
     for change in changes {
       expect unconfirmed(change, catalog_of([align, call], [3], [2, 3, 4])) is none
       expect unconfirmed(change, catalog_of([align, model.run(2, [], [3])], [3], [2, 3, 4])) == 2
@@ -846,7 +873,7 @@ test "no change is confirmed on a reading that missed an input, a discarded file
       expect unconfirmed(change, catalog_of([align], [], [2, 4])) == 3
     }
 
-    for change in changes[..2] {
+    for change in changes[..3] {
       expect unconfirmed(change, catalog_of([align, call], [], [2, 3, 4])) == 3
     }
 
@@ -901,7 +928,7 @@ test "each route needs a sign-in, and no member changes the tools or the account
 test "the server agrees with the model through a lab's random history" {
   set_time_limit(5m)
   var met = Set<Situation>()
-  for seed in 0..12 {
+  for seed in 0..16 {
     with_server(() => met.add_all(history.play(seed, actions: 60)))
   }
 

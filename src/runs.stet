@@ -11,11 +11,13 @@ import ./access { Runs }
 import ./catalog { FileId }
 import ./files
 import ./inputs { FileIds, Paging }
+import ./ledger
 
 pub fn add_routes(edit router: http.Router<Text>) {
   router.change("POST /runs", add_run)
   router.read("GET /runs", list_runs)
   router.query("GET /runs/:id", show_run)
+  router.change("PATCH /runs/:id", mark_run)
   router.change("DELETE /runs/:id", retract_run)
 }
 
@@ -26,11 +28,12 @@ pub data Recipe is Json, Row {
   command: Text,
   inputs: List<FileId>,
   outputs: List<FileId>,
+  is_sound: Bool,
 }
 
 pub fn recipes() -> sql.Rows<Recipe> {
   """
-    select run.id, run.tool_id, tool.name as tool, run.command,
+    select run.id, run.tool_id, tool.name as tool, run.command, run.is_sound,
       array(select file_id from {access.run_inputs()} where run_id = run.id order by 1) as inputs,
       array(select file_id from {access.run_outputs()} where run_id = run.id order by 1) as outputs
     from {access.runs()} join {access.tools()} on tool.id = run.tool_id
@@ -59,8 +62,8 @@ fn add_run(user: MaybeStaff<Text>, edit tx: Tx, new: NewRun) -> Created<Recipe> 
   }
 
   run_id = row.required(tx.execute_one<Int>("""
-    insert into {access.runs()} (tool_id, command) values ({new.tool_id}, {new.command})
-    returning id
+    insert into {access.runs_to_change()} (tool_id, command)
+    values ({new.tool_id}, {new.command}) returning id
     """))
   _ = tx.insert_all(
     access.new_run_inputs(),
@@ -96,13 +99,33 @@ fn show_run(_: SignedIn<Text>, edit tx: Tx, id: Int) -> Recipe {
   error.found(tx.find<Recipe>(recipes(), id))
 }
 
+data Soundness is Json { is_sound: Bool }
+
+// An unsound run doesn't reproduce its outputs. It stays on record, but isn't relied on.
+fn mark_run(user: MaybeStaff<Text>, edit tx: Tx, id: Int, new: Soundness) -> Recipe {
+  recipe = find_own(user, edit tx, id)
+  if new.is_sound {
+    tx.must_change("update {access.runs_to_change()} set is_sound = true where id = {id}")
+  } else {
+    ledger.make(edit tx, :mark_unsound(id))
+  }
+
+  Recipe { ..recipe, is_sound: new.is_sound }
+}
+
 // This is for a run that was recorded wrongly. The database refuses it unless all of the run's
 // outputs are stored, and then no rebuild can depend on it.
 fn retract_run(user: MaybeStaff<Text>, edit tx: Tx, id: Int) {
+  _ = find_own(user, edit tx, id)
+  tx.must_change("delete from {access.runs_to_change()} where id = {id}")
+}
+
+// Refuses anyone but the owner of all of the run's outputs, and staff.
+fn find_own(user: MaybeStaff<Text>, edit tx: Tx, id: Int) -> Recipe {
   recipe = error.found(tx.find<Recipe>(recipes(), id))
   for file in files.find_all(edit tx, recipe.outputs) {
     access.require_acts_for(user, file.owner_id)
   }
 
-  tx.must_change("delete from {access.runs()} where id = {id}")
+  recipe
 }

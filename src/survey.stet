@@ -36,7 +36,7 @@ pub fn Survey.of(take catalog: Catalog) -> Survey {
     invariant every other, count in checked { found.reaches_first(catalog, other, count) }
 
     run = catalog.runs[index]
-    if not run.has_tool { continue }
+    if not run.is_usable() { continue }
 
     unchecked = run.inputs[checked[index]..]
     if unchecked.find_where(input => not found.reaches(catalog, input)) is some(at) {

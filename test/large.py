@@ -104,6 +104,8 @@ def widest_run():
     want(outputs)
     assert clean_up(outputs)["rebuilds"]["next"] == outputs[0]
     assert rescued(propose(inputs)) == inputs
+    run = call("GET", f"/runs?output={outputs[0]}")["items"][0]["id"]
+    assert call("PATCH", f"/runs/{run}", {"is_sound": False}, 409)["files"] == outputs
 
 
 def longest_chain():

@@ -101,7 +101,7 @@ spec fn Makers.are_of(self, runs: [Run]) -> Bool {
   }
 }
 
-spec fn makes(run: Run, file: FileId) -> Bool { run.has_tool and run.outputs.has(file) }
+spec fn makes(run: Run, file: FileId) -> Bool { run.is_usable() and run.outputs.has(file) }
 
 // The file is discarded, and just one run can make it.
 spec fn has_one_way_back(whole: Catalog, file: FileId) -> Bool {
@@ -170,7 +170,7 @@ proof fn upstream_is_enough(
 proof fn recovers_upstream(a: Catalog, b: Catalog, upstream: Map<FileId, FileId>, file: FileId) {
   require identical(a.discarded, b.discarded), upstream.has(file)
   require every run in b.runs, output in run.outputs {
-    if run.has_tool and upstream.has(output) {
+    if run.is_usable() and upstream.has(output) {
       a.runs.has(run) and every input in run.inputs { upstream.has(input) }
     }
   }
@@ -178,7 +178,7 @@ proof fn recovers_upstream(a: Catalog, b: Catalog, upstream: Map<FileId, FileId>
   claim if b.is_recoverable(file) { a.is_recoverable(file) }
 
   prove every run in b.runs, output in run.outputs {
-    if run.has_tool and upstream.has(output) and not a.is_recoverable(output) {
+    if run.is_usable() and upstream.has(output) and not a.is_recoverable(output) {
       any input in run.inputs { not a.is_recoverable(input) }
     }
   } by {
@@ -217,7 +217,7 @@ proof fn stand_ins_are_enough(
     }
   } by {
     prove every run in whole.runs, output in run.outputs {
-      if run.has_tool and not after.is_recoverable(output) {
+      if run.is_usable() and not after.is_recoverable(output) {
         any input in run.inputs { not after.is_recoverable(input) }
       }
     } by {

@@ -1,7 +1,7 @@
 // Why a survey is right.
 part of survey
 
-// Each step has its tool, and inputs that are stored or made earlier. Each file is made where
+// Each step is usable, and has inputs that are stored or made earlier. Each file is made where
 // `made_at` says.
 spec fn Found.is_sound(self, catalog: Catalog) -> Bool {
   (every index in @order { index < catalog.runs.size })
@@ -14,7 +14,7 @@ spec fn Found.is_sound(self, catalog: Catalog) -> Bool {
 }
 
 spec fn Found.can_take(self, catalog: Catalog, run: Run, position: Int) -> Bool {
-  run.has_tool and every input in run.inputs {
+  run.is_usable() and every input in run.inputs {
     not catalog.discarded.has(input) or (@made_at.get(input) is some(made) and made < position)
   }
 }
@@ -27,7 +27,7 @@ spec fn Found.reaches_first(self, catalog: Catalog, index: Int, count: Int) -> B
 // Taking this run now would add nothing, or isn't possible.
 spec fn Found.is_done_with(self, catalog: Catalog, index: Int) -> Bool {
   run = catalog.runs.get(index) else return true
-  not run.has_tool
+  not run.is_usable()
     or (any input in run.inputs { not @reaches(catalog, input) })
     or every output in run.outputs { @reaches(catalog, output) }
 }
@@ -52,7 +52,7 @@ spec fn Agenda.is_within(self, count: Int) -> Bool {
 // The search never forgets a run that could still add a file.
 spec fn is_accounted_for(catalog: Catalog, found: Found, agenda: Agenda, index: Int) -> Bool {
   run = catalog.runs.get(index) else return true
-  not run.has_tool
+  not run.is_usable()
     or agenda.is_due(index)
     or (any input in run.inputs {
       not found.reaches(catalog, input) and agenda.waits_for(index, input)
