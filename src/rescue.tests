@@ -88,6 +88,24 @@ test "a cohort's reads are judged in time, though many discarded results rest on
   expect choose(facts, Map.of(reads, file => (file, 9))).size == samples
 }
 
+test "a cohort's reads are judged in time, though each discarded result has a twin" {
+  (count, joint_runs) = (10_000, each(2, 5))
+  reads = List.filled_by(count, at => at)
+  var runs = List<Run>()
+  for joint in 0..joint_runs {
+    vcfs = reads.map(at => (2 * joint + 1) * count + at)
+    runs.push(run(runs.size, reads, vcfs))
+    for vcf in vcfs {
+      runs.push(run(runs.size, [vcf], [vcf + count]))
+      runs.push(run(runs.size, [vcf + count], [vcf]))
+    }
+  }
+
+  results = List.filled_by(2 * joint_runs * count, at => count + at)
+  facts = catalog_of(runs, wanted: results, discarded: results)
+  expect choose(facts, Map.of(reads, file => (file, 9))).size == count
+}
+
 // A sample has files 0 to 2, and its file 0 goes on to the joint run.
 fn sample_of(kind: Str) -> Catalog {
   pipeline = [run(0, [2], [1]), run(1, [1], [0])]

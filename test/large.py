@@ -108,6 +108,23 @@ def widest_run():
     assert call("PATCH", f"/runs/{run}", {"is_sound": False}, 409)["files"] == outputs
 
 
+def twinned_cohort():
+    """Joint runs each read all of the reads. Their VCFs have BCF twins, and all are wanted and discarded."""
+    sql("update file set is_stored = true where not is_stored")
+    reads = add_files("cohort-reads", MOST_FILES, 900)
+    for joint in range(1, 6):
+        vcfs, bcfs = (add_files(f"cohort-{kind}-{joint}", MOST_FILES, 9) for kind in ["vcf", "bcf"])
+        add_run(reads, vcfs)
+        add_runs("pack", vcfs, bcfs)
+        add_runs("unpack", bcfs, vcfs)
+        results = f"id between {vcfs[0]} and {bcfs[-1]}"
+        sql(f"""insert into want select 1, id from file where {results};
+                update file set is_stored = false where {results}""")
+        if joint in (2, 5):
+            report = clean_up(reads)
+            assert rescued(report) == reads and report["freed_bytes"] == 0
+
+
 def longest_chain():
     chain = add_files("chain", MOST_FILES, 1)
     add_runs("next", chain[:-1], chain[1:])
@@ -172,7 +189,8 @@ try:
     wait_until_up()
     call("POST", "/tools", {"name": "pipeline"}, 201)
     call("POST", "/projects", {"name": "cohort"}, 201)
-    for scene in [racing_twins, racing_folders, busy_lab, widest_run, longest_chain, pipeline, first_cleanup]:
+    for scene in [racing_twins, racing_folders, busy_lab, widest_run, longest_chain, pipeline, first_cleanup,
+                  twinned_cohort]:
         print(scene.__name__, flush=True)
         scene()
 except AssertionError:
