@@ -116,6 +116,18 @@ fn sample_of(kind: Str) -> Catalog {
   }
 }
 
+fn add_run(edit facts: Catalog, inputs: [FileId], outputs: [FileId]) {
+  facts.runs.push(run(facts.runs.size, inputs, outputs))
+}
+
+// Adds a copy of the sample, whose files are numbered from `first`.
+fn add_sample(edit facts: Catalog, sample: Catalog, first: FileId) {
+  facts.discarded.extend(sample.discarded.map(file => first + file))
+  for step in sample.runs {
+    add_run(edit facts, [first + step.inputs[0]], [first + step.outputs[0]])
+  }
+}
+
 // Visiting the results for each selected file would run out of steps.
 test "many samples that share many results are judged in time, and each as it would be alone" {
   (samples, results) = (4000, 100_000)
@@ -125,11 +137,8 @@ test "many samples that share many results are judged in time, and each as it wo
   var facts = catalog_of([]), sizes = Map<FileId, Int>()
   selected = [0, 1, 2].filter(file => not sample.discarded.has(file))
   for first in 0..3 * samples by 3 {
-    facts.discarded.extend(sample.discarded.map(file => first + file))
+    add_sample(edit facts, sample, first)
     for file in selected { sizes[first + file] = 9 - file }
-    for step in sample.runs {
-      facts.runs.push(run(facts.runs.size, [first + step.inputs[0]], [first + step.outputs[0]]))
-    }
   }
 
   joint = 3 * samples
@@ -147,4 +156,70 @@ test "many samples that share many results are judged in time, and each as it wo
 
   kept = model.rescued_files(sample, selected)
   expect choose(facts, sizes).keys().sorted() == sizes.keys().filter(file => kept.has(file % 3))
+}
+
+// The ways in which a cohort's results can come to have several recipes.
+type Results = twins | triplets | called_twice | gathered_into_twins | chain_of_twins
+
+fn convert_each_way(edit facts: Catalog, forms: [FileId]) {
+  for from in forms {
+    for to in forms.filter(form => form != from) { add_run(edit facts, [from], [to]) }
+  }
+}
+
+// Has a joint run on the `inputs` lead to the `results`, which are all discarded.
+fn add_results(edit facts: Catalog, shape: Results, inputs: [FileId], results: [FileId]) {
+  facts.discarded.extend(results)
+  facts.wanted.extend(if shape is :gathered_into_twins { results[..2] } else { results })
+  match shape {
+    :twins | :triplets => {
+      forms = if shape is :twins { 2 } else { 3 }
+      add_run(edit facts, inputs, results.chunks(forms).map(same => same[0]))
+      for same in results.chunks(forms) { convert_each_way(edit facts, same) }
+    }
+    :called_twice => for _ in 0..2 { add_run(edit facts, inputs, results) }
+    :gathered_into_twins => {
+      add_run(edit facts, inputs, results[2..])
+      add_run(edit facts, results[2..], results[..1])
+      convert_each_way(edit facts, results[..2])
+    }
+    :chain_of_twins => {
+      add_run(edit facts, inputs, results[..1])
+      for at in 1..results.size { convert_each_way(edit facts, results[at - 1..at + 1]) }
+    }
+  }
+}
+
+// The sizes are drawn, so that trying the largest first mixes up the cohorts.
+test "cohorts are judged in time, however they overlap and whatever recipes their results have" {
+  (samples, results) = (4000, 90_000)
+  (shape, layout) = (each(Results.all), each("one", "apart", "overlapping"))
+  cohort_count = if layout == "one" { 1 } else { 3 }
+
+  var rng = random.new(1), cohorts = List.filled(cohort_count, List<FileId>())
+  var facts = catalog_of([]), sizes = Map<FileId, Int>(), kept = List<FileId>()
+  for first in 0..3 * samples by 3 {
+    var sample = sample_of(["all stored", "only reads", "twins"][rng.below(3)])
+    add_sample(edit facts, sample, first)
+    own_cohort = rng.below(cohort_count + 1)  // Some samples are in none.
+    for cohort in 0..cohort_count {
+      is_member = if layout == "overlapping" { rng.below(2) == 0 } else { cohort == own_cohort }
+      if is_member {
+        cohorts[cohort].push(first)
+        sample.wanted.add(0)
+      }
+    }
+
+    (selected, size) = ([0, 1, 2].filter(file => not sample.discarded.has(file)), rng.below(1000))
+    for file in selected { sizes[first + file] = size + 9 - file }
+    kept.extend(model.rescued_files(sample, selected).map(file => first + file))
+  }
+
+  share = results / cohort_count
+  for cohort, inputs in cohorts {
+    first = 3 * samples + cohort * share
+    add_results(edit facts, shape, inputs, List.filled_by(share, at => first + at))
+  }
+
+  expect choose(facts, sizes).keys().sorted() == kept
 }
