@@ -17,6 +17,8 @@ pub fn Run.is_usable(self) -> Bool { @is_sound and @has_tool }
 pub data Catalog { discarded: Set<FileId>, wanted: Set<FileId>, runs: List<Run> }
 
 pub fn Catalog.after_discarding(self, files: [FileId]) -> Catalog {
+  claim never panics
+
   var discarded = copy @discarded
   discarded.extend(files)
   Catalog { discarded, wanted: @wanted, runs: @runs }
@@ -172,6 +174,34 @@ proof fn steps_join(catalog: Catalog, a: [Run], b: [Run]) {
   claim catalog.can_run(a + b)
   claim every file: FileId {
     catalog.is_at_hand(a + b, file) == (catalog.is_at_hand(a, file) or catalog.is_at_hand(b, file))
+  }
+}
+
+// If all of the `selected` files can still be recovered, discarding some loses no other file.
+pub proof fn rebuildable_is_no_loss(before: Catalog, after: Catalog, selected: Set<FileId>) {
+  require after.runs == before.runs, identical(after.wanted, before.wanted)
+  require every file in after.discarded { before.discarded.has(file) or selected.has(file) }
+  require before.is_safe(), Catalog { ..after, wanted: selected }.is_safe()
+  claim after.is_safe()
+
+  prove every file in selected { after.is_recoverable(file) } by {
+    recovers_as_much(after, Catalog { ..after, wanted: selected }, file)
+  }
+
+  prove every run in before.runs, output in run.outputs {
+    if run.is_usable() and not after.is_recoverable(output) {
+      any input in run.inputs { not after.is_recoverable(input) }
+    }
+  } by {
+    if every input in run.inputs { after.is_recoverable(input) } {
+      one_step_more(after, run, output)
+    }
+  }
+
+  prove every file in after.wanted { after.is_recoverable(file) } by {
+    if not after.is_recoverable(file) {
+      no_way_in(before, each => not after.is_recoverable(each), file)
+    }
   }
 }
 

@@ -45,6 +45,23 @@ pub fn Graph.of(catalog: Catalog, selected: [FileId]) -> Graph {
   }
 }
 
+// Gives each node a number, which is close for nodes that have mostly the same results. Only speed
+// depends on it. It's a sum over those results, and may miss some if a run was recorded before the
+// one that made its input.
+pub fn Graph.fingerprints(self) -> List<F64> {
+  claim never panics
+  claim result.size == @files.size
+
+  var sums = List.filled(@files.size, 0.0)
+  for recipe, outputs in reverse @outputs {
+    // Without the root, evenly spaced batches of results would often add up alike.
+    made = outputs.sum(node => F64(node).sqrt() + sums[node])
+    for node in @inputs[recipe] { sums[node] += made }
+  }
+
+  sums
+}
+
 fn nodes_of(nodes: Set<FileId>, run: Run, files: [FileId]) -> List<Size> {
   claim every node in result { node < nodes.size }
   claim every node, file in nodes.keys() {

@@ -41,6 +41,8 @@ pub fn Trial.discard_if_rebuildable(edit self, file: FileId) -> Bool {
   claim @follows(old self, file, is_gone: result)
 
   node = @node_of(file)
+  if @graph.made_by[node].is_empty() { return false }
+
   spec before = @supply
   _ = @supply.discard(@graph, node)
   if not @supply.is_lost(node) {
@@ -58,9 +60,7 @@ pub fn Trial.discard_unless_needed(edit self, file: FileId) -> FileId? {
   proved require @has(file) and @is_stored(file)
   claim never panics
   claim @follows(old self, file, is_gone: result is none)
-  claim if result is some(wanted) {
-    @catalog().wanted.has(wanted) and @needs(wanted, file) and @needs(file, file)
-  }
+  claim if result is some(wanted) { @must_keep(file, wanted) }
 
   node = @node_of(file)
   spec before = @supply
@@ -79,6 +79,47 @@ pub fn Trial.discard_unless_needed(edit self, file: FileId) -> FileId? {
   @graph.files.key_at(wanted)
 }
 
+// Tries each of the files alone. Returns those that have to stay, each with a wanted file that
+// would be lost without it.
+pub fn Trial.find_indispensable(self, files: Set<FileId>) -> Map<FileId, FileId> {
+  proved require every file in files { @has(file) and @is_stored(file) }
+  claim never panics
+  claim every file, wanted in result { @must_keep(file, wanted) }
+
+  // Each file is discarded before the last one is put back, so the results that they share stay
+  // lost, and aren't visited again. That's why files with the same results are tried together.
+  fingerprints = @graph.fingerprints()
+  in_order = files.keys().sorted_by(file => fingerprints[@node_of(file)])
+
+  var without = copy @supply, last: Size? = none, losses = Set<Size>()
+  var indispensable = Map<FileId, FileId>()
+  for at, file in in_order {
+    invariant without.is_settled(@graph) and without.lacks_just(@supply, last)
+    invariant if last is some(node) {
+      node < @graph.files.size and in_order[..at].has(@graph.files.keys()[node])
+    }
+
+    invariant every node in losses { node < @graph.files.size and @graph.is_wanted[node] }
+    invariant every each, wanted in indispensable { @must_keep(each, wanted) }
+
+    prove not in_order[..at].has(file)
+    node = @node_of(file)
+    in_doubt = without.discard(@graph, node)
+    if last is some(previous) { without.put_back(@graph, previous) }
+    last = node
+
+    without.note_wanted_losses(@graph, in_doubt, edit losses)
+    if without.is_lost(node) and without.latest_loss(edit losses) is some(wanted) {
+      spec tried = Trial { graph: @graph, supply: without }
+      proof is_needed(self, tried, file, file)
+      proof is_needed(self, tried, @graph.files.keys()[wanted], file)
+      indispensable[file] = @graph.files.key_at(wanted)
+    }
+  }
+
+  indispensable
+}
+
 fn Trial.node_of(self, file: FileId) -> Size {
   proved require @has(file)
   claim never panics
@@ -93,6 +134,37 @@ fn Supply.first_wanted_loss(self, graph: Graph, nodes: [Size]) -> Size? {
   claim never panics
 
   nodes.first_where(node => graph.is_wanted[node] and @is_lost(node))
+}
+
+// Adds the nodes that are wanted and lost to `losses`, with the first of them last.
+fn Supply.note_wanted_losses(self, graph: Graph, nodes: [Size], edit losses: Set<Size>) {
+  proved require @sources.size == graph.files.size and every node in nodes { node < @sources.size }
+  claim never panics
+  claim every node in losses {
+    (old losses).has(node) or (nodes.has(node) and graph.is_wanted[node])
+  }
+
+  for node in reverse nodes {
+    if graph.is_wanted[node] and @is_lost(node) { losses.add(node) }
+  }
+}
+
+// Returns the last of the `losses` that's still lost, and drops those after it.
+fn Supply.latest_loss(self, edit losses: Set<Size>) -> Size? {
+  proved require every node in losses { node < @sources.size }
+  claim never panics
+  claim every node in losses { (old losses).has(node) }
+  claim if result is some(node) { losses.has(node) and @sources[node] is :lost }
+
+  while not losses.is_empty() {
+    decreases losses.size
+
+    node = losses.key_at(losses.size - 1)
+    if @is_lost(node) { return node }
+    losses.swap_remove(node)
+  }
+
+  none
 }
 
 fn Supply.first_ready(self, recipes: [Size]) -> Size? {
@@ -138,6 +210,17 @@ fn Supply.discard(edit self, graph: Graph, node: Size) -> List<Size> {
 
   @rebuild(graph, in_doubt)
   in_doubt
+}
+
+// Undoes a discard.
+fn Supply.put_back(edit self, graph: Graph, node: Size) {
+  proved require @is_settled(graph) and node < @sources.size
+  claim @is_settled(graph)
+  claim every each in 0..@sources.size {
+    (@sources[each] is :stored) == ((old @sources)[each] is :stored or each == node)
+  }
+
+  if @is_lost(node) { @regain(graph, node, :stored) } else { @sources[node] = :stored }
 }
 
 // Marks as lost the nodes that came from this recipe, and adds them to `in_doubt`.
@@ -359,6 +442,11 @@ pub spec fn Trial.needs(self, file: FileId, source: FileId) -> Bool {
       not later.is_recoverable(file)
     }
   }
+}
+
+// The file can't be rebuilt, and a wanted file would be lost without it.
+pub spec fn Trial.must_keep(self, file: FileId, needed_for: FileId) -> Bool {
+  @needs(file, file) and @catalog().wanted.has(needed_for) and @needs(needed_for, file)
 }
 
 spec fn Trial.stores_all_of(self, other: Catalog) -> Bool {

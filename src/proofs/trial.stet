@@ -71,6 +71,13 @@ spec fn Supply.has_only_rebuilt(self, before: Supply) -> Bool {
     and every node, source in @sources { is_same_or_rebuilt(before.sources[node], source) }
 }
 
+// It stores all that `before` did, apart from any `node`.
+spec fn Supply.lacks_just(self, before: Supply, node: Size?) -> Bool {
+  @sources.size == before.sources.size and every each, source in @sources {
+    (source is :stored) == (before.sources[each] is :stored and node != some(each))
+  }
+}
+
 // No count fell, and the queue gained just the recipes whose counts left zero.
 spec fn Supply.has_broken(self, before: Supply, had: [Size], queue: [Size]) -> Bool {
   @lost_inputs.size == before.lost_inputs.size
