@@ -184,9 +184,7 @@ pub proof fn rebuildable_is_no_loss(before: Catalog, after: Catalog, selected: S
   require before.is_safe(), Catalog { ..after, wanted: selected }.is_safe()
   claim after.is_safe()
 
-  prove every file in selected { after.is_recoverable(file) } by {
-    recovers_as_much(after, Catalog { ..after, wanted: selected }, file)
-  }
+  prove every file in selected { after.is_recoverable(file) }
 
   prove every run in before.runs, output in run.outputs {
     if run.is_usable() and not after.is_recoverable(output) {
