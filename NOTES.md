@@ -1,7 +1,7 @@
 # Notes
 
 ## Open questions
-None.
+- Does `short_by` belong inside a report's `sweep`, or beside it? The ticket can be read either way. It's inside, as `sweep.short_by`.
 
 ## Rules that must always hold
 1. Every file that a project wants is stored, or can be rebuilt from stored files by sound runs whose tools are available.
@@ -12,6 +12,8 @@ None.
 6. The recipes for a discarded file are never lost.
 7. A selected file is rescued only if it can't be rebuilt, and a wanted file would be lost without it.
 8. No new entry lies inside another or contains one, even when both are entered at the same moment.
+9. Applying a sweep loses nothing: every file that was stored or rebuildable just before still is, even if nobody wants it.
+10. Applying a sweep leaves no file deeper than both its `max_depth` and that file's depth just before, whatever has happened since it was proposed.
 
 ## Other rules
 - Projects have to stop wanting the lost files before a lost tool, disk or recipe can be recorded. A stored file only leaves through a cleanup.
@@ -26,13 +28,17 @@ None.
 - A file's path and size never change. A file is at most 100 TB, and a list of files in a request has 1 to 10,000 ids. An id that's repeated counts once.
 - A run needs at least one input, and none of its outputs may be an input. So a sequencer's raw reads have no recipe.
 - A run is sound or unsound for all of its outputs together.
-- A file may have several recipes, and any sound one will do. Its steps aren't always the shortest or the cheapest.
+- A file may have several recipes, and any sound one will do. Its steps take the fewest rounds when run in parallel, but aren't always the fewest steps or the cheapest.
 - In a selection, the files that can be rebuilt go first, and then the irreplaceable ones that no wanted file needs. Each group is tried largest first, and newest first on a tie. So inputs are rescued in place of their results, and the space freed isn't always the most possible.
-- Only wanted files are protected. A file that nobody wants may be reported as rebuildable, and lose its inputs, its tool or its recipe's soundness later.
-- A proposal is stale while any of its files would get another outcome. Applying it then gets 409 `stale`, and discards nothing.
+- Only wanted files are protected, except from a sweep. A file that nobody wants may be reported as rebuildable, and lose its inputs, its tool or its recipe's soundness later.
+- A proposal is stale while any of its files would get another outcome. A sweep's is also stale while it would break its depth rule or, without `include_wanted`, while one of its files is wanted. Applying it then gets 409 `stale`, and discards nothing.
 - A report's outcomes and freed bytes are those of its proposal, but its rebuild steps and each file's `is_stored` are from the catalog as it is now. A stale report has no steps.
 - A rescued file's `needed_for` is worked out afresh until its cleanup is applied. An applied report keeps the one from that moment, and a stale report has its proposal's. Both leave it out while no project wants that file.
 - Rebuild steps come in pages, with the selected files first. Pass `next` as `after` to `GET /cleanups/:id` or `GET /projects/:id/rebuilds`.
 - Where several wanted files need a rescued one, its `needed_for` is any one of them.
+- A sweep's filters only limit what it chooses. Its depth rule covers every file, and binds only that sweep: a later cleanup by hand may make its files deeper, or lose those that nobody wants.
+- A sweep passes over an entry that overlaps any other, even one that's discarded or outside its filters. `GET /space` counts both entries.
+- A report's `sweep` leaves out a filter that wasn't given, and its `short_by` stays as it was when proposed.
+- `GET /space` counts empty files, so a part or an owner may have 0 bytes. Its totals are exact, however large.
 - A project may want anyone's file, which then binds that file's owner.
 - Accounts are the lab's own people, so they have no quotas.
