@@ -40,6 +40,7 @@ Each needs a bearer token, apart from `GET /healthz`. Everyone in the lab may re
 | `DELETE /runs/:id` | Retracts one, if its outputs are all stored | its outputs' owner |
 | `POST /projects` `{name}` | Starts a project | anyone |
 | `POST /projects/:id/wants` `{files}`, `DELETE /projects/:id/wants/:file_id` | Says what it wants | its owner |
+| `GET /space?under=&owner_id=` | Counts the stored `files` and their `bytes`, with the 100 largest `parts` one level below `under`, and the 100 largest `owners` | anyone |
 | `POST /cleanups` `{files}` | Judges a selection, and discards nothing | anyone |
 | `POST /cleanups/:id/apply` | Discards what the proposal said | the owner of all that it discards |
 | `GET /files/:id/rebuild`, `/projects/:id/rebuilds` | The steps for one file, or for each discarded file that a project wants | anyone |

@@ -46,3 +46,9 @@ fn replace_token(staff: Staff<Text>, edit tx: Tx, id: Int) -> http.Response {
   )
   http.json_with_token(201, "token", token)
 }
+
+pub fn require_known(edit tx: Tx, id: Int) {
+  if tx.one<Int>("select id from {access.accounts()} where id = {id}") is none {
+    fail error.new(422, "there's no account {id}", code: "unknown_account")
+  }
+}

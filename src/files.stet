@@ -7,6 +7,7 @@ import server/http { Created, MaybeStaff, SignedIn }
 import server/row_ids { Id }
 import server/verbs { Verbs }
 import ./access { Files }
+import ./accounts
 import ./catalog { FileId }
 import ./inputs { Paging }
 
@@ -19,7 +20,7 @@ pub fn add_routes(edit router: http.Router<Text>) {
 
 // A path has only one spelling. If a file could be entered twice, discarding the entry that nobody
 // wants would delete the one that somebody does.
-type FilePath = Text
+pub type FilePath = Text
   where is_plain_path(it),
     "must be an absolute path of up to 1024 bytes, with no ASCII control characters and no empty, . or .. parts"
 
@@ -39,9 +40,7 @@ data NewFile is Json { path: FilePath, bytes: FileSize, owner_id: Int? = none }
 fn add_file(user: MaybeStaff<Text>, edit tx: Tx, new: NewFile) -> Created<File> {
   owner_id = new.owner_id else access.account_id(user)
   files = access.files_of(user, owner_id)
-  if tx.one<Int>("select id from {access.accounts()} where id = {owner_id}") is none {
-    fail error.new(422, "there's no account {owner_id}", code: "unknown_account")
-  }
+  accounts.require_known(edit tx, owner_id)
 
   file = tx.execute_one<File>("""
     insert into {files} (path, bytes, owner_id) values ({new.path}, {new.bytes}, {owner_id})
@@ -56,8 +55,7 @@ fn add_file(user: MaybeStaff<Text>, edit tx: Tx, new: NewFile) -> Created<File> 
 
 // Returns the path of an entry that's around this one or inside it.
 fn find_overlap(edit tx: Tx, path: Str) -> Text? {
-  // In the order of bytes, which may not be the database's own, "0" comes just after "/".
-  (start, end) = ("{path}/", "{path}0")
+  (start, end) = bounds_inside(path)
 
   // Without the `order by`, the planner may scan the table in the hope of an early match.
   tx.one<Text>("""
@@ -69,6 +67,10 @@ fn find_overlap(edit tx: Tx, path: Str) -> Text? {
     limit 1
     """)
 }
+
+// The paths inside a folder are between these two, in the order of bytes, where "0" comes just
+// after "/". That may not be the database's own order.
+pub fn bounds_inside(folder: Str) -> (Text, Text) { ("{folder}/", "{folder}0") }
 
 fn folders_around(path: Str) -> List<Text> {
   var folders = List<Text>()

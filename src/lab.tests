@@ -96,3 +96,26 @@ pub fn set_up_twins() -> TestClient {
   expect want(ann, add_project(ann), [bam, cram]).status() == 204
   ann
 }
+
+// Ann's sample, as files 1 to 6: ref, reads, sam, bam, cram and vcf. Her project 1 wants the VCF.
+// Run 4 makes the BAM again from the CRAM.
+pub fn set_up_sample() -> TestClient {
+  (ann, tool) = (add_member("ann"), add_tool("pipeline"))
+  ref = add_file(ann, "/lab/ref", 3)
+  (reads, sam) = (add_file(ann, "/lab/s1/reads", 50), add_file(ann, "/lab/s1/sam", 300))
+  (bam, cram) = (add_file(ann, "/lab/s1/bam", 70), add_file(ann, "/lab/s1/cram", 18))
+  vcf = add_file(ann, "/lab/s1/vcf", 5)
+  _ = [add_run(ann, tool, [reads, ref], [sam]), add_run(ann, tool, [sam], [bam])]
+  _ = [add_run(ann, tool, [bam, ref], [cram]), add_run(ann, tool, [cram, ref], [bam])]
+  _ = add_run(ann, tool, [bam, ref], [vcf])
+  expect want(ann, add_project(ann), [vcf]).status() == 204
+  ann
+}
+
+// Beside the sample, Bob has account 3 and two files that can each be made from the other.
+pub fn add_neighbor() -> TestClient {
+  bob = add_member("bob")
+  (x, y) = (add_file(bob, "/lab/s10/x", 400), add_file(bob, "/lab/s10/y", 400))
+  _ = [add_run(bob, 1, [x], [y]), add_run(bob, 1, [y], [x])]
+  bob
+}

@@ -19,6 +19,7 @@ import ./ledger
 import ./projects
 import ./rebuilds
 import ./runs
+import ./space
 import ./tools
 
 // No route discards any files but those of a report that it has just found to be still true.
@@ -40,6 +41,7 @@ fn add_routes(edit router: http.Router<Text>) {
   projects.add_routes(edit router)
   rebuilds.add_routes(edit router)
   cleanups.add_routes(edit router)
+  space.add_routes(edit router)
   router.health("/healthz", () => true)
 }
 

@@ -1,0 +1,66 @@
+// Shows where the stored bytes are.
+import json { Json }
+import sql { Row }
+import server/db { Tx }
+import server/http { SignedIn }
+import server/row
+import server/verbs { Verbs }
+import ./access { Files }
+import ./accounts
+import ./files { FilePath }
+
+pub fn add_routes(edit router: http.Router<Text>) { router.query("GET /space", show_space) }
+
+// Some of the catalog, or all of it if there's no filter.
+pub data Scope is http.Query { under: FilePath? = none, owner_id: Int? = none }
+
+// Refuses the request if the owner is unknown.
+pub fn Scope.stored_files(self, edit tx: Tx) -> sql.Rows<Files> {
+  var rows = access.files().where("is_stored")
+  if @owner_id is some(owner_id) {
+    accounts.require_known(edit tx, owner_id)
+    rows = rows.where("owner_id = {owner_id}")
+  }
+
+  if @under is some(under) {
+    (start, end) = files.bounds_inside(under)
+    rows =
+      rows.where("path = {under} or (path collate \"C\" > {start} and path collate \"C\" < {end})")
+  }
+
+  rows
+}
+
+// The sizes of enough files add up to more than an Int holds, so the database's digits are sent on.
+type Bytes = json.AsText<json.RawJson>
+
+data Total is Row { files: Int, bytes: Bytes }
+data Part is Json, Row { path: Text, bytes: Bytes }
+data Owner is Json, Row { owner_id: Int, bytes: Bytes }
+data Space is Json { files: Int, bytes: Bytes, parts: List<Part>, owners: List<Owner> }
+
+const most_listed = 100
+
+fn show_space(_: SignedIn<Text>, edit tx: Tx, scope: Scope) -> Space {
+  stored = scope.stored_files(edit tx)
+  total = row.required(
+    tx.one<Total>("select count(*) as files, coalesce(sum(bytes), 0)::text as bytes from {stored}")
+  )
+
+  // An entry that's at `under` itself is in no part.
+  folder = "{scope.under else ""}/"
+  parts = tx.all<Part>("""
+    select {folder} || name as path, sum(bytes)::text as bytes
+    from (
+      select split_part(substr(path, length({folder}) + 1), '/', 1) collate "C" as name, bytes
+      from {stored}) inside
+    where name <> '' group by name order by sum(bytes) desc, name limit {most_listed}
+    """)
+
+  owners = tx.all<Owner>("""
+    select owner_id, sum(bytes)::text as bytes from {stored}
+    group by owner_id order by sum(bytes) desc, owner_id limit {most_listed}
+    """)
+
+  Space { files: total.files, bytes: total.bytes, parts, owners }
+}
