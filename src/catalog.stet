@@ -53,6 +53,20 @@ pub spec fn Catalog.is_recoverable(self, file: FileId) -> Bool {
   any steps: Steps { @is_rebuilt_by(steps.runs, file) }
 }
 
+// The file's depth is at most `depth`. Either it's stored, or it has a sound recipe with an
+// available tool, whose inputs are all less deep than that.
+pub spec fn Catalog.is_within(self, file: FileId, depth: Int) -> Bool {
+  decreases depth
+
+  if not @discarded.has(file) { return depth >= 0 }
+  depth > 0 and any run in @runs {
+    run.is_sound
+      and run.has_tool
+      and run.outputs.has(file)
+      and every input in run.inputs { @is_within(input, depth - 1) }
+  }
+}
+
 pub spec fn Catalog.is_safe(self) -> Bool {
   every file in @wanted { @is_recoverable(file) }
 }

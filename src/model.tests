@@ -1,4 +1,5 @@
 // A slow, plain reading of SPEC.md for the tests to compare with, and small catalogs to try it on.
+import random
 import ./catalog { Catalog, FileId, Run }
 
 pub fn run(
@@ -61,6 +62,31 @@ pub fn rebuilds(steps: [Run], discarded: [FileId], file: FileId) -> Bool {
   not missing.has(file)
 }
 
+// This stands for the depth of a file that can't be rebuilt.
+pub const infinite = 1_000_000
+
+// The depth of each discarded file, from trying every run again and again. Any other is 0.
+pub fn depths(runs: [Run], discarded: [FileId]) -> Map<FileId, Int> {
+  var least = Map.of(discarded, file => (file, infinite))
+  loop {
+    before = copy least
+    for each in runs.filter(each => each.is_sound and each.has_tool) {
+      deepest = each.inputs.map(input => least.get(input) else 0).max() else 0
+      for file in each.outputs.filter(file => discarded.has(file)) {
+        least[file] = min(least[file], deepest + 1)
+      }
+    }
+
+    if least == before { return least }
+  }
+}
+
+// How many rounds all of the steps take, if each starts as soon as its inputs are there.
+pub fn rounds(steps: [Run], discarded: [FileId]) -> Int {
+  made_in = depths(steps, discarded)
+  steps.flat_map(step => step.inputs.map(input => 1 + (made_in.get(input) else 0))).max() else 0
+}
+
 // The selected files that stay, if each is tried in turn: first to see whether it can be rebuilt,
 // and then whether anything that's wanted would be lost.
 pub fn rescued_files(facts: Catalog, largest_first: [FileId]) -> List<FileId> {
@@ -81,4 +107,20 @@ pub fn rescued_files(facts: Catalog, largest_first: [FileId]) -> List<FileId> {
 pub fn made_safe(facts: Catalog) -> Catalog {
   lost = lost_files(facts.runs, facts.discarded.keys())
   Catalog { ..copy facts, wanted: facts.wanted.filter(file => not lost.has(file)) }
+}
+
+// Up to `count` of a tangled catalog's 20 files.
+pub fn some_files(edit rng: random.Rng, count: Size) -> List<FileId> {
+  List.filled_by(count, _ => rng.below(20))
+}
+
+pub fn tangled_runs(edit rng: random.Rng) -> List<Run> {
+  var runs = List<Run>()
+  for id in 0..10 + rng.below(30) {
+    inputs = some_files(edit rng, 1 + rng.below(3))
+    outputs = some_files(edit rng, 1 + rng.below(2))
+    runs.push(run(id, inputs, outputs, rng.below(8) > 0))
+  }
+
+  runs
 }

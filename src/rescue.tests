@@ -1,6 +1,6 @@
 import random
 import ./catalog { Run }
-import ./model { SmallCatalog, SmallId, catalog_of, run }
+import ./model { SmallCatalog, SmallId, catalog_of, run, some_files }
 
 fn rescued(runs: [Run], wanted: [FileId], sizes: [(FileId, Int)]) -> List<FileId> {
   choose(catalog_of(runs, wanted), Map.of_pairs(sizes)).keys().sorted()
@@ -55,20 +55,10 @@ test "the choice is the model's, and each rescue is needed" (
   check_choice(model.made_safe(model.build(small)), model.widened(selected))
 }
 
-fn some_files(edit rng: random.Rng, count: Size) -> List<FileId> {
-  List.filled_by(count, _ => rng.below(20))
-}
-
 test "the same holds in larger, tangled catalogs" {
   var rng = random.new(1)
   for _ in 0..1000 {
-    var runs = List<Run>()
-    for id in 0..10 + rng.below(30) {
-      inputs = some_files(edit rng, 1 + rng.below(3))
-      outputs = some_files(edit rng, 1 + rng.below(2))
-      runs.push(run(id, inputs, outputs, rng.below(8) > 0))
-    }
-
+    runs = model.tangled_runs(edit rng)
     wanted = some_files(edit rng, 5)
     facts = model.made_safe(catalog_of(runs, wanted, some_files(edit rng, 5)))
     check_choice(facts, some_files(edit rng, 40))

@@ -1,7 +1,8 @@
 // Works out which discarded files can be rebuilt, and by which steps.
 //
 // The search goes forward from the stored files, and only takes a run once it has every input. So
-// files that can only be made from each other are never reached.
+// files that can only be made from each other are never reached. It goes in rounds, each of which
+// uses only what the earlier ones made, so a file is reached in the round that's its depth.
 import ./catalog { Catalog, FileId, Run, Steps }
 
 part proofs/survey
@@ -9,31 +10,74 @@ part proofs/survey
 pub type Survey { pub readonly catalog: Catalog, found: Found }
   claim @found.is_sound(@catalog)
   claim every index in 0..@catalog.runs.size { @found.is_done_with(@catalog, index) }
+  claim every depth: Int { @found.has_taken_all(@catalog, depth) }
 
-// `order` has positions in the catalog's runs, in an order in which they can be run. For each
-// discarded file that they make, `made_at` has the position in `order` of the first to make it.
-data Found { order: List<Size> = [], made_at: Map<FileId, Size> = Map() }
+// `order` has positions in the catalog's runs, in an order in which they can be run, and `rounds`
+// has the round of each. For each discarded file that they make, `made_at` has the position in
+// `order` of the first to make it.
+data Found { order: List<Size> = [], rounds: List<Int> = [], made_at: Map<FileId, Size> = Map() }
 
-// The runs that haven't been taken yet. Each is either due for a look, or waits for one input.
+// The runs that aren't ready yet. Each is either due for a look, or waits for one input.
 data Agenda { due: Deque<Size>, waiting: Map<FileId, List<Size>> = Map() }
 
 pub fn Survey.of(take catalog: Catalog) -> Survey {
   claim identical(result.catalog, catalog)
 
-  var found = Found {}
+  var found = Found {}, round = 0
   var agenda = Agenda { due: Deque.of(List.filled_by(catalog.runs.size, index => Size(index))) }
 
   // How many of each run's first inputs have been reached, so that a wide run needn't start over.
   var checked = List.filled(catalog.runs.size, Size(0))
-  while agenda.due.pop_front() is some(index) {
-    invariant found.is_sound(catalog)
-    invariant agenda.is_within(catalog.runs.size)
-    invariant every other in 0..catalog.runs.size {
-      is_accounted_for(catalog, found, agenda, other)
+  while not agenda.due.is_empty() {
+    invariant found.is_sound(catalog) and found.ends_by(round)
+    invariant agenda.is_within(catalog.runs.size) and found.bears_out(catalog, checked)
+    invariant accounts_for_all(catalog, found, agenda, [])
+    invariant every depth: Int {
+      if depth <= round { found.has_taken_all(catalog, depth) }
     }
 
-    invariant checked.size == catalog.runs.size
-    invariant every other, count in checked { found.reaches_first(catalog, other, count) }
+    // Of a file's recipes that are ready in the same round, the oldest is used.
+    ready = agenda.find_ready(catalog, found, edit checked).sorted()
+    spec earlier = found
+    prove every file: FileId {
+      earlier.reaches(catalog, file) == earlier.is_within(catalog, file, round)
+    }
+
+    prove every index in 0..catalog.runs.size {
+      earlier.is_done_with(catalog, index) or any each in ready { each == index }
+    }
+
+    round += 1
+    found.take_round(catalog, ready, round, edit agenda)
+    prove every file: FileId {
+      found.reaches(catalog, file) == found.is_within(catalog, file, round)
+        and if earlier.reaches(catalog, file) { found.reaches(catalog, file) }
+    }
+
+    prove found.has_taken_all(catalog, round)
+  }
+
+  Survey { catalog, found }
+}
+
+// Looks at each run that's due. Returns those that have all of their inputs, and has the rest wait.
+fn Agenda.find_ready(
+  edit self,
+  catalog: Catalog,
+  found: Found,
+  edit checked: List<Size>,
+) -> List<Size> {
+  proved require @is_within(catalog.runs.size) and found.bears_out(catalog, checked)
+  proved require accounts_for_all(catalog, found, self, [])
+  claim @is_within(catalog.runs.size) and found.bears_out(catalog, checked)
+  claim @due.is_empty() and accounts_for_all(catalog, found, self, result)
+  claim every index in result { found.is_ready(catalog, index) }
+
+  var ready = List<Size>()
+  while @due.pop_front() is some(index) {
+    invariant @is_within(catalog.runs.size) and found.bears_out(catalog, checked)
+    invariant accounts_for_all(catalog, found, self, ready)
+    invariant every other in ready { found.is_ready(catalog, other) }
 
     run = catalog.runs[index]
     if not run.is_usable() { continue }
@@ -41,23 +85,53 @@ pub fn Survey.of(take catalog: Catalog) -> Survey {
     unchecked = run.inputs[checked[index]..]
     if unchecked.find_where(input => not found.reaches(catalog, input)) is some(at) {
       checked[index] += at
-      agenda.wait(index, unchecked[at])
+      @wait(index, unchecked[at])
     } else {
-      found.take_run(catalog, index)
-      agenda.wake(run.outputs)
+      ready.push(index)
     }
   }
 
-  Survey { catalog, found }
+  ready
 }
 
 fn Found.reaches(self, catalog: Catalog, file: FileId) -> Bool {
   not catalog.discarded.has(file) or @made_at.has(file)
 }
 
-fn Found.take_run(edit self, catalog: Catalog, index: Size) {
+fn Found.take_round(edit self, catalog: Catalog, ready: [Size], round: Int, edit agenda: Agenda) {
+  proved require @is_sound(catalog) and @ends_by(round - 1)
+  proved require every index in ready { @is_ready(catalog, index) }
+  proved require agenda.is_within(catalog.runs.size)
+  proved require accounts_for_all(catalog, self, agenda, ready)
+  claim @is_sound(catalog) and @adds_round_to(old self, catalog, round)
+  claim agenda.is_within(catalog.runs.size) and accounts_for_all(catalog, self, agenda, [])
+  claim every index in ready, output in catalog.runs[index].outputs { @reaches(catalog, output) }
+
+  for at, index in ready {
+    invariant @is_sound(catalog) and @adds_round_to(old self, catalog, round)
+    invariant agenda.is_within(catalog.runs.size) and accounts_for_all(catalog, self, agenda, ready)
+    invariant every done in ready[..at], output in catalog.runs[done].outputs {
+      @reaches(catalog, output)
+    }
+
+    prove every input in catalog.runs[index].inputs {
+      (old self).is_within(catalog, input, round - 1) and @is_within(catalog, input, round - 1)
+    }
+
+    spec earlier = self
+    @take_run(catalog, index, round)
+    prove @can_take(catalog, catalog.runs[index], earlier.order.size)
+    prove every position, other in earlier.order {
+      @can_take(catalog, catalog.runs[other], position)
+    }
+
+    agenda.wake(catalog.runs[index].outputs)
+  }
+}
+
+fn Found.take_run(edit self, catalog: Catalog, index: Size, round: Int) {
   proved require index < catalog.runs.size
-  claim @order == old @order + [index]
+  claim @order == old @order + [index] and @rounds == old @rounds + [round]
   claim every file: FileId {
     @made_at.get(file)
       == if not (old self).reaches(catalog, file) and catalog.runs[index].outputs.has(file) {
@@ -69,6 +143,7 @@ fn Found.take_run(edit self, catalog: Catalog, index: Size) {
 
   position = @order.size
   @order.push(index)
+  @rounds.push(round)
   for output in catalog.runs[index].outputs {
     if not @reaches(catalog, output) { @made_at[output] = position }
   }
@@ -124,6 +199,25 @@ pub fn Survey.can_recover(self, file: FileId) -> Bool {
   @found.reaches(@catalog, file)
 }
 
+// Returns none if the file can't be rebuilt, which makes it infinitely deep.
+pub fn Survey.depth_of(self, file: FileId) -> Int? {
+  claim (result is not none) == @catalog.is_recoverable(file)
+  claim every depth: Int {
+    @catalog.is_within(file, depth) == (result is some(least) and least <= depth)
+  }
+
+  proof reached_is_recoverable(self, file)
+  proof recoverable_is_reached(self, file)
+  prove every depth: Int {
+    @catalog.is_within(file, depth) == @found.is_within(@catalog, file, depth)
+  } by {
+    rounds_are_depths(self, file, depth)
+  }
+
+  if not @catalog.discarded.has(file) { return 0 }
+  @found.rounds[try @found.made_at.get(file)]
+}
+
 // The wanted files that are neither stored nor rebuildable.
 pub fn Survey.stranded(self) -> List<FileId> {
   claim every file: FileId {
@@ -140,11 +234,27 @@ pub fn Survey.steps_for(self, file: FileId) -> List<Run>? {
   claim (result is not none) == @catalog.is_recoverable(file)
   claim if result is some(steps) { @catalog.is_rebuilt_by(steps, file) }
 
+  // With just these runs the file is no deeper, so in parallel they take the fewest rounds.
+  claim every depth: Int {
+    if result is some(steps) and @catalog.is_within(file, depth) {
+      Catalog { ..@catalog, runs: steps }.is_within(file, depth)
+    }
+  }
+
   if not @can_recover(file) { return none }
   last = @found.made_at.get(file) else return some([])
   positions = @needed_by([last]).keys().sorted()
   steps = positions.map(position => copy @catalog.runs[@found.order[position]])
   proof closed_steps_can_run(self, positions, steps)
+  prove every depth: Int {
+    if @catalog.is_within(file, depth) {
+      Catalog { ..@catalog, runs: steps }.is_within(file, depth)
+    }
+  } by {
+    rounds_are_depths(self, file, depth)
+    closed_steps_are_no_deeper(self, positions, Catalog { ..@catalog, runs: steps }, file, depth)
+  }
+
   steps
 }
 

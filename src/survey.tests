@@ -45,6 +45,26 @@ test "a survey agrees with the model, and its steps work" (small: SmallCatalog) 
   }
 }
 
+test "a file is rebuilt by its shallowest recipe, and by the oldest of those" {
+  runs = [run(10, [1], [2]), run(20, [2], [3]), run(30, [4], [3]), run(40, [1], [3])]
+  expect step_ids(runs, [2, 3], 3) == some([30])
+  expect step_ids(runs, [2, 3, 4], 3) == some([40])
+}
+
+test "each depth is the model's, and the steps take that many rounds" {
+  var rng = random.new(1)
+  for _ in 0..1000 {
+    (runs, discarded) = (model.tangled_runs(edit rng), model.some_files(edit rng, 20))
+    survey = Survey.of(catalog_of(runs, discarded: discarded))
+    depths = model.depths(runs, discarded)
+    for file in 0..20 {
+      depth = depths.get(file) else 0
+      expect (survey.depth_of(file) else model.infinite) == depth
+      if survey.steps_for(file) is some(steps) { expect model.rounds(steps, discarded) == depth }
+    }
+  }
+}
+
 test "the steps for several files are shared, and leave out a file that's lost" {
   runs = [run(30, [2], [4]), run(20, [2], [3]), run(10, [1], [2]), run(40, [1], [5])]
   survey = Survey.of(catalog_of(runs, discarded: [2, 3, 4, 5, 6]))
