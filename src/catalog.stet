@@ -249,6 +249,27 @@ pub proof fn loaded_agrees_with_whole(loaded: Catalog, whole: Catalog, selected:
   }
 }
 
+// They agree on each file's depth too.
+pub proof fn loaded_is_as_deep(
+  loaded: Catalog,
+  whole: Catalog,
+  selected: [FileId],
+  file: FileId,
+  depth: Int,
+) {
+  require is_enough(loaded, whole, selected)
+  decreases depth
+  claim loaded.is_within(file, depth) == whole.is_within(file, depth)
+
+  if depth > 0 {
+    prove every input: FileId {
+      loaded.is_within(input, depth - 1) == whole.is_within(input, depth - 1)
+    } by {
+      loaded_is_as_deep(loaded, whole, selected, input, depth - 1)
+    }
+  }
+}
+
 // Only the runs that make a discarded file matter.
 proof fn recovers_as_much(a: Catalog, b: Catalog, file: FileId) {
   require every each: FileId { a.discarded.has(each) == b.discarded.has(each) }

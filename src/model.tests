@@ -81,6 +81,17 @@ pub fn depths(runs: [Run], discarded: [FileId]) -> Map<FileId, Int> {
   }
 }
 
+pub fn keeps_depth_rule(
+  runs: [Run],
+  discarded: [FileId],
+  leaving: [FileId],
+  max_depth: Int,
+) -> Bool {
+  before = depths(runs, discarded)
+  not depths(runs, discarded + leaving)
+    .any((file, depth) => { depth > max_depth and depth > (before.get(file) else 0) })
+}
+
 // How many rounds all of the steps take, if each starts as soon as its inputs are there.
 pub fn rounds(steps: [Run], discarded: [FileId]) -> Int {
   made_in = depths(steps, discarded)
