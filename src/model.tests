@@ -92,6 +92,25 @@ pub fn keeps_depth_rule(
     .any((file, depth) => { depth > max_depth and depth > (before.get(file) else 0) })
 }
 
+// What a sweep chooses from these files and their sizes, which are in the order to try them.
+pub fn swept_files(
+  runs: [Run],
+  discarded: [FileId],
+  candidates: [(FileId, Int)],
+  goal: Int,
+  max_depth: Int,
+) -> List<FileId> {
+  var chosen = List<FileId>(), freed = 0
+  for (file, bytes) in candidates {
+    if freed < goal and keeps_depth_rule(runs, discarded, chosen + [file], max_depth) {
+      chosen.push(file)
+      freed += bytes
+    }
+  }
+
+  chosen
+}
+
 // How many rounds all of the steps take, if each starts as soon as its inputs are there.
 pub fn rounds(steps: [Run], discarded: [FileId]) -> Int {
   made_in = depths(steps, discarded)
