@@ -168,7 +168,7 @@ pub type CleanupRows {}
 
 CleanupRows is tables.Shared {
   name = "cleanup"
-  fixed = ["freed_bytes"]
+  fixed = ["freed_bytes", "sweep"]
 }
 
 pub CleanupRows is row_ids.Table {

@@ -24,7 +24,7 @@ pub fn choose<E>(
   var chosen = List<FileId>(), bytes = 0
   for batch in candidates.chunks(batch_size) {
     ids = batch.map(candidate => candidate.id)
-    var depths = Depths.new(load(ids + chosen).after_discarding(chosen), ids, max_depth)
+    var depths = Depths.new(load(copy chosen + ids).after_discarding(chosen), ids, max_depth)
     for candidate in batch {
       if not depths.discard_if_shallow(candidate.id) { continue }
       chosen.push(candidate.id)

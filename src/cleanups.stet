@@ -16,6 +16,7 @@ import ./ledger
 import ./pages { Listing }
 import ./rebuilds { Position, Rebuilds }
 import ./survey { Survey }
+import ./sweeps { Sweep }
 import ./verdict { Outcome, Ruling, Verdict }
 
 pub fn add_routes(edit router: http.Router<Text>) {
@@ -25,23 +26,25 @@ pub fn add_routes(edit router: http.Router<Text>) {
   router.change("POST /cleanups/:id/apply", apply)
 }
 
-data Cleanup is Json, Row {
+// A cleanup that was selected by hand has no `sweep`.
+pub data Cleanup is Json, Row {
   id: Id<CleanupRows>,
   proposed_by: Int,
   proposed_at: Moment,
   freed_bytes: Int,
   applied_by: Int?,
   applied_at: Moment?,
+  sweep: json.AsText<Sweep>?,
 }
 
 // A selected file as it is now, with the outcome that it got when it was proposed.
-data Entry is Json, Row { file: File, outcome: Outcome, needed_for: FileId? }
+pub data Entry is Json, Row { file: File, outcome: Outcome, needed_for: FileId? }
 
 // A proposal is stale if the catalog has changed so that some file would get another outcome.
-type State = proposed | stale | applied
+pub type State = proposed | stale | applied
 
 // A stale proposal has no `rebuilds`.
-data Report is Json {
+pub data Report is Json {
   cleanup: Flat<Cleanup>,
   state: State,
   files: List<Entry>,
@@ -52,10 +55,19 @@ data Selection is Json { files: FileIds }
 data SavedRuling is Row { cleanup_id: Int, file_id: FileId, outcome: Outcome, needed_for: FileId? }
 
 fn propose(user: MaybeStaff<Text>, edit tx: Tx, selection: Selection) -> Created<Report> {
-  judged = judge(edit tx, files.find_all(edit tx, selection.files))
+  save_proposal(user, edit tx, files.find_all(edit tx, selection.files), sweep: none)
+}
+
+pub fn save_proposal(
+  user: MaybeStaff<Text>,
+  edit tx: Tx,
+  selected: [File],
+  take sweep: Sweep?,
+) -> Created<Report> {
+  judged = judge(edit tx, selected)
   cleanup = row.required(tx.execute_one<Cleanup>("""
-    insert into {access.cleanups()} (proposed_by, freed_bytes)
-    values ({access.account_id(user)}, {judged.freed_bytes}) returning *
+    insert into {access.cleanups()} (proposed_by, freed_bytes, sweep)
+    values ({access.account_id(user)}, {judged.freed_bytes}, {json.as_text(sweep)}) returning *
     """))
   _ = tx.insert_all(access.rulings(), to_save(cleanup, judged.rulings))
   Created(

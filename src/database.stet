@@ -164,5 +164,7 @@ pub Migrations is db.Schema {
       "new.id = old.id and new.tool_id = old.tool_id and new.command = old.command",
     ),
     db_rules.drop("run_is_final"),
+    // An older build would apply a sweep without its depth rule, so it mustn't start.
+    db.step("add_cleanup_sweep", "alter table cleanup add sweep jsonb").block_rollback(),
   ]
 }

@@ -68,6 +68,19 @@ fn find_overlap(edit tx: Tx, path: Str) -> Text? {
     """)
 }
 
+// Returns each entry that's around another or inside one, as some in an old catalog are.
+pub fn find_overlapping(edit tx: Tx) -> Set<FileId> {
+  // If a path has any inside it, then the next one in the order of bytes starts with it.
+  Set.of(tx.all<FileId>("""
+    select unnest(array[folder.id, file.id])
+    from (
+      select id, path, lead(path) over (order by path collate "C") as next from {access.files()}
+    ) folder join {access.files()}
+      on file.path collate "C" > folder.path || '/' and file.path collate "C" < folder.path || '0'
+    where starts_with(folder.next, folder.path)
+    """))
+}
+
 // The paths inside a folder are between these two, in the order of bytes, where "0" comes just
 // after "/". That may not be the database's own order.
 pub fn bounds_inside(folder: Str) -> (Text, Text) { ("{folder}/", "{folder}0") }

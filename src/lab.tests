@@ -119,3 +119,14 @@ pub fn add_neighbor() -> TestClient {
   _ = [add_run(bob, 1, [x], [y]), add_run(bob, 1, [y], [x])]
   bob
 }
+
+// `terms` has any of the request's other fields, as JSON.
+pub fn sweep(client: TestClient, bytes: Int, terms: Str = "") -> Reply {
+  client.post("/sweeps", "\{\"bytes\":{bytes}{if terms == "" { "" } else { "," }}{terms}}")
+}
+
+// The last part of each path in a report, in order of id.
+pub fn names(report: Reply) -> Text {
+  paths = column(report, "files", "file.path")
+  paths.split(' ').map(path => copy (path.cut_last('/').1 else path)).join(" ")
+}

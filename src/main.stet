@@ -20,6 +20,7 @@ import ./projects
 import ./rebuilds
 import ./runs
 import ./space
+import ./sweeps
 import ./tools
 
 // No route discards any files but those of a report that it has just found to be still true.
@@ -42,6 +43,7 @@ fn add_routes(edit router: http.Router<Text>) {
   rebuilds.add_routes(edit router)
   cleanups.add_routes(edit router)
   space.add_routes(edit router)
+  sweeps.add_routes(edit router)
   router.health("/healthz", () => true)
 }
 

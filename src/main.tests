@@ -13,7 +13,7 @@ import ./history { Situation }
 import ./lab {
   add_file, add_member, add_tool, admin, admin_token, column, is_refusal, post_file, add_run,
   post_run, apply, discarded_ids, set_up_twins, propose, outcomes, set_up_pipeline, mark_tool,
-  add_project, want, with_token, mark_run, set_up_sample, add_neighbor,
+  add_project, want, with_token, mark_run, set_up_sample, add_neighbor, sweep, names,
 }
 import ./audit
 import ./model { catalog_of }
@@ -683,6 +683,150 @@ test "the 100 largest parts and owners are listed, but all are counted" {
   })
 }
 
+// ## Sweeps
+
+fn frees(report: Reply, files: Str, bytes: Int) -> Bool {
+  report.status() == 201
+    and names(report) == files
+    and report.int_at("freed_bytes") == bytes
+    and outcomes(report).split(' ').all(outcome => outcome == "rebuildable")
+}
+
+test "a sweep chooses the largest files that can be rebuilt, until it has its goal" {
+  with_server(() => {
+    ann = set_up_sample()
+    (exact, over, short) = (sweep(ann, 300), sweep(ann, 301), sweep(ann, 1000))
+    expect frees(exact, "sam", 300) and exact.int_at("sweep.short_by") == 0
+    expect frees(over, "sam bam", 370) and over.int_at("sweep.short_by") == 0
+    expect frees(short, "sam bam", 370) and short.int_at("sweep.short_by") == 630
+    expect short.text_at("state") == "proposed" and discarded_ids() == ""
+
+    expect apply(ann, short).status() == 200 and discarded_ids() == "3 4"
+    expect column(ann.get("/files/4/rebuild"), "steps", "id") == "4"
+    expect is_refusal(sweep(ann, 1000), 409, "nothing_to_free")
+    expect ann.get("/cleanups").int_at("items.size") == 3
+  })
+}
+
+test "a sweep frees more with wanted files or more depth, and relies on no unsound run" {
+  with_server(() => {
+    ann = set_up_sample()
+    expect frees(sweep(ann, 1000, `"include_wanted":true`), "sam bam", 370)
+    expect frees(sweep(ann, 1000, `"include_wanted":true,"max_depth":2`), "sam bam vcf", 375)
+    expect frees(sweep(ann, 1000, `"max_depth":3`), "sam bam cram", 388)
+    expect frees(sweep(ann, 1000, `"include_wanted":true,"max_depth":3`), "sam bam cram vcf", 393)
+    expect mark_run(ann, 4, false).status() == 200
+    expect frees(sweep(ann, 1000), "sam cram", 318)
+    expect mark_tool(1, false).status() == 200
+    expect is_refusal(sweep(ann, 1000), 409, "nothing_to_free")
+  })
+}
+
+// Runs make Ann's files 1 to 3 each from the last, and her project 1 wants nothing.
+fn set_up_chain() -> TestClient {
+  (ann, tool) = (add_member("ann"), add_tool("pipeline"))
+  (a, b, c) = (add_file(ann, "/a", 1), add_file(ann, "/b", 10), add_file(ann, "/c", 100))
+  _ = [add_run(ann, tool, [a], [b]), add_run(ann, tool, [b], [c]), add_project(ann)]
+  ann
+}
+
+test "a sweep looks after a file that was discarded earlier, though nobody wants it" {
+  with_server(() => {
+    ann = set_up_chain()
+    expect apply(ann, propose(ann, [3])).status() == 200
+    expect is_refusal(sweep(ann, 10), 409, "nothing_to_free")
+    expect frees(sweep(ann, 10, `"max_depth":2`), "b", 10)
+  })
+}
+
+test "anyone sweeps a folder, an owner or the whole lab, but only the owner or staff applies it" {
+  with_server(() => {
+    (ann, bob) = (set_up_sample(), add_neighbor())
+    in_folder = sweep(bob, 1000, `"under":"/lab/s1"`)
+    expect frees(in_folder, "sam bam", 370) and is_refusal(apply(bob, in_folder), 403, "not_owner")
+    expect frees(sweep(ann, 1000, `"owner_id":3`), "y", 400)
+    expect frees(sweep(ann, 1000, `"under":"/lab/s1/cram"`), "cram", 18)
+    expect is_refusal(sweep(ann, 1000, `"under":"/lab/s1","owner_id":3`), 409, "nothing_to_free")
+
+    whole = sweep(ann, 1000)
+    expect frees(whole, "sam bam y", 770)
+    expect apply(ann, whole).status() == 403 and apply(bob, whole).status() == 403
+    expect apply(admin(), whole).status() == 200
+  })
+}
+
+test "a sweep needs a goal, a depth of 1 to 10, a plain path and a known owner" {
+  with_server(() => {
+    ann = set_up_sample()
+    expect sweep(ann, 0).status() == 400 and ann.post("/sweeps", `{}`).status() == 400
+    for terms in [`"max_depth":0`, `"max_depth":11`, `"under":"/lab/"`, `"short_by":0`] {
+      expect sweep(ann, 1, terms).status() == 400
+    }
+
+    expect is_refusal(sweep(ann, 1, `"owner_id":9`), 422, "unknown_account")
+    largest = sweep(ann, Int.max_value(), `"max_depth":10`)
+    expect largest.int_at("sweep.short_by") == Int.max_value() - 388
+  })
+}
+
+test "a sweep's request is shown wherever its cleanup is, and no other cleanup has one" {
+  with_server(() => {
+    ann = set_up_sample()
+    expect sweep(ann, 1).json_at("sweep")
+      == `{"bytes":1,"max_depth":1,"include_wanted":false,"short_by":0}`
+    terms = `"under":"/lab","owner_id":2,"max_depth":2,"include_wanted":true`
+    (proposal, shown) = (sweep(ann, 400, terms), `{"bytes":400,` + terms + `,"short_by":25}`)
+    expect proposal.json_at("sweep") == shown and ann.get("/cleanups/2").body == proposal.body
+    expect column(proposal, "rebuilds.items.0.steps", "id") == "4 5"
+    expect apply(ann, proposal).json_at("sweep") == shown
+    expect ann.get("/cleanups/2").json_at("sweep") == shown
+
+    expect not propose(ann, [5]).contains("sweep")
+    expect ann.get("/cleanups").json_at("items.1.sweep") == shown
+    expect not ann.get("/cleanups").json_at("items.2").contains("sweep")
+  })
+}
+
+// One run makes each of the other files from the first, which are all from before sweeps.
+fn with_old_results(paths: Sql, scene: fn()) {
+  rows: [Sql] = [
+    "insert into file (path, bytes, owner_id) values ('/reads', 9, 1)",
+    paths,
+    "insert into tool (name) values ('split')",
+    "insert into run (tool_id, command) values (1, 'split')",
+    "insert into run_input values (1, 1)",
+    "insert into run_output select 1, id from file where id > 1",
+    """
+      with added as (insert into cleanup (proposed_by, freed_bytes) values (1, 9) returning id)
+      insert into ruling select id, 1, 'gone_for_good' from added
+      """,
+  ]
+
+  test_db.run(main, database.Migrations.steps[..19], inserts: rows, scene)
+}
+
+test "a sweep passes over empty files, and entries that overlap any other" {
+  paths: Sql = """
+    insert into file (path, bytes, owner_id, is_stored)
+    select path, case when path = '/empty' then 0 else 1 end, 1, path not like '%gone'
+    from unnest(array['/d', '/d.md5', '/d/x', '/d/y/z', '/d0', '/e', '/e/gone', '/gone', '/gone/x',
+      '/empty', '/f', '/f.md5']) path
+    """
+  with_old_results(paths, () => {
+    expect frees(sweep(admin(), 99), "d.md5 d0 f f.md5", 4)
+    expect is_refusal(sweep(admin(), 99, `"under":"/d/y"`), 409, "nothing_to_free")
+    expect admin().get("/space?under=/d").json_at("parts")
+      == `[{"path":"/d/x","bytes":1},{"path":"/d/y","bytes":1}]`
+  })
+}
+
+test "a cleanup from before sweeps has no depth rule" {
+  with_old_results("insert into file (path, bytes, owner_id) values ('/bam', 1, 1)", () => {
+    earlier = admin().get("/cleanups/1")
+    expect not earlier.contains("sweep") and outcomes(apply(admin(), earlier)) == "gone_for_good"
+  })
+}
+
 // ## Races and failures
 
 // Sends both requests at once, in many orders.
@@ -960,6 +1104,8 @@ fn set_up_member(name: Str) -> Customer {
   _ = apply(member, propose(member, [ids[1]]))
   _ = propose(member, [ids[3]])
   _ = member.get("/space?under=/{name}")
+  _ = add_run(member, tool, [ids[0]], [add_file(member, "/{name}/unwanted", 1)])
+  _ = [sweep(member, 1), sweep(member, 1, `"include_wanted":true,"under":` + json.quote("/{name}"))]
   _ = [
     add_project(member),
     add_tool("{name} 2"),

@@ -1,0 +1,66 @@
+// A sweep is a cleanup whose files the service chooses, from those that are cheap to rebuild.
+import error
+import format { Flat }
+import json { Json }
+import server/db { Tx }
+import server/http { Created, MaybeStaff }
+import server/row_ids
+import server/verbs { Verbs }
+import ./access
+import ./choice { Candidate }
+import ./cleanups { Report }
+import ./files { FilePath }
+import ./ledger
+import ./space { Scope }
+
+pub fn add_routes(edit router: http.Router<Text>) { router.change("POST /sweeps", propose) }
+
+type Goal = Int where it >= 1
+type MaxDepth = Int where 1 <= it <= 10
+
+// A cleanup saves these as JSON.
+pub data Terms is Json {
+  bytes: Goal,
+  under: FilePath? = none,
+  owner_id: Int? = none,
+  max_depth: MaxDepth = 1,
+  include_wanted: Bool = false,
+}
+
+pub data Sweep is Json { terms: Flat<Terms>, short_by: Int }
+
+// A repeat of a request may be shown these, since the cleanup around them has their row's id.
+pub Sweep is row_ids.Searchable { skip terms }
+
+fn propose(user: MaybeStaff<Text>, edit tx: Tx, terms: Terms) -> Created<Report> {
+  candidates = find_candidates(edit tx, terms)
+  ids = choice.choose(
+    candidates,
+    terms.bytes,
+    terms.max_depth,
+    batch => ledger.load(edit tx, batch),
+  )
+  if ids.is_empty() {
+    fail error.conflict("no file can go on those terms", code: "nothing_to_free")
+  }
+
+  chosen = files.find_all(edit tx, ids)
+  short_by = max(terms.bytes - chosen.sum(file => file.bytes), 0)
+  cleanups.save_proposal(user, edit tx, chosen, Sweep { terms: Flat(terms), short_by })
+}
+
+// In the order to try them. This leaves out the files that have no recipe, which could never go.
+fn find_candidates(edit tx: Tx, terms: Terms) -> List<Candidate> {
+  stored = Scope { under: terms.under, owner_id: terms.owner_id }.stored_files(edit tx)
+  found = tx.all<Candidate>("""
+    select id, bytes from {stored}
+    where bytes > 0
+      and exists (select 1 from {access.run_outputs()} where run_output.file_id = file.id)
+      and ({terms.include_wanted}
+        or not exists (select 1 from {access.wants()} where want.file_id = file.id))
+    order by bytes desc, id desc
+    """)
+
+  overlapping = files.find_overlapping(edit tx)
+  found.filter(candidate => not overlapping.has(candidate.id))
+}
