@@ -10,6 +10,7 @@ import server/row_ids { Id }
 import server/verbs { Verbs }
 import ./access { CleanupRows }
 import ./catalog { FileId }
+import ./depth_rule
 import ./files { File }
 import ./inputs { FileIds, Paging }
 import ./ledger
@@ -40,7 +41,8 @@ pub data Cleanup is Json, Row {
 // A selected file as it is now, with the outcome that it got when it was proposed.
 pub data Entry is Json, Row { file: File, outcome: Outcome, needed_for: FileId? }
 
-// A proposal is stale if the catalog has changed so that some file would get another outcome.
+// A proposal is stale if the catalog has changed so that some file would get another outcome, or
+// so that it would break its sweep's terms.
 pub type State = proposed | stale | applied
 
 // A stale proposal has no `rebuilds`.
@@ -64,7 +66,8 @@ pub fn save_proposal(
   selected: [File],
   take sweep: Sweep?,
 ) -> Created<Report> {
-  judged = judge(edit tx, selected)
+  sizes = sizes_of(selected)
+  judged = verdict.judge(ledger.load(edit tx, sizes.keys()), sizes)
   cleanup = row.required(tx.execute_one<Cleanup>("""
     insert into {access.cleanups()} (proposed_by, freed_bytes, sweep)
     values ({access.account_id(user)}, {judged.freed_bytes}, {json.as_text(sweep)}) returning *
@@ -95,7 +98,7 @@ fn show_cleanup(_: SignedIn<Text>, edit tx: Tx, id: Int, position: Position) -> 
     return report(edit tx, cleanup, :applied, entries, Survey.of(ledger.load(edit tx)), position)
   }
 
-  judged = judge_again(edit tx, entries)
+  judged = judge_again(edit tx, cleanup, entries)
     else return Report { cleanup: Flat(cleanup), state: :stale, files: entries, rebuilds: none }
 
   // The same files may now be rescued for the sake of other wanted files.
@@ -124,17 +127,30 @@ fn apply(user: MaybeStaff<Text>, edit tx: Tx, id: Int) -> Report {
     last entries_of returned listed and last verdict.judge returned fresh and agrees(fresh, listed)
   }
 
+  // A sweep keeps its terms and loses nothing, in the catalog as it has just been read.
+  claim before ledger.make(_, change) {
+    change is :discard(ids)
+      and last entries_of(_, saved) returned _
+      and last ledger.load returned loaded
+      and if saved.sweep is some(sweep) {
+        sweep.value.is_kept_by(loaded, ids)
+          and depth_rule.loses_nothing(loaded, loaded.after_discarding(ids))
+      }
+  }
+
   cleanup = error.found(tx.find<Cleanup>(access.cleanups(), id))
   entries = entries_of(edit tx, cleanup)
-  leaving = entries.filter(entry => entry.outcome.discards).map(entry => copy entry.file)
-  for file in leaving { access.require_acts_for(user, file.owner_id) }
+  for entry in entries {
+    if entry.outcome.discards { access.require_acts_for(user, entry.file.owner_id) }
+  }
+
   if cleanup.applied_at is not none {
     fail error.conflict("that cleanup has already been applied", code: "already_applied")
   }
 
-  judged = judge_again(edit tx, entries)
+  judged = judge_again(edit tx, cleanup, entries)
     else fail error.conflict("the catalog has changed, so propose it again", code: "stale")
-  ledger.make(edit tx, :discard(leaving.map(file => file.id.value)))
+  ledger.make(edit tx, :discard(leaving_ids(entries)))
   save_reasons(edit tx, cleanup, judged)
   applied = row.required(tx.execute_one<Cleanup>("""
     update {access.cleanups()} set applied_by = {access.account_id(user)}, applied_at = now()
@@ -164,16 +180,27 @@ fn save_reasons(edit tx: Tx, cleanup: Cleanup, judged: Verdict) {
   )
 }
 
-fn judge(edit tx: Tx, selected: [File]) -> Verdict {
-  sizes = Map.of(selected, file => (file.id.value, file.bytes))
-  verdict.judge(ledger.load(edit tx, sizes.keys()), sizes)
+fn sizes_of(selected: [File]) -> Map<FileId, Int> {
+  Map.of(selected, file => (file.id.value, file.bytes))
+}
+
+fn leaving_ids(entries: [Entry]) -> List<FileId> {
+  claim is_what_goes(result, entries)
+
+  entries.filter(entry => entry.outcome.discards).map(entry => entry.file.id.value)
 }
 
 // Judges a proposal against the catalog as it is now. Returns none if it's stale.
-fn judge_again(edit tx: Tx, entries: [Entry]) -> Verdict? {
+fn judge_again(edit tx: Tx, cleanup: Cleanup, entries: [Entry]) -> Verdict? {
   claim if succeeds and result is some(judged) { agrees(judged, entries) }
 
-  judged = judge(edit tx, entries.map(entry => copy entry.file))
+  sizes = sizes_of(entries.map(entry => copy entry.file))
+  before = ledger.load(edit tx, sizes.keys())
+  if cleanup.sweep is some(sweep) and not sweep.value.permits(before, leaving_ids(entries)) {
+    return none
+  }
+
+  judged = verdict.judge(before, sizes)
   outcomes = judged.rulings.map(ruling => (ruling.file, ruling.outcome))
   if outcomes != entries.map(entry => (entry.file.id.value, entry.outcome)) { return none }
   judged

@@ -26,7 +26,7 @@ import ./tools
 // No route discards any files but those of a report that it has just found to be still true.
 claim before ledger.make(_, change) inside db.change {
   if change is :discard(ids) {
-    any cleanups.judge_again(_, entries) returned some(_) { cleanups.is_what_goes(ids, entries) }
+    any cleanups.judge_again(_, _, entries) returned some(_) { cleanups.is_what_goes(ids, entries) }
   }
 }
 

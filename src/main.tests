@@ -739,6 +739,46 @@ test "a sweep looks after a file that was discarded earlier, though nobody wants
   })
 }
 
+fn state_of(proposal: Reply) -> Text {
+  admin().get("/cleanups/{proposal.int_at("id")}").text_at("state")
+}
+
+test "a sweep is stale while it would go too deep, or while one of its files is wanted" {
+  with_server(() => {
+    ann = set_up_chain()
+    (proposal, with_wanted) = (sweep(ann, 100), sweep(ann, 100, `"include_wanted":true`))
+    by_hand = propose(ann, [3])
+    expect frees(proposal, "c", 100) and apply(ann, propose(ann, [2])).status() == 200
+    expect [proposal, with_wanted, by_hand].map(state_of) == ["stale", "stale", "proposed"]
+    expect is_refusal(apply(ann, proposal), 409, "stale") and discarded_ids() == "2"
+    expect ann.get("/cleanups/1").json_at("sweep") == proposal.json_at("sweep")
+
+    expect ann.post("/files/2/restore", "").status() == 200 and state_of(proposal) == "proposed"
+    expect want(ann, 1, [3]).status() == 204
+    expect [proposal, with_wanted, by_hand].map(state_of) == ["stale", "proposed", "proposed"]
+    expect is_refusal(apply(ann, proposal), 409, "stale")
+
+    expect ann.delete("/projects/1/wants/3").status() == 204
+    applied = apply(ann, proposal)
+    expect applied.status() == 200 and applied.json_at("sweep") == proposal.json_at("sweep")
+  })
+}
+
+test "a sweep is stale once it would deepen a file that was discarded since, or that was lost" {
+  with_server(() => {
+    (ann, was_lost) = (set_up_chain(), each(false, true))
+    if was_lost {
+      expect mark_run(ann, 2, false).status() == 200
+      expect outcomes(apply(ann, propose(ann, [3]))) == "gone_for_good"
+    }
+
+    proposal = sweep(ann, 10, `"under":"/b"`)
+    expect frees(proposal, "b", 10)
+    change = if was_lost { mark_run(ann, 2, true) } else { apply(ann, propose(ann, [3])) }
+    expect change.status() == 200 and is_refusal(apply(ann, proposal), 409, "stale")
+  })
+}
+
 test "anyone sweeps a folder, an owner or the whole lab, but only the owner or staff applies it" {
   with_server(() => {
     (ann, bob) = (set_up_sample(), add_neighbor())
@@ -904,6 +944,16 @@ test "two cleanups at once don't both free the same file" {
     ann = set_up_pipeline()
     (first, second) = (propose(ann, [2, 4]), propose(ann, [4]))
     expect race(() => apply(ann, first), () => apply(ann, second)).sorted() == [200, 409]
+  })
+}
+
+test "of two sweeps at once that together would go too deep, one is applied" {
+  with_server(() => {
+    ann = set_up_chain()
+    (first, second) = (sweep(ann, 1, `"under":"/b"`), sweep(ann, 1, `"under":"/c"`))
+    statuses = race(() => apply(ann, first), () => apply(ann, second))
+    expect statuses.sorted() == [200, 409]
+    expect discarded_ids() == if statuses[0] == 200 { "2" } else { "3" }
   })
 }
 

@@ -7,11 +7,14 @@ import server/http { Created, MaybeStaff }
 import server/row_ids
 import server/verbs { Verbs }
 import ./access
+import ./catalog { Catalog, FileId }
 import ./choice { Candidate }
 import ./cleanups { Report }
+import ./depth_rule
 import ./files { FilePath }
 import ./ledger
 import ./space { Scope }
+import ./survey { Survey }
 
 pub fn add_routes(edit router: http.Router<Text>) { router.change("POST /sweeps", propose) }
 
@@ -31,6 +34,27 @@ pub data Sweep is Json { terms: Flat<Terms>, short_by: Int }
 
 // A repeat of a request may be shown these, since the cleanup around them has their row's id.
 pub Sweep is row_ids.Searchable { skip terms }
+
+// Whether these files may be discarded from the catalog as it is now.
+pub fn Sweep.permits(self, before: Catalog, leaving: [FileId]) -> Bool {
+  claim result == @is_kept_by(before, leaving)
+  claim if result {
+    depth_rule.loses_nothing(before, before.after_discarding(leaving))
+  }
+
+  terms = @terms.value
+  if not terms.include_wanted and leaving.any(file => before.wanted.has(file)) { return false }
+  depth_rule.is_kept(
+    Survey.of(before),
+    Survey.of(before.after_discarding(leaving)),
+    terms.max_depth,
+  )
+}
+
+pub spec fn Sweep.is_kept_by(self, before: Catalog, leaving: [FileId]) -> Bool {
+  depth_rule.holds(before, before.after_discarding(leaving), @terms.value.max_depth)
+    and (@terms.value.include_wanted or every file in leaving { not before.wanted.has(file) })
+}
 
 fn propose(user: MaybeStaff<Text>, edit tx: Tx, terms: Terms) -> Created<Report> {
   candidates = find_candidates(edit tx, terms)
