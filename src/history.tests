@@ -1,4 +1,5 @@
 // Puts the server and a plain model of the lab through one random history, and compares them.
+import json
 import random
 import server/db
 import server/scenarios { Reply, TestClient }
@@ -23,6 +24,10 @@ pub type Situation =
   | apply_stale
   | apply_repeated
   | apply_by_stranger
+  | nothing_to_free
+  | sweep_applied
+  | sweep_too_deep
+  | sweep_wanted
 
 // Ann has account 2 and project 1, and Bo has account 3 and project 2.
 type Person = ann | bo | staff
@@ -37,6 +42,8 @@ fn size_of(file: FileId) -> Int { [0, 40, 7, 300, 7, 2000, 40][file] }
 
 data Recipe { id: Int, tool: Int, inputs: List<FileId>, outputs: List<FileId> }
 
+data Terms { bytes: Int, owner: Person?, max_depth: Int, include_wanted: Bool }
+
 // `reasons` has what the server last said that each rescued file was needed for.
 data Proposal {
   id: Int,
@@ -44,6 +51,7 @@ data Proposal {
   outcomes: List<Text>,
   reasons: Map<FileId, FileId> = Map(),
   is_applied: Bool = false,
+  sweep: Terms? = none,
 }
 
 // `wants` has each project with each file that it wants.
@@ -83,6 +91,26 @@ fn Records.outcomes(self, selected: [FileId]) -> List<Text> {
   })
 }
 
+fn Records.swept(self, terms: Terms) -> List<FileId> {
+  candidates = all_files
+    .filter(file => not @discarded.has(file) and (terms.include_wanted or not @is_wanted(file)))
+    .filter(file => terms.owner is none or terms.owner == owner_of(file))
+    .sorted_by(file => (-size_of(file), -file))
+    .map(file => (file, size_of(file)))
+  model.swept_files(@runs(), @discarded.keys(), candidates, terms.bytes, terms.max_depth)
+}
+
+// Why a sweep is stale, if it's for a reason that a cleanup by hand wouldn't be.
+fn Records.breach(self, proposal: Proposal) -> Situation? {
+  terms = try proposal.sweep
+  if not model.keeps_depth_rule(@runs(), @discarded.keys(), proposal.files, terms.max_depth) {
+    return :sweep_too_deep
+  }
+
+  if terms.include_wanted or not proposal.files.any(file => @is_wanted(file)) { return none }
+  :sweep_wanted
+}
+
 fn Proposal.having(self, outcome: Str) -> List<FileId> {
   @files.filter(file => @files.find(file) is some(at) and @outcomes[at] == outcome)
 }
@@ -101,6 +129,7 @@ fn Records.check_steps(self, reply: Reply, list: Str, files: [FileId], gone: [Fi
     })
 
     expect model.rebuilds(steps, gone, file)
+    expect model.rounds(steps, gone) == model.depths(@runs(), gone)[file]
   }
 }
 
@@ -118,13 +147,19 @@ fn Records.check_reasons(self, report: Reply, proposal: Proposal) -> Map<FileId,
 }
 
 fn Records.is_stale(self, proposal: Proposal) -> Bool {
-  not proposal.is_applied and @outcomes(proposal.files) != proposal.outcomes
+  not proposal.is_applied
+    and (@outcomes(proposal.files) != proposal.outcomes or @breach(proposal) is not none)
 }
 
 fn Records.check_report(self, report: Reply, proposal: Proposal) {
   expect column(report, "files", "file.id") == spaced(proposal.files)
   expect lab.outcomes(report) == proposal.outcomes.join(" ")
   expect report.int_at("freed_bytes") == proposal.leaving().sum(file => size_of(file))
+  match proposal.sweep {
+    some(terms) =>
+      expect report.int_at("sweep.short_by") == max(terms.bytes - report.int_at("freed_bytes"), 0)
+    none => expect not report.contains("sweep")
+  }
 
   is_stale = @is_stale(proposal)
   if proposal.is_applied or is_stale {
@@ -282,7 +317,10 @@ fn Lab.apply(edit self, at: Int, person: Person) {
     @met.add(:apply_repeated)
   } else if @records.is_stale(proposal) {
     expect is_refusal(reply, 409, "stale")
-    @met.add(:apply_stale)
+    has_same_outcomes = @records.outcomes(proposal.files) == proposal.outcomes
+    @met.add(
+      if has_same_outcomes and @records.breach(proposal) is some(why) { why } else { :apply_stale }
+    )
   } else {
     if proposal.reasons.any((_, reason) => not @records.is_wanted(reason)) {
       @met.add(:applied_for_other_reasons)
@@ -290,6 +328,11 @@ fn Lab.apply(edit self, at: Int, person: Person) {
 
     if at < @proposals.size - 1 and not proposal.leaving().is_empty() { @met.add(:applied_late) }
     proposal.reasons = @records.check_reasons(reply, proposal)
+    if proposal.sweep is not none {
+      expect @records.lost(proposal.leaving()) == @records.lost()
+      @met.add(:sweep_applied)
+    }
+
     proposal.is_applied = true
     @records.discarded.extend(proposal.leaving())
     @records.check_report(reply, proposal)
@@ -313,13 +356,46 @@ fn Lab.clean_up(edit self) {
   @apply(last, in_charge_of(@proposals[last].leaving()))
 }
 
+// Proposes a sweep and applies it. In between, there may be another cleanup or a want.
+fn Lab.sweep(edit self) {
+  terms = Terms {
+    bytes: [1, 50, 301, 9000][@rng.below(4)],
+    owner: if @rng.below(3) == 0 { Person.all[@rng.below(2)] } else { none },
+    max_depth: 1 + @rng.below(5) / 2,
+    include_wanted: @rng.below(2) == 0,
+  }
+
+  var body = json.object().put("bytes", terms.bytes).put("max_depth", terms.max_depth)
+  if terms.owner is some(owner) { body = body.put("owner_id", Int(owner) + 2) }
+  body = body.put("include_wanted", terms.include_wanted)
+  report = @clients[@rng.below(3)].post("/sweeps", body.finish())
+  files = @records.swept(terms).sorted()
+  if files.is_empty() {
+    expect is_refusal(report, 409, "nothing_to_free")
+    @met.add(:nothing_to_free)
+    return
+  }
+
+  outcomes: List<Text> = files.map(_ => "rebuildable")
+  @proposals.push(Proposal { id: report.int_at("id"), files, outcomes, sweep: terms })
+  last = @proposals.size - 1
+  @records.check_report(report, @proposals[last])
+  match @rng.below(4) {
+    0..=1 => @clean_up()
+    2 => @want()
+    else => {}
+  }
+
+  @apply(last, in_charge_of(files))
+}
+
 // One of the last few proposals, since the older ones are mostly stale.
 fn Lab.recent_proposal(edit self) -> Int {
   @proposals.size - 1 - @rng.below(min(@proposals.size, 3))
 }
 
 fn Lab.act(edit self) {
-  match @rng.below(20) {
+  match @rng.below(24) {
     0 => @propose()
     1..=2 => @clean_up()
     3..=5 => @apply(@recent_proposal(), Person.all[@rng.below(3)])
@@ -329,7 +405,8 @@ fn Lab.act(edit self) {
     14..=15 => @mark_tool()
     16..=17 => @mark_runs()
     18 => @add_run()
-    else => @retract_run()
+    19 => @retract_run()
+    else => @sweep()
   }
 }
 
