@@ -1,0 +1,70 @@
+#!/usr/bin/env python3
+"""Runs the built server's sweeps on large catalogs, and for many callers at once."""
+from concurrent.futures import ThreadPoolExecutor
+from harness import *
+
+
+def sweep(goal, status=201, **terms):
+    return call("POST", "/sweeps", {"bytes": goal, **terms}, status)
+
+
+def apply(report):
+    return call("POST", f"/cleanups/{report['id']}/apply")
+
+
+def chosen(report):
+    assert all(entry["outcome"] == "rebuildable" for entry in report["files"])
+    return [entry["file"]["id"] for entry in report["files"]]
+
+
+def racing_sweeps():
+    """Each link of a chain has its own sweep, and they're all applied at once. No two neighbors go."""
+    chain = add_files("race", 9, 1)
+    add_runs("next", chain[:-1], chain[1:])
+    with ThreadPoolExecutor(8) as pool:
+        reports = list(pool.map(lambda link: sweep(1, under=f"/race/{link}"), range(2, 10)))
+        statuses = list(pool.map(lambda report: call("POST", f"/cleanups/{report['id']}/apply", status=None), reports))
+    for at, status in enumerate(statuses):
+        neighbors = statuses[max(at - 1, 0):at] + statuses[at + 1:at + 2]
+        assert status == (409 if 200 in neighbors else 200), statuses
+
+
+def cohort():
+    """10,000 samples share a reference, and a wanted joint call is made from all of their VCFs."""
+    [ref] = add_files("lab/ref", 1, 3)
+    sizes = {"reads": 50, "sam": 300, "bam": 70, "cram": 18, "vcf": 5}
+    reads, sams, bams, crams, vcfs = (add_files(f"lab/{kind}", MOST_FILES, size) for kind, size in sizes.items())
+    for name, inputs, outputs in [("align", reads, sams), ("pack", bams, crams), ("unpack", crams, bams),
+                                  ("call", bams, vcfs)]:
+        add_runs(name, inputs, outputs)
+        sql(f"insert into run_input select id, {ref} from run where command like '{name} %'")
+    add_runs("sort", sams, bams)
+    joint = add_files("lab/joint", 1, 40)
+    add_run(vcfs, joint)
+    want(vcfs + joint)
+
+    report = sweep(10_000_000)
+    assert chosen(report) == sams and report["sweep"]["short_by"] == 7_000_000
+    apply(report)
+    report = sweep(10_000_000)
+    assert chosen(report) == bams and apply(report)["freed_bytes"] == 700_000
+    assert sweep(10_000_000, 409)["code"] == "nothing_to_free"
+    assert chosen(sweep(10_000_000, include_wanted=True)) == joint
+
+
+def largest_files():
+    """They add up to more than 64 bits hold, and a whole batch of candidates has to be passed over."""
+    source, results = add_files("huge/source", 1, 0), add_files("huge/result", MOST_FILES, MOST_BYTES - 1)
+    add_run(source, results)
+    unsound = add_files("huge/unsound", 100_000, MOST_BYTES)
+    for batch in batches(unsound):
+        add_run(source, batch)
+    sql(f"update run set is_sound = false where id in (select run_id from run_output where file_id >= {unsound[0]})")
+
+    freed = MOST_FILES * (MOST_BYTES - 1)
+    assert call("GET", "/space?under=/huge")["bytes"] == freed + len(unsound) * MOST_BYTES > 2**63
+    report = sweep(2**63 - 1, under="/huge")
+    assert chosen(report) == results and report["sweep"]["short_by"] == 2**63 - 1 - freed
+
+
+play([racing_sweeps, cohort, largest_files])
