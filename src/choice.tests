@@ -58,3 +58,35 @@ test "the same holds in larger, tangled catalogs, in batches of any size" {
     check_choice(facts, some_files(edit rng, 40), 1 + rng.below(5), 1 + rng.below(20))
   }
 }
+
+// ## Cohorts with many shared results
+
+const samples = 10_000
+const bams: List<FileId> = List.filled_by(samples, at => at)
+
+// File -1 is made from all of the BAMs by each of the joint runs, and 100,000 results from that.
+// They're all discarded.
+fn cohort(joint_runs: Size) -> Catalog {
+  results = List.filled_by(100_000, at => 10 * samples + at)
+  runs = List.filled_by(joint_runs, _ => run(0, bams, [-1])) + [run(0, [-1], results)]
+  catalog_of(runs, discarded: [-1] + results)
+}
+
+test "a cohort is tried in time, though just one of its many results would end up too deep" {
+  var facts = cohort(joint_runs: each(1, 3))
+  for bam in bams { facts.runs.push(run(0, [samples + bam], [bam])) }
+  facts.runs.push(run(0, [15 * samples], [-2]))
+  facts.discarded.add(-2)
+  expect chosen(facts, bams, max_depth: 3) == []
+}
+
+test "a cohort is tried in time, though each BAM is only found to be needed for its twin" {
+  var facts = cohort(joint_runs: 1)
+  for bam in bams {
+    facts.runs.extend([run(0, [bam], [samples + bam]), run(0, [samples + bam], [bam])])
+    facts.discarded.add(samples + bam)
+  }
+
+  if each(false, true) { facts.runs.reverse() }
+  expect chosen(facts, bams, max_depth: 10) == []
+}

@@ -8,17 +8,38 @@ import ./survey { Survey }
 
 // `of_recipe` has the depth of each recipe's deepest input. Every node that's deeper than
 // `max_depth` counts as just one deeper.
-pub type Depths { graph: Graph, max_depth: Size, of_node: List<Int>, of_recipe: List<Int> }
+//
+// A cohort's files would each visit all of the results that they share, only to be put back. So a
+// recipe that has had `shared_after` visits is put off until last, and `dead_ends` has the groups
+// of those that are known to make some file too deep. Depths only grow, so that stays true.
+pub type Depths {
+  graph: Graph,
+  max_depth: Size,
+  of_node: List<Int>,
+  of_recipe: List<Int>,
+  shared_after: Size,
+  visits: List<Int>,
+  dead_ends: Set<List<Level>> = Set(),
+}
+
+// A node or a recipe, with a depth.
+type Level = (Size, Int)
 
 // The depths that a try has replaced, and the recipes whose outputs it has yet to visit.
 data Attempt {
-  nodes: List<(Size, Int)> = [],
-  recipes: List<(Size, Int)> = [],
+  nodes: List<Level> = [],
+  recipes: List<Level> = [],
   due: List<Size> = [],
+  put_off: Set<Size> = Set(),
 }
 
-// Only the stored `candidates` can be discarded.
-pub fn Depths.new(take catalog: Catalog, candidates: [FileId], max_depth: Size) -> Depths {
+// Only the stored `candidates` can be discarded. Only speed depends on `shared_after`.
+pub fn Depths.new(
+  take catalog: Catalog,
+  candidates: [FileId],
+  max_depth: Size,
+  shared_after: Size = 100,
+) -> Depths {
   graph = Graph.of(catalog, candidates)
   survey = Survey.of(catalog)
   of_node = graph.files.keys().map(file => {
@@ -26,22 +47,48 @@ pub fn Depths.new(take catalog: Catalog, candidates: [FileId], max_depth: Size) 
   })
 
   of_recipe = graph.inputs.map(inputs => inputs.map(node => of_node[node]).max() else 0)
-  Depths { graph, max_depth, of_node, of_recipe }
+  visits = List.filled(of_recipe.size, 0)
+  Depths { graph, max_depth, of_node, of_recipe, shared_after, visits }
 }
 
 // Returns whether the file was discarded.
 pub fn Depths.discard_if_shallow(edit self, file: FileId) -> Bool {
   node = @graph.files.position(file) else panic("only a candidate is tried")
   var attempt = Attempt {}
-  if @deepen(node, edit attempt) and @spread(edit attempt) { return true }
+  is_shallow_so_far = @deepen(node, edit attempt) and @spread(edit attempt, puts_off_shared: true)
+  shared = attempt.put_off.keys().sorted().map(recipe => (recipe, @of_recipe[recipe]))
+  if not is_shallow_so_far or @dead_ends.has(shared) {
+    @undo(attempt)
+    return false
+  }
+
+  attempt.due = attempt.put_off.keys()
+  if @spread(edit attempt) { return true }
+
   @undo(attempt)
+  if @is_dead_end(shared) { @dead_ends.add(shared) }
   false
+}
+
+// Whether these depths of recipes would make a file too deep, with no other change.
+fn Depths.is_dead_end(edit self, recipes: [Level]) -> Bool {
+  var attempt = Attempt {}
+  for (recipe, depth) in recipes { @deepen_recipe(recipe, depth, edit attempt) }
+  is_shallow = @spread(edit attempt)
+  @undo(attempt)
+  not is_shallow
 }
 
 // Deepens all that's made by the recipes that are due. Returns false once a file is too deep.
 // Files that rest on each other deepen each other in turn until then.
-fn Depths.spread(edit self, edit attempt: Attempt) -> Bool {
+fn Depths.spread(edit self, edit attempt: Attempt, puts_off_shared: Bool = false) -> Bool {
   while attempt.due.pop() is some(recipe) {
+    if puts_off_shared and @visits[recipe] >= @shared_after {
+      attempt.put_off.add(recipe)
+      continue
+    }
+
+    @visits[recipe] += 1
     for at in 0..@graph.outputs[recipe].size {
       node = @graph.outputs[recipe][at]
       if @is_outgrown(node) and not @deepen(node, edit attempt) { return false }
@@ -64,13 +111,17 @@ fn Depths.deepen(edit self, node: Size, edit attempt: Attempt) -> Bool {
   if depth > @max_depth { return false }
 
   attempt.nodes.push((node, replace(edit @of_node[node], depth)))
-  for recipe in @graph.used_by[node] {
-    if @of_recipe[recipe] >= depth { continue }
-    attempt.recipes.push((recipe, replace(edit @of_recipe[recipe], depth)))
-    attempt.due.push(recipe)
+  for at in 0..@graph.used_by[node].size {
+    @deepen_recipe(@graph.used_by[node][at], depth, edit attempt)
   }
 
   true
+}
+
+fn Depths.deepen_recipe(edit self, recipe: Size, depth: Int, edit attempt: Attempt) {
+  if @of_recipe[recipe] >= depth { return }
+  attempt.recipes.push((recipe, replace(edit @of_recipe[recipe], depth)))
+  attempt.due.push(recipe)
 }
 
 fn Depths.undo(edit self, attempt: Attempt) {
