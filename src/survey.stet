@@ -199,6 +199,16 @@ pub fn Survey.can_recover(self, file: FileId) -> Bool {
   @found.reaches(@catalog, file)
 }
 
+pub fn Survey.can_recover_all(self, files: Set<FileId>) -> Bool {
+  claim result == every file in files { @catalog.is_recoverable(file) }
+
+  for file in files {
+    if not @can_recover(file) { return false }
+  }
+
+  true
+}
+
 // Returns none if the file can't be rebuilt, which makes it infinitely deep.
 pub fn Survey.depth_of(self, file: FileId) -> Int? {
   claim (result is not none) == @catalog.is_recoverable(file)

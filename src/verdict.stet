@@ -52,9 +52,7 @@ pub fn judge(before: Catalog, selection: Map<FileId, Int>) -> Verdict {
   }
 
   stored = selection.filter((file, _) => not before.discarded.has(file))
-  rescued = rescue.choose(before, stored)
-  after = Survey.of(before.after_discarding(stored.keys().filter(file => not rescued.has(file))))
-  prove rescue.is_what_remains(after.catalog, before, stored, rescued)
+  (rescued, after) = discard_or_rescue(before, stored)
   if not after.stranded().is_empty() { already_lost() }
 
   prove every file in before.wanted, twin: FileId {
@@ -77,6 +75,30 @@ pub fn judge(before: Catalog, selection: Map<FileId, Int>) -> Verdict {
   }
 
   Verdict { rulings, freed_bytes, after }
+}
+
+// Returns the files that are rescued, and the catalog without the others.
+fn discard_or_rescue(before: Catalog, stored: Map<FileId, Int>) -> (Map<FileId, FileId>, Survey) {
+  proved require every file, _ in stored { not before.discarded.has(file) }
+  claim every file, _ in result.0 { stored.has(file) }
+  claim rescue.is_what_remains(result.1.catalog, before, stored, result.0)
+  claim rescue.is_just_enough(result.1.catalog, before, result.0)
+
+  // If they can all be rebuilt together, as a sweep's can, then none has to be tried.
+  files = Set.of(stored.keys())
+  all_gone = Survey.of(before.after_discarding(stored.keys()))
+  if all_gone.can_recover_all(files) {
+    prove if before.is_safe() { all_gone.catalog.is_safe() } by {
+      catalog.rebuildable_is_no_loss(before, all_gone.catalog, files)
+    }
+
+    return (Map(), all_gone)
+  }
+
+  rescued = rescue.choose(before, stored)
+  after = Survey.of(before.after_discarding(stored.keys().filter(file => not rescued.has(file))))
+  prove rescue.is_what_remains(after.catalog, before, stored, rescued)
+  (rescued, after)
 }
 
 fn already_lost() -> never { panic("a wanted file was already lost before this cleanup") }

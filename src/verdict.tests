@@ -38,3 +38,15 @@ test "a safe catalog always gets a verdict, whatever the selection's order" (
   expect forward.rulings.all(ruling => backward.rulings.has(ruling))
   expect forward.freed_bytes == backward.freed_bytes
 }
+
+test "rebuildable files are judged in time, though many results lead from some to another" {
+  (samples, joint, summary) = (9999, -1, -2)
+  bams = List.filled_by(samples, at => at)
+  results = List.filled_by(100_000, at => 2 * samples + at)
+  runs = bams.map(file => run(file, [samples + file], [file]))
+    + [run(joint, bams, [joint]), run(summary, results, [summary])]
+    + results.map(file => run(file, [joint], [file]))
+  facts = catalog_of(runs, wanted: [summary], discarded: [joint] + results)
+  judged = judge(facts, Map.of(bams + [summary], file => (file, 9)))
+  expect judged.rulings.all(ruling => ruling.outcome is :rebuildable)
+}
