@@ -70,14 +70,19 @@ fn find_overlap(edit tx: Tx, path: Str) -> Text? {
 
 // Returns each entry that's around another or inside one, as some in an old catalog are.
 pub fn find_overlapping(edit tx: Tx) -> Set<FileId> {
-  // If a path has any inside it, then the next one in the order of bytes starts with it.
+  // No path has a control character. So with one in place of each slash, the paths inside a folder
+  // come just after it, and before its `bound`. A join would be quadratic on a plan that was made
+  // while the catalog was small.
   Set.of(tx.all<FileId>("""
-    select unnest(array[folder.id, file.id])
-    from (
-      select id, path, lead(path) over (order by path collate "C") as next from {access.files()}
-    ) folder join {access.files()}
-      on file.path collate "C" > folder.path || '/' and file.path collate "C" < folder.path || '0'
-    where starts_with(folder.next, folder.path)
+    select id from (
+      select id, key, bound, lead(key) over in_order as next_key,
+        max(bound) over (in_order rows between unbounded preceding and 1 preceding) as earlier_bound
+      from (
+        select id, replace(path collate "C", '/', chr(1)) as key,
+          replace(path collate "C", '/', chr(1)) || chr(2) as bound
+        from {access.files()}) entry
+      window in_order as (order by key)) placed
+    where next_key < bound or key < earlier_bound
     """))
 }
 

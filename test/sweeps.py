@@ -29,6 +29,18 @@ def racing_sweeps():
         assert status == (409 if 200 in neighbors else 200), statuses
 
 
+def small_lab():
+    """The connections plan their statements now, and keep those plans for the large catalogs below."""
+    reads, bams = add_files("small/reads", 60, 1), add_files("small/bam", 60, 1)
+    add_runs("sample", reads, bams)
+    want(bams)
+    for table in ["file", "want", "run_output"]:
+        sql(f"alter table {table} set (autovacuum_enabled = off); analyze {table}")
+    with ThreadPoolExecutor(8) as pool:
+        list(pool.map(lambda _: sweep(1, 409), range(200)))
+    sql("delete from run where command like 'sample %'")
+
+
 def cohort():
     """10,000 samples share a reference, and a wanted joint call is made from all of their VCFs."""
     [ref] = add_files("lab/ref", 1, 3)
@@ -67,4 +79,4 @@ def largest_files():
     assert chosen(report) == results and report["sweep"]["short_by"] == 2**63 - 1 - freed
 
 
-play([racing_sweeps, cohort, largest_files])
+play([racing_sweeps, small_lab, cohort, largest_files])
