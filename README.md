@@ -4,7 +4,7 @@ A sequencing lab's file catalog, as an HTTP service on Postgres. It records file
 
 ## Running it
 
-Build it with `stet build`, and give it a database on Postgres 14 or later. It makes its own tables, and listens on 127.0.0.1:8080 unless you set `HOST` or `PORT`. Several copies can share a database. Stop any copy that's older than `is_sound` before you mark a run, since it would still rely on that run. It won't start again on an upgraded database.
+Build it with `stet build`, and give it a database on Postgres 14 or later. It makes its own tables, and listens on 127.0.0.1:8080 unless you set `HOST` or `PORT`. Several copies can share a database. Stop any copy that's older than sweeps before anyone proposes one, since it would apply a sweep without its depth rule. One that's older than `is_sound` would also rely on unsound runs. Neither will start again on an upgraded database.
 
     export ADMIN_TOKEN=$(openssl rand -hex 16)
     DATABASE_URL=postgres://user:password@localhost/lab tmp/main
@@ -22,6 +22,29 @@ To try it on a development database, run `kit/bin/with-database tmp/main` instea
     post /cleanups/1/apply '{}'
 
 The report rescues the reads, frees 4000 bytes, and gives run 1 as the step that rebuilds s1.sam.
+
+## Sweeps
+
+A sweep chooses the files for you. To go on from above, enter a BAM and its index, and see where the space is:
+
+    get() { curl -s "127.0.0.1:8080$1" -H "Authorization: Bearer $ADMIN_TOKEN"; echo; }
+    post /files '{"path": "/seq/s1.bam", "bytes": 1000}'
+    post /files '{"path": "/seq/s1.bai", "bytes": 10}'
+    post /runs '{"tool_id": 1, "command": "samtools sort s1.sam > s1.bam", "inputs": [2], "outputs": [3]}'
+    post /runs '{"tool_id": 1, "command": "samtools index s1.bam s1.bai", "inputs": [3], "outputs": [4]}'
+    get '/space?under=/seq'
+    post /sweeps '{"bytes": 5000, "under": "/seq"}'
+    post /sweeps '{"bytes": 5000, "under": "/seq", "max_depth": 2}'
+    post /cleanups/3/apply '{}'
+    get /files/3/rebuild
+
+Three files hold 10,010 bytes. The first sweep only finds the index, since the BAM would be two steps from the reads. The second chooses the BAM, and has a `sweep.short_by` of 4000. It leaves the index, which would then be three steps away. Once it's applied you may delete s1.bam, and runs 1 and 2 rebuild it.
+
+A stored file has **depth** 0. A discarded file is 1 deeper than the deepest input of its best recipe that's sound and has its tool, and one that can't be rebuilt is infinitely deep. A file's rebuild steps, run in parallel where they can be, take that many rounds.
+
+A sweep tries the stored files that pass its filters, largest first, and newest first on a tie. `under` covers an entry at that path and those inside it. The sweep passes over empty files, entries that overlap another, and, unless `include_wanted` is true, wanted files. It chooses each one that keeps **the depth rule**: no file in the catalog, whoever owns or wants it, ends up deeper than both `max_depth` and its depth before. `max_depth` is 1 to 10, and 1 by default. It stops at `bytes` or at 10,000 files, so apply it and sweep again for more. If it chooses none, it gets 409 `nothing_to_free`.
+
+The result is a proposed cleanup like any other. It also has `sweep`, which holds the request with its defaults, and `short_by`, the bytes that it's short of the goal. Besides the usual reason, it's stale while it would break its depth rule or, without `include_wanted`, while one of its files is wanted.
 
 ## Routes
 
@@ -42,6 +65,7 @@ Each needs a bearer token, apart from `GET /healthz`. Everyone in the lab may re
 | `POST /projects/:id/wants` `{files}`, `DELETE /projects/:id/wants/:file_id` | Says what it wants | its owner |
 | `GET /space?under=&owner_id=` | Counts the stored `files` and their `bytes`, with the 100 largest `parts` one level below `under`, and the 100 largest `owners` | anyone |
 | `POST /cleanups` `{files}` | Judges a selection, and discards nothing | anyone |
+| `POST /sweeps` `{bytes, under?, owner_id?, max_depth?, include_wanted?}` | Chooses a cleanup's files, and discards nothing | anyone |
 | `POST /cleanups/:id/apply` | Discards what the proposal said | the owner of all that it discards |
 | `GET /files/:id/rebuild`, `/projects/:id/rebuilds` | The steps for one file, or for each discarded file that a project wants | anyone |
 | `GET /accounts`, `/tools`, `/projects`, `/projects/:id/wants`, `/cleanups`, `/files?owner_id=&is_stored=&path=`, `/runs?input=&output=` | Lists | anyone |
@@ -71,8 +95,9 @@ The proofs can't see what a SQL statement reads or writes. So these hold for any
 **Rebuilds**
 - A file is called recoverable exactly when it's stored, or some sequence of sound runs with available tools makes it from stored files. Two discarded files that are only made from each other never are.
 - The steps worked out for a file can be run in their order, and make that file.
+- The depth worked out for a file is exactly the one defined above, and its steps can make it in that many rounds. That they include no spare step that takes longer is only tested.
 - While the catalog stays the same, the pages of a list of rebuilds have each of its wanted files that isn't stored just once, and no other file. Each page has those files' steps, in their order. Fetching the list of wanted files, and the steps' commands, is only tested.
-- Reading just the wants and the recipes of the discarded and the selected files gives the same answers about what's recoverable as reading the whole catalog would.
+- Reading just the wants and the recipes of the discarded and the selected files gives the same answers about what's recoverable, and how deep it is, as reading the whole catalog would.
 
 **Verdicts**
 - If no wanted file is lost before a cleanup, none is lost by its verdict, and twins that are each other's only backup never go together if either is wanted. Choosing the rescues always ends, and never panics.
@@ -83,6 +108,7 @@ The proofs can't see what a SQL statement reads or writes. So these hold for any
 **Applying**
 - An apply asks to discard exactly the files that its report calls rebuildable or gone for good. It does so only if the cleanup hasn't been applied, a fresh verdict gives every file the same outcome, and the caller is staff or owns all that goes. That a valid apply is accepted, and that sign-in finds the right caller, are only tested.
 - No route asks for a discard of other files than those that a report lets go, or without a fresh verdict that agrees with it. The checks of the caller and of an earlier apply are proved just for the one route that discards today.
+- An apply only discards a sweep's files if, in the catalog that it has just read, that loses no file that was stored or rebuildable, and leaves no file deeper than both `max_depth` and its depth then. Without `include_wanted`, none of them is wanted. That's proved for the same one route. Saving a sweep's terms and reading them back is only tested.
 
 ## What's checked on every call
 
@@ -94,12 +120,17 @@ The proofs can't see what a SQL statement reads or writes. So these hold for any
 ## What's only tested
 
 - Which files are rescued, where there's a choice, against a slow model. That includes keeping an input in place of the results that it can rebuild.
+- Which files a sweep chooses, against a slow model, and its filters. A wrong choice that broke the depth rule would be stale, and couldn't be applied.
+- The figures of `GET /space`.
 - That the search for a file's steps comes to an end.
-- The SQL, including what's read for the proofs above and the second check's query, the replies, and who may do what on the other routes. The whole server is compared with the model through random histories. Those have two owners and two projects that share files, runs that are added, marked and retracted, and proposals that are applied late, twice or by the wrong person.
+- The SQL, including what's read for the proofs above and the second check's query, the replies, and who may do what on the other routes. The whole server is compared with the model through random histories. Those have two owners and two projects that share files, runs that are added, marked and retracted, and proposals and sweeps that are applied late, twice or by the wrong person.
 - That no new entry overlaps another, on drawn paths and on two that are entered at once.
 - Requests that race, crashes and retries.
 - Size. With 300,000 discarded files in the catalog, a selection of 10,000 took about 3 s to propose and 5 to 9 s to apply, in 240 MB, and marking a run unsound took 4 s. Every want, cleanup and mark of unsound reads all of the discarded files' recipes, so those slow down as more are discarded. At 300,000, four proposals at once took 6 s, and 3 of 12 at once got 503 after 30 s. At 2.2 million, a want took 9 s, and applying a cleanup of one file got 500 at the limit of 1 GiB.
 - Shared results. 10,000 reads, with five joint runs that lead to 50,000 wanted and discarded pairs of twins, took 1 s to propose and 2 s to apply. Files that are each needed on their own share one visit to their results, whatever recipes those have. But in the shapes below, each selected file still costs a visit. With 100,000 such results, 1,000 files took 2 to 4 s in the first two, and 10,000 got 500 at the limit of 10 s of CPU time. Then select fewer at once.
   - A file can't be rebuilt, but another can stand in for it, as when either of a sample's two read files would do. Its needed results have several recipes.
-  - A file has a recipe, and its results lead to another selected file, as when a cohort's BAMs are selected along with its final summary.
+  - A file has a recipe, and its results lead to another selected file, as when a cohort's BAMs are selected along with its final summary. This is only slow if some selected file can't be rebuilt.
   - Dozens of joint runs each read a different mix of the files, and their needed results have several recipes. 10,000 reads in 50 such runs took 7 to 9 s. A few such runs can be as slow, if they were recorded before the runs that made their inputs.
+- The size of a sweep. Over 10,000 samples it took about 1 s to propose and 1 s to apply. With 300,000 discarded files it took 5 s and 4 s. Among 2 million files, `GET /space` took 1 s and a sweep took 6 s. test/sweeps.py and slow/sweeps.py have these catalogs. In the shapes below a sweep can run out of time, and then saves nothing. Narrow it with `under` or `owner_id`.
+  - Most candidates that have a recipe can't go. Passing over a million took 14 s. Each 100,000 of them reads all of the discarded files' recipes again, and a request has 30 s.
+  - Many files that have to stay share many discarded results. That's usually quick: 10,000 BAMs with 100,000 results took 1 s. But each file costs a visit to those results if it's in its own mix of joint runs, or if a result only gets too deep when both its joint recipe and that file's own do. With 50 mixed joint runs, the same cohort took 5 s, and a request has 10 s of CPU time.
