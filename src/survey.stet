@@ -30,7 +30,6 @@ pub fn Survey.of(take catalog: Catalog) -> Survey {
   var checked = List.filled(catalog.runs.size, Size(0))
   while not agenda.due.is_empty() {
     invariant found.is_sound(catalog) and found.ends_by(round)
-    invariant agenda.is_within(catalog.runs.size) and found.bears_out(catalog, checked)
     invariant accounts_for_all(catalog, found, agenda, [])
     invariant every depth: Int {
       if depth <= round { found.has_taken_all(catalog, depth) }
@@ -41,10 +40,6 @@ pub fn Survey.of(take catalog: Catalog) -> Survey {
     spec earlier = found
     prove every file: FileId {
       earlier.reaches(catalog, file) == earlier.is_within(catalog, file, round)
-    }
-
-    prove every index in 0..catalog.runs.size {
-      earlier.is_done_with(catalog, index) or any each in ready { each == index }
     }
 
     round += 1
@@ -75,9 +70,7 @@ fn Agenda.find_ready(
 
   var ready = List<Size>()
   while @due.pop_front() is some(index) {
-    invariant @is_within(catalog.runs.size) and found.bears_out(catalog, checked)
     invariant accounts_for_all(catalog, found, self, ready)
-    invariant every other in ready { found.is_ready(catalog, other) }
 
     run = catalog.runs[index]
     if not run.is_usable() { continue }

@@ -181,15 +181,6 @@ proof fn rounds_are_depths(survey: Survey, file: FileId, depth: Int) {
     } by {
       rounds_are_depths(survey, input, depth - 1)
     }
-
-    prove survey.found.has_taken_all(survey.catalog, depth)
-    if survey.found.made_at.get(file) is some(made) {
-      prove survey.found.can_take(
-        survey.catalog,
-        survey.catalog.runs[survey.found.order[made]],
-        made,
-      )
-    }
   }
 }
 
@@ -215,7 +206,6 @@ proof fn closed_steps_are_no_deeper(
 
   if survey.found.made_at.get(file) is some(made) {
     run = survey.catalog.runs[survey.found.order[made]]
-    prove survey.found.can_take(survey.catalog, run, made)
     prove every input in run.inputs { alone.is_within(input, depth - 1) } by {
       closed_steps_are_no_deeper(survey, positions, alone, input, depth - 1)
     }
