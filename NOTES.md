@@ -1,7 +1,7 @@
 # Notes
 
 ## Open questions
-- Does `short_by` belong inside a report's `sweep`, or beside it? The ticket can be read either way. It's inside, as `sweep.short_by`.
+- Should a forgotten input be recorded even if it shows that a wanted file is lost? The ticket lets an added file be discarded, and names no refusal for that. But if it can't be rebuilt, or only from the run's own results, a wanted file may have no way back, which breaks rule 1. So just those requests get 409 `would_strand`, and the run keeps its incomplete recipe until the input is restored or given a recipe, or the projects stop wanting the lost files.
 
 ## Rules that must always hold
 1. Every file that a project wants is stored, or can be rebuilt from stored files by sound runs whose tools are available.
@@ -14,9 +14,11 @@
 8. No new entry lies inside another or contains one, even when both are entered at the same moment.
 9. Applying a sweep loses nothing: every file that was stored or rebuildable just before still is, even if nobody wants it.
 10. Applying a sweep leaves no file deeper than both its `max_depth` and that file's depth just before, whatever has happened since it was proposed.
+11. A request to add inputs to a run adds all of its files or none of them.
+12. A run that gains inputs keeps its id, tool, command, outputs, soundness and earlier inputs, and no other run changes.
 
 ## Other rules
-- Projects have to stop wanting the lost files before a lost tool, disk or recipe can be recorded. A stored file only leaves through a cleanup.
+- Projects have to stop wanting the lost files before a lost tool, disk, recipe or forgotten input can be recorded. A stored file only leaves through a cleanup.
 - An irreplaceable file that nobody wants or needs may go. To protect raw data, have a project want it.
 - The service deletes no bytes. Applying a cleanup is the permission to delete the files that it discards.
 - Anyone may propose a cleanup, and the owner of all that goes, or staff, applies it.
@@ -25,8 +27,10 @@
 - A report gives outcomes just for the selected files. It doesn't name the unwanted files, discarded earlier, that it makes unrebuildable.
 - The catalog takes people's word that a recipe reproduces its outputs until it's marked unsound, and that a restored file is on disk. Delete an applied cleanup's files promptly, and don't restore one that's about to be deleted.
 - A path is absolute, has no ASCII control character and no empty, `.` or `..` part, and is entered once. It stays taken after its file is discarded. Links aren't followed, so enter each file under just one of its names.
-- A file's path and size never change. A file is at most 100 TB, and a list of files in a request has 1 to 10,000 ids. An id that's repeated counts once.
+- A file's path and size never change. A file is at most 100 TB, and a list of files in a request has 1 to 10,000 ids. An id that's repeated counts once. A run may pass 10,000 inputs by having more added.
 - A run needs at least one input, and none of its outputs may be an input. So a sequencer's raw reads have no recipe.
+- An added input counts as if the run had been recorded with it, and can't be taken away. It may make discarded files deeper, even a sweep's, or leave those that nobody wants unrebuildable. The reply doesn't name them.
+- A request to add inputs with several faults gets the first of 400, 404, 403, `unknown_file`, `input_is_output` and `would_strand`.
 - A run is sound or unsound for all of its outputs together.
 - A file may have several recipes, and any sound one will do. Its steps take the fewest rounds when run in parallel, but aren't always the fewest steps or the cheapest.
 - In a selection, the files that can be rebuilt go first, and then the irreplaceable ones that no wanted file needs. Each group is tried largest first, and newest first on a tie. So inputs are rescued in place of their results, and the space freed isn't always the most possible.
@@ -38,7 +42,7 @@
 - Where several wanted files need a rescued one, its `needed_for` is any one of them.
 - A sweep's filters only limit what it chooses. Its depth rule covers every file, and binds only that sweep: a later cleanup by hand may make its files deeper, or lose those that nobody wants.
 - A sweep passes over an entry that overlaps any other, even one that's discarded or outside its filters. `GET /space` counts both entries.
-- A report's `sweep` leaves out a filter that wasn't given, and its `short_by` stays as it was when proposed.
+- A report's `sweep` leaves out a filter that wasn't given. `short_by` is inside it, and stays as it was when proposed.
 - `GET /space` counts empty files, so a part or an owner may have 0 bytes. Its totals are exact, however large.
 - A project may want anyone's file, which then binds that file's owner.
 - Accounts are the lab's own people, so they have no quotas.
