@@ -60,6 +60,7 @@ Each needs a bearer token, apart from `GET /healthz`. Everyone in the lab may re
 | `POST /files/:id/restore` | Records that a discarded file is on disk again | its owner |
 | `POST /runs` `{tool_id, command, inputs, outputs}` | Records a recipe | its outputs' owner |
 | `PATCH /runs/:id` `{is_sound}` | Marks it sound or not | its outputs' owner |
+| `POST /runs/:id/inputs` `{files}` | Adds inputs that it was recorded without | its outputs' owner |
 | `DELETE /runs/:id` | Retracts one, if its outputs are all stored | its outputs' owner |
 | `POST /projects` `{name}` | Starts a project | anyone |
 | `POST /projects/:id/wants` `{files}`, `DELETE /projects/:id/wants/:file_id` | Says what it wants | its owner |
@@ -77,7 +78,9 @@ A catalog that already has overlapping entries still opens, and treats them as s
 
 A run has `is_sound`, which starts true. Mark it unsound if it doesn't reproduce its outputs. It then stays on record, but no verdict, want, tool's retirement or rebuild step relies on it.
 
-A want, a tool's retirement or a mark of unsound that would leave wanted files lost gets 409 `would_strand`, with their ids in `files`.
+If a run was recorded without a file that it read, add that to its inputs. The file may be anyone's, and stored or discarded, but not one of the run's outputs. The run then counts as if it had been recorded with it, so open proposals may go stale. An input can't be taken away again.
+
+A want, a tool's retirement, a mark of unsound or an added input that would leave wanted files lost gets 409 `would_strand`, with their ids in `files`. For an input, first restore it or record a recipe for it, or have the projects stop wanting those files.
 
 A cleanup's report has its `state` (`proposed`, `stale` or `applied`), its `freed_bytes`, the `rebuilds` of every wanted file that won't be stored, and an `outcome` for each selected file:
 
@@ -112,10 +115,10 @@ The proofs can't see what a SQL statement reads or writes. So these hold for any
 
 ## What's checked on every call
 
-- Each discard, want, tool retirement and mark of unsound is checked twice after it's written, and rolled back if a wanted file would be lost. First the catalog is read back and searched. Then a query that shares no SQL with that reading tries the search's steps against the tables, so a want, an input or a discarded file that was missed is caught. For a want, that query covers just the files that it adds. One function makes all four changes, and it's proved not to succeed unless both checks pass.
+- Each discard, want, tool retirement, mark of unsound and addition of inputs is checked twice after it's written, and rolled back if a wanted file would be lost. First the catalog is read back and searched. Then a query that shares no SQL with that reading tries the search's steps against the tables, so a want, an input or a discarded file that was missed is caught. For a want, that query covers just the files that it adds. One function makes all five changes, and it's proved not to succeed unless both checks pass.
 - A discard changes the rows of just the files that it was asked to.
 - The database refuses to save or apply a cleanup whose freed bytes aren't the sizes of the files that it discards. It refuses to call one applied unless those are discarded and its rescued files are stored, or to apply one twice.
-- The database refuses to edit a recipe apart from its `is_sound`, to take an input from one, or to remove a discarded file's recipe. The compiler lets only `POST /runs` add a recipe's files.
+- The database refuses to edit a recipe apart from its `is_sound`, to take an input from one, or to remove a discarded file's recipe. The compiler lets only `POST /runs` add a recipe's outputs, and any later input has to pass the two checks above.
 
 ## What's only tested
 

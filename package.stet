@@ -7,5 +7,5 @@ limits src/main.stet
 
   // One file says which rows a statement can reach. Plain SQL can reach any (stet doc POSTGRES).
   only src/access may use server/tables
-  only src/ledger may use src/access.files_for_ledger, src/access.wants_for_ledger, src/access.tools_for_ledger, src/access.runs_for_ledger
+  only src/ledger may use src/access.files_for_ledger, src/access.wants_for_ledger, src/access.tools_for_ledger, src/access.runs_for_ledger, src/access.run_inputs_for_ledger
   nobody may use db.unchecked

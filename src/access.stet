@@ -137,7 +137,7 @@ pub fn runs_to_change() -> sql.Writable<Runs, sql.Everyone> {
 }
 
 // The database can't tell a new run's files from ones that are added to an old recipe. So main.stet
-// lets only the route that records a run call these.
+// lets only the route that records a run call these, and later inputs go through the ledger.
 pub fn new_run_inputs() -> sql.Writable<RunInputs, sql.Everyone> { RunInputs.rows() }
 pub fn new_run_outputs() -> sql.Writable<RunOutputs, sql.Everyone> { RunOutputs.rows() }
 
@@ -193,3 +193,4 @@ pub fn files_for_ledger() -> sql.Writable<Files, sql.Everyone> { Files.rows() }
 pub fn wants_for_ledger() -> sql.Writable<Wants, sql.Everyone> { Wants.rows() }
 pub fn tools_for_ledger() -> sql.Writable<Tools, sql.Everyone> { Tools.rows() }
 pub fn runs_for_ledger() -> sql.Writable<Runs, sql.Everyone> { Runs.rows() }
+pub fn run_inputs_for_ledger() -> sql.Writable<RunInputs, sql.Everyone> { RunInputs.rows() }

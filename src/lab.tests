@@ -51,6 +51,10 @@ pub fn mark_run(client: TestClient, id: Int, is_sound: Bool) -> Reply {
   client.patch("/runs/{id}", json.object().put("is_sound", is_sound).finish())
 }
 
+pub fn add_inputs(client: TestClient, run: Int, files: [Int]) -> Reply {
+  client.post("/runs/{run}/inputs", json.object().put("files", files).finish())
+}
+
 pub fn add_project(client: TestClient) -> Int {
   client.post("/projects", `{"name":"a study"}`).int_at("id")
 }

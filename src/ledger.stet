@@ -14,6 +14,7 @@ pub type Change =
   | want(project_id: Int, files: List<FileId>)
   | retire_tool(id: Int)
   | mark_unsound(run_id: Int)
+  | add_inputs(run_id: Int, files: List<FileId>)
 
 // Makes the change, and then surveys the catalog as the database has it. If a wanted file is lost,
 // this fails, which rolls the transaction back.
@@ -39,7 +40,7 @@ pub fn find_unconfirmed(edit tx: Tx, change: Change, survey: Survey) -> FileId? 
   // A want takes nothing away, so it only has to be confirmed for its own files.
   (files, goals) = match change {
     :want(_, added) => (copy added, audit.just(added))
-    :discard(_) | :retire_tool(_) | :mark_unsound(_) =>
+    :discard(_) | :retire_tool(_) | :mark_unsound(_) | :add_inputs(_, _) =>
       (survey.catalog.wanted.keys(), audit.every_want())
   }
 
@@ -63,6 +64,10 @@ fn write(edit tx: Tx, change: Change) {
       tx.must_change("update {access.tools_for_ledger()} set is_available = false where id = {id}")
     :mark_unsound(id) =>
       tx.must_change("update {access.runs_for_ledger()} set is_sound = false where id = {id}")
+    :add_inputs(run_id, files) => tx.execute("""
+      insert into {access.run_inputs_for_ledger()} (run_id, file_id)
+      select {run_id}, unnest({files}::bigint[]) on conflict (run_id, file_id) do nothing
+      """)
   }
 }
 

@@ -30,7 +30,7 @@ claim before ledger.make(_, change) inside db.change {
   }
 }
 
-// A recipe gets its files when it's recorded, and no other route can add to them.
+// A recipe gets its files when it's recorded. After that, only the ledger can add to its inputs.
 claim never uses access.new_run_inputs except [runs.add_run]
 claim never uses access.new_run_outputs except [runs.add_run]
 

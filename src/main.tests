@@ -13,7 +13,7 @@ import ./history { Situation }
 import ./lab {
   add_file, add_member, add_tool, admin, admin_token, column, is_refusal, post_file, add_run,
   post_run, apply, discarded_ids, set_up_twins, propose, outcomes, set_up_pipeline, mark_tool,
-  add_project, want, with_token, mark_run, set_up_sample, add_neighbor, sweep, names,
+  add_project, want, with_token, mark_run, set_up_sample, add_neighbor, sweep, names, add_inputs,
 }
 import ./audit
 import ./model { catalog_of }
@@ -867,6 +867,178 @@ test "a cleanup from before sweeps has no depth rule" {
   })
 }
 
+// ## Forgotten inputs
+
+const reads_id = 1
+const bam_id = 2
+const ref_id = 3
+
+// Returns Ann and Bob. Her run 1 was recorded without his reference, and her project 1 wants the
+// BAM.
+fn set_up_forgotten_ref() -> (TestClient, TestClient) {
+  (ann, bob, tool) = (add_member("ann"), add_member("bob"), add_tool("bwa"))
+  _ = [add_file(ann, "/lab/reads", 50), add_file(ann, "/lab/bam", 70), add_file(bob, "/lab/ref", 3)]
+  _ = add_run(ann, tool, [reads_id], [bam_id])
+  expect want(ann, add_project(ann), [bam_id]).status() == 204
+  (ann, bob)
+}
+
+// Run 2 makes it from the reference.
+fn add_index(ann: TestClient) -> Int {
+  index = add_file(ann, "/lab/index", 8)
+  _ = add_run(ann, 1, [ref_id], [index])
+  index
+}
+
+// Returns the outcomes.
+fn clean_up(files: [Int]) -> Text { outcomes(apply(admin(), propose(admin(), files))) }
+
+fn inputs_of(run: Int) -> Text { admin().get("/runs/{run}").json_at("inputs") }
+
+test "a run gains an input once, and all else stays as it was" {
+  with_server(() => {
+    (ann, _) = set_up_forgotten_ref()
+    (before, other) = (ann.get("/runs/1"), post_run(ann, 1, [reads_id], [bam_id]))
+    added = add_inputs(ann, 1, [ref_id])
+    expect added.status() == 200
+    expect added.body == before.body.replace(`"inputs":[1]`, `"inputs":[1,3]`)
+    expect ann.get("/runs?input={ref_id}").json_at("items") == "[{added.body}]"
+
+    again = add_inputs(ann, 1, [ref_id, ref_id, reads_id])
+    expect again.status() == 200 and again.body == added.body
+    expect ann.get("/runs/1").body == added.body and ann.get("/runs/2").body == other.body
+  })
+}
+
+test "a proposal to give up a file is stale once a wanted file's run is known to read it" {
+  with_server(() => {
+    (ann, _) = set_up_forgotten_ref()
+    proposal = propose(ann, [bam_id, ref_id])
+    expect outcomes(proposal) == "rebuildable gone_for_good"
+    expect proposal.int_at("freed_bytes") == 73
+    expect add_inputs(ann, 1, [ref_id]).status() == 200 and state_of(proposal) == "stale"
+    expect is_refusal(apply(admin(), proposal), 409, "stale")
+
+    again = propose(ann, [bam_id, ref_id])
+    expect outcomes(again) == "rebuildable rescued" and again.int_at("files.1.needed_for") == bam_id
+    expect again.int_at("freed_bytes") == 70
+  })
+}
+
+test "a discarded file's run gains an input, which is then in its steps and is rescued" {
+  with_server(() => {
+    (ann, _) = set_up_forgotten_ref()
+    expect clean_up([bam_id]) == "rebuildable"
+    added = add_inputs(ann, 1, [ref_id])
+    expect added.status() == 200 and added.json_at("inputs") == "[1,3]"
+    expect ann.get("/files/{bam_id}/rebuild").json_at("steps") == "[{added.body}]"
+    report = propose(ann, [ref_id])
+    expect outcomes(report) == "rescued" and report.int_at("freed_bytes") == 0
+  })
+}
+
+test "an added input that's discarded is rebuilt first, even by a later run" {
+  with_server(() => {
+    (ann, _) = set_up_forgotten_ref()
+    index = add_index(ann)
+    expect clean_up([bam_id, index]) == "rebuildable rebuildable"
+    expect add_inputs(ann, 1, [index]).status() == 200
+    expect column(ann.get("/files/{bam_id}/rebuild"), "steps", "id") == "2 1"
+  })
+}
+
+test "a sweep is stale once an added input would make its file too deep" {
+  with_server(() => {
+    (ann, _) = set_up_forgotten_ref()
+    proposal = sweep(ann, 70, `"include_wanted":true`)
+    expect frees(proposal, "bam", 70)
+    index = add_index(ann)
+    expect clean_up([index]) == "rebuildable" and state_of(proposal) == "proposed"
+    expect add_inputs(ann, 1, [index]).status() == 200 and state_of(proposal) == "stale"
+    expect is_refusal(apply(ann, proposal), 409, "stale")
+  })
+}
+
+test "only the owner of all its outputs, or staff, adds to a run, which may be unsound" {
+  with_server(() => {
+    (ann, bob) = set_up_forgotten_ref()
+    expect is_refusal(add_inputs(bob, 1, [ref_id]), 403, "not_owner") and inputs_of(1) == "[1]"
+    expect mark_run(ann, 1, false).status() == 200
+    added = add_inputs(admin(), 1, [ref_id])
+    expect added.status() == 200 and added.json_at("inputs") == "[1,3]"
+    expect added.json_at("is_sound") == "false"
+
+    joint = add_run(admin(), 1, [reads_id], [bam_id, ref_id])
+    for member in [ann, bob] {
+      expect is_refusal(add_inputs(member, joint, [reads_id]), 403, "not_owner")
+    }
+  })
+}
+
+test "added inputs have to be known and apart from the outputs, or none is added" {
+  with_server(() => {
+    (ann, bob) = set_up_forgotten_ref()
+    expect is_refusal(add_inputs(ann, 1, [ref_id, bam_id]), 422, "input_is_output")
+    expect is_refusal(add_inputs(ann, 1, [ref_id, 9]), 422, "unknown_file")
+    expect add_inputs(ann, 1, []).status() == 400 and add_inputs(ann, 9, [ref_id]).status() == 404
+    expect add_inputs(ann, 1, List.filled(10_001, ref_id)).status() == 400
+
+    // Each of these has two faults.
+    expect add_inputs(ann, 9, []).status() == 400 and add_inputs(ann, 9, [9]).status() == 404
+    expect is_refusal(add_inputs(bob, 1, [9]), 403, "not_owner")
+    expect is_refusal(add_inputs(ann, 1, [bam_id, 9]), 422, "unknown_file")
+    expect inputs_of(1) == "[1]"
+  })
+}
+
+test "an input that's gone for good isn't added while a wanted file would be lost by it" {
+  with_server(() => {
+    (ann, bob) = set_up_forgotten_ref()
+    notes = add_file(ann, "/lab/notes", 1)
+    expect clean_up([bam_id, ref_id]) == "rebuildable gone_for_good"
+    refused = add_inputs(ann, 1, [notes, ref_id])
+    expect is_refusal(refused, 409, "would_strand") and refused.json_at("files") == "[{bam_id}]"
+    expect is_refusal(add_inputs(ann, 1, [ref_id, bam_id]), 422, "input_is_output")
+    expect inputs_of(1) == "[1]"
+
+    cure = match each("restore it", "record its recipe", "restore the BAM", "give up the BAM") {
+      "restore it" => bob.post("/files/{ref_id}/restore", "")
+      "record its recipe" => post_run(bob, 1, [notes], [ref_id])
+      "restore the BAM" => ann.post("/files/{bam_id}/restore", "")
+      else => ann.delete("/projects/1/wants/{bam_id}")
+    }
+
+    expect cure.status() < 300
+    expect add_inputs(ann, 1, [notes, ref_id]).json_at("inputs") == "[1,3,4]"
+  })
+}
+
+test "an added input doesn't leave a wanted file resting on a cycle" {
+  with_server(() => {
+    ann = set_up_pipeline()
+    expect clean_up([2, 3]) == "rebuildable rebuildable"
+    refused = add_inputs(ann, 1, [3])
+    expect is_refusal(refused, 409, "would_strand") and refused.json_at("files") == "[3]"
+
+    expect ann.delete("/projects/1/wants/3").status() == 204
+    expect add_inputs(ann, 1, [3]).status() == 200
+    for file in [2, 3] {
+      expect is_refusal(ann.get("/files/{file}/rebuild"), 409, "not_rebuildable")
+    }
+  })
+}
+
+test "a lost input is added to a wanted file's recipe, if that has another" {
+  with_server(() => {
+    (ann, _) = set_up_forgotten_ref()
+    second = add_run(ann, 1, [reads_id], [bam_id])
+    expect clean_up([bam_id, ref_id]) == "rebuildable gone_for_good"
+    expect add_inputs(ann, 1, [ref_id]).status() == 200
+    expect column(ann.get("/files/{bam_id}/rebuild"), "steps", "id") == "{second}"
+    expect is_refusal(add_inputs(ann, second, [ref_id]), 409, "would_strand")
+  })
+}
+
 // ## Races and failures
 
 // Sends both requests at once, in many orders.
@@ -1120,7 +1292,13 @@ test "no change is confirmed on a reading that missed an input, a discarded file
   with_discarded_files(() => {
     _ = want(admin(), add_project(admin()), [3])
     (align, call) = (model.run(1, [1], [2]), model.run(2, [2], [3]))
-    changes: List<ledger.Change> = [:discard([4]), :retire_tool(9), :mark_unsound(9), :want(1, [3])]
+    changes: List<ledger.Change> = [
+      :discard([4]),
+      :retire_tool(9),
+      :mark_unsound(9),
+      :add_inputs(9, [1]),
+      :want(1, [3]),
+    ]
     for change in changes {
       expect unconfirmed(change, catalog_of([align, call], [3], [2, 3, 4])) is none
       expect unconfirmed(change, catalog_of([align, model.run(2, [], [3])], [3], [2, 3, 4])) == 2
@@ -1128,7 +1306,7 @@ test "no change is confirmed on a reading that missed an input, a discarded file
       expect unconfirmed(change, catalog_of([align], [], [2, 4])) == 3
     }
 
-    for change in changes[..3] {
+    for change in changes[..4] {
       expect unconfirmed(change, catalog_of([align, call], [], [2, 3, 4])) == 3
     }
 

@@ -18,6 +18,7 @@ pub fn add_routes(edit router: http.Router<Text>) {
   router.read("GET /runs", list_runs)
   router.query("GET /runs/:id", show_run)
   router.change("PATCH /runs/:id", mark_run)
+  router.change("POST /runs/:id/inputs", add_inputs)
   router.change("DELETE /runs/:id", retract_run)
 }
 
@@ -53,9 +54,7 @@ fn add_run(user: MaybeStaff<Text>, edit tx: Tx, new: NewRun) -> Created<Recipe> 
 
   // A recipe is what lets a file be discarded, so only the file's owner may vouch for it.
   for file in made_files { access.require_acts_for(user, file.owner_id) }
-  if Set.of(new.inputs).has_any(Set.of(new.outputs)) {
-    fail error.new(422, "a run can't make one of its own inputs", code: "input_is_output")
-  }
+  require_apart(new.inputs, new.outputs)
 
   if tx.one<Int>("select id from {access.tools()} where id = {new.tool_id}") is none {
     fail error.new(422, "there's no tool {new.tool_id}", code: "unknown_tool")
@@ -74,6 +73,12 @@ fn add_run(user: MaybeStaff<Text>, edit tx: Tx, new: NewRun) -> Created<Recipe> 
     made_files.map(file => Link { run_id, file_id: file.id.value }),
   )
   Created(row.required(tx.find<Recipe>(recipes(), run_id)))
+}
+
+fn require_apart(inputs: [FileId], outputs: [FileId]) {
+  if Set.of(inputs).has_any(Set.of(outputs)) {
+    fail error.new(422, "a run can't make one of its own inputs", code: "input_is_output")
+  }
 }
 
 data Filter is http.Query { input: FileId? = none, output: FileId? = none }
@@ -111,6 +116,18 @@ fn mark_run(user: MaybeStaff<Text>, edit tx: Tx, id: Int, new: Soundness) -> Rec
   }
 
   Recipe { ..recipe, is_sound: new.is_sound }
+}
+
+data NewInputs is Json { files: FileIds }
+
+// This is for files that a run read, but was recorded without. It then needs them to rebuild its
+// outputs, so the ledger refuses any that would leave a wanted file lost.
+fn add_inputs(user: MaybeStaff<Text>, edit tx: Tx, id: Int, new: NewInputs) -> Recipe {
+  recipe = find_own(user, edit tx, id)
+  added = files.find_all(edit tx, new.files).map(file => file.id.value)
+  require_apart(added, recipe.outputs)
+  ledger.make(edit tx, :add_inputs(id, added))
+  row.required(tx.find<Recipe>(recipes(), id))
 }
 
 // This is for a run that was recorded wrongly. The database refuses it unless all of the run's
