@@ -17,6 +17,10 @@ pub type Situation =
   | unsound_refused
   | lost_by_unsound_run
   | sound_again
+  | input_refused
+  | input_is_output
+  | lost_by_input
+  | stale_by_input
   | run_retracted
   | retraction_refused
   | applied_late
@@ -287,6 +291,44 @@ fn Lab.mark_run(edit self, recipe: Recipe, is_sound: Bool) {
     == @records.runs().map(run => "{run.is_sound}").join(" ")
 }
 
+fn Lab.add_inputs(edit self) {
+  if @records.recipes.is_empty() { return }
+  (at, files) = (@rng.below(@records.recipes.size), @some_files(2))
+  recipe = @records.recipes[at]
+  reply = lab.add_inputs(@client(in_charge_of(recipe.outputs)), recipe.id, files)
+  if files.any(file => recipe.outputs.has(file)) {
+    expect is_refusal(reply, 422, "input_is_output")
+    @met.add(:input_is_output)
+    return @records.check_runs()
+  }
+
+  var changed = copy @records
+  changed.recipes[at].inputs = Set.of(recipe.inputs + files).keys().sorted()
+  before = copy @records
+  @attempt(changed, reply, 200, :input_refused)
+  if @records.lost().size > before.lost().size { @met.add(:lost_by_input) }
+  for proposal in @proposals {
+    if @records.is_stale(proposal) and not before.is_stale(proposal) {
+      @records.check_report(admin().get("/cleanups/{proposal.id}"), proposal)
+      @met.add(:stale_by_input)
+    }
+  }
+
+  @records.check_runs()
+}
+
+fn Records.check_runs(self) {
+  listed = admin().get("/runs")
+  expect listed.int_at("items.size") == @recipes.size
+  for at, recipe in @recipes {
+    expect listed.int_at("items.{at}.id") == recipe.id
+    expect listed.int_at("items.{at}.tool_id") == recipe.tool
+    expect listed.json_at("items.{at}.inputs") == json.encode(recipe.inputs)
+    expect listed.json_at("items.{at}.outputs") == json.encode(recipe.outputs)
+    expect listed.json_at("items.{at}.is_sound") == "{not @unsound_runs.has(recipe.id)}"
+  }
+}
+
 fn Lab.retract_run(edit self) {
   recipe = @rng.choice(@records.recipes) else return
   status = @client(in_charge_of(recipe.outputs)).delete("/runs/{recipe.id}").status()
@@ -395,7 +437,7 @@ fn Lab.recent_proposal(edit self) -> Int {
 }
 
 fn Lab.act(edit self) {
-  match @rng.below(24) {
+  match @rng.below(27) {
     0 => @propose()
     1..=2 => @clean_up()
     3..=5 => @apply(@recent_proposal(), Person.all[@rng.below(3)])
@@ -406,6 +448,7 @@ fn Lab.act(edit self) {
     16..=17 => @mark_runs()
     18 => @add_run()
     19 => @retract_run()
+    20..=22 => @add_inputs()
     else => @sweep()
   }
 }

@@ -1365,7 +1365,7 @@ test "the server agrees with the model through a lab's random history" {
   set_time_limit(5m)
   var met = Set<Situation>()
   for seed in 0..16 {
-    with_server(() => met.add_all(history.play(seed, actions: 72)))
+    with_server(() => met.add_all(history.play(seed, actions: 81)))
   }
 
   expect Situation.all.filter(situation => not met.has(situation)) == []
