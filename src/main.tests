@@ -1129,6 +1129,60 @@ test "of two sweeps at once that together would go too deep, one is applied" {
   })
 }
 
+test "a file isn't discarded for good just as it's added to a wanted file's recipe" {
+  with_server(() => {
+    (ann, bob) = set_up_forgotten_ref()
+    (first, last) = each((bam_id, ref_id), (ref_id, bam_id))
+    _ = clean_up([first])
+    proposal = propose(ann, [last])
+    statuses = race(() => apply(admin(), proposal), () => add_inputs(ann, 1, [ref_id]))
+    expect statuses.sorted() == [200, 409]
+    expect inputs_of(1) == if statuses[1] == 200 { "[1,3]" } else { "[1]" }
+    expect bob.get("/files/{bam_id}/rebuild").status() == 200
+  })
+}
+
+test "two additions at once don't make a cycle of wanted files" {
+  with_server(() => {
+    ann = set_up_two_results()
+    expect clean_up([2, 3]) == "rebuildable rebuildable"
+    statuses = race(() => add_inputs(ann, 1, [3]), () => add_inputs(ann, 2, [2]))
+    expect statuses.sorted() == [200, 409]
+    expect [1, 2].map(inputs_of)
+      == if statuses[0] == 200 { ["[1,3]", "[1]"] } else { ["[1]", "[1,2]"] }
+  })
+}
+
+test "two additions to one run at once both count" {
+  with_server(() => {
+    (ann, _) = set_up_forgotten_ref()
+    (index, notes) = (add_index(ann), add_file(ann, "/lab/notes", 1))
+    statuses =
+      race(() => add_inputs(ann, 1, [ref_id, index]), () => add_inputs(admin(), 1, [notes, ref_id]))
+    expect statuses == [200, 200] and inputs_of(1) == "[1,3,4,5]"
+  })
+}
+
+test "a run that's retracted just as it gains an input leaves nothing behind" {
+  with_server(() => {
+    (ann, _) = set_up_forgotten_ref()
+    statuses = race(() => add_inputs(ann, 1, [ref_id]), () => ann.delete("/runs/1"))
+    expect statuses == [200, 204] or statuses == [404, 204]
+    expect test_db.rows("select file_id::text from run_input").is_empty()
+  })
+}
+
+test "inputs are added all together or not at all, and a retry finishes it" {
+  set_time_limit(5m)
+  with_server(() => {
+    (ann, _) = set_up_forgotten_ref()
+    files = [ref_id, add_index(ann)]
+    _ = simulate(() => add_inputs(ann, 1, files))
+    expect ["[1]", "[1,3,4]"].has(inputs_of(1))
+    expect add_inputs(ann, 1, files).json_at("inputs") == "[1,3,4]"
+  })
+}
+
 fn apply_through_faults(replay: Str = "") {
   with_server(() => {
     ann = set_up_pipeline()
