@@ -129,7 +129,8 @@ The proofs can't see what a SQL statement reads or writes. So these hold for any
 - The SQL, including what's read for the proofs above and the second check's query, the replies, and who may do what on the other routes. The whole server is compared with the model through random histories. Those have two owners and two projects that share files, runs that are added, marked, given more inputs and retracted, and proposals and sweeps that are applied late, twice or by the wrong person.
 - That no new entry overlaps another, on drawn paths and on two that are entered at once.
 - Requests that race, crashes and retries.
-- Size. With 300,000 discarded files in the catalog, a selection of 10,000 took about 3 s to propose and 5 to 9 s to apply, in 240 MB, and marking a run unsound took 4 s. Every want, cleanup and mark of unsound reads all of the discarded files' recipes, so those slow down as more are discarded. At 300,000, four proposals at once took 6 s, and 3 of 12 at once got 503 after 30 s. At 2.2 million, a want took 9 s, and applying a cleanup of one file got 500 at the limit of 1 GiB.
+- Size. With 300,000 discarded files in the catalog, a selection of 10,000 took about 3 s to propose and 5 to 9 s to apply, in 240 MB, and marking a run unsound took 4 s. Every want, cleanup, mark of unsound and addition of inputs reads all of the discarded files' recipes, so those slow down as more are discarded. At 300,000, four proposals at once took 6 s, and 3 of 12 at once got 503 after 30 s. At 2.2 million, a want took 9 s, and applying a cleanup of one file got 500 at the limit of 1 GiB.
+- The size of an addition. Adding 10,000 discarded inputs to a run of 10,000 took under 1 s, and to another run among 300,000 wanted and discarded files, 5 to 8 s. With a million inputs in a discarded file's run, each addition or apply took 4 to 9 s. test/inputs.py and slow/inputs.py have these catalogs.
 - Shared results. 10,000 reads, with five joint runs that lead to 50,000 wanted and discarded pairs of twins, took 1 s to propose and 2 s to apply. Files that are each needed on their own share one visit to their results, whatever recipes those have. But in the shapes below, each selected file still costs a visit. With 100,000 such results, 1,000 files took 2 to 4 s in the first two, and 10,000 got 500 at the limit of 10 s of CPU time. Then select fewer at once.
   - A file can't be rebuilt, but another can stand in for it, as when either of a sample's two read files would do. Its needed results have several recipes.
   - A file has a recipe, and its results lead to another selected file, as when a cohort's BAMs are selected along with its final summary. This is only slow if some selected file can't be rebuilt.

@@ -42,7 +42,12 @@ def add_runs(name, inputs, outputs, tool=1):
 
 
 def add_run(inputs, outputs):
-    call("POST", "/runs", {"tool_id": 1, "command": "x" * 8192, "inputs": inputs, "outputs": outputs}, 201)
+    run = {"tool_id": 1, "command": "x" * 8192, "inputs": inputs, "outputs": outputs}
+    return call("POST", "/runs", run, 201)["id"]
+
+
+def add_inputs(run, files, status=200):
+    return call("POST", f"/runs/{run}/inputs", {"files": files}, status)
 
 
 def batches(files):
