@@ -113,6 +113,9 @@ The proofs can't see what a SQL statement reads or writes. So these hold for any
 - No route asks for a discard of other files than those that a report lets go, or without a fresh verdict that agrees with it. The checks of the caller and of an earlier apply are proved just for the one route that discards today.
 - An apply only discards a sweep's files if, in the catalog that it has just read, that loses no file that was stored or rebuildable, and leaves no file deeper than both `max_depth` and its depth then. Without `include_wanted`, none of them is wanted. That's proved for the same one route. Saving a sweep's terms and reading them back is only tested.
 
+**Added inputs**
+- No route adds inputs to a run unless it has checked that the caller is staff or owns all of its outputs, and that none of the added files is one of them. Reading those outputs and their owners is only tested.
+
 ## What's checked on every call
 
 - Each discard, want, tool retirement, mark of unsound and addition of inputs is checked twice after it's written, and rolled back if a wanted file would be lost. First the catalog is read back and searched. Then a query that shares no SQL with that reading tries the search's steps against the tables, so a want, an input or a discarded file that was missed is caught. For a want, that query covers just the files that it adds. One function makes all five changes, and it's proved not to succeed unless both checks pass.
@@ -127,6 +130,7 @@ The proofs can't see what a SQL statement reads or writes. So these hold for any
 - The figures of `GET /space`.
 - That the search for a file's steps comes to an end.
 - The SQL, including what's read for the proofs above and the second check's query, the replies, and who may do what on the other routes. The whole server is compared with the model through random histories. Those have two owners and two projects that share files, runs that are added, marked, given more inputs and retracted, and proposals and sweeps that are applied late, twice or by the wrong person.
+- That a request adds all of its inputs or none, and changes nothing else in that run or any other.
 - That no new entry overlaps another, on drawn paths and on two that are entered at once.
 - Requests that race, crashes and retries.
 - Size. With 300,000 discarded files in the catalog, a selection of 10,000 took about 3 s to propose and 5 to 9 s to apply, in 240 MB, and marking a run unsound took 4 s. Every want, cleanup, mark of unsound and addition of inputs reads all of the discarded files' recipes, so those slow down as more are discarded. At 300,000, four proposals at once took 6 s, and 3 of 12 at once got 503 after 30 s. At 2.2 million, a want took 9 s, and applying a cleanup of one file got 500 at the limit of 1 GiB.

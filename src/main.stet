@@ -30,6 +30,16 @@ claim before ledger.make(_, change) inside db.change {
   }
 }
 
+// No route adds inputs to a run that it hasn't found to be the caller's, or adds one of its
+// outputs.
+claim before ledger.make(_, change) inside db.change {
+  if change is :add_inputs(run_id, added) {
+    any runs.find_own(_, _, id) returned recipe {
+      id == run_id and every file in added { not recipe.outputs.has(file) }
+    }
+  }
+}
+
 // A recipe gets its files when it's recorded. After that, only the ledger can add to its inputs.
 claim never uses access.new_run_inputs except [runs.add_run]
 claim never uses access.new_run_outputs except [runs.add_run]

@@ -123,6 +123,9 @@ data NewInputs is Json { files: FileIds }
 // This is for files that a run read, but was recorded without. It then needs them to rebuild its
 // outputs, so the ledger refuses any that would leave a wanted file lost.
 fn add_inputs(user: MaybeStaff<Text>, edit tx: Tx, id: Int, new: NewInputs) -> Recipe {
+  claim if succeeds { ledger.make returned _ }
+  claim before ledger.make(_, change) { change is :add_inputs(run_id, _) and run_id == id }
+
   recipe = find_own(user, edit tx, id)
   added = files.find_all(edit tx, new.files).map(file => file.id.value)
   require_apart(added, recipe.outputs)
@@ -139,6 +142,12 @@ fn retract_run(user: MaybeStaff<Text>, edit tx: Tx, id: Int) {
 
 // Refuses anyone but the owner of all of the run's outputs, and staff.
 fn find_own(user: MaybeStaff<Text>, edit tx: Tx, id: Int) -> Recipe {
+  claim if succeeds {
+    last files.find_all(_, ids) returned made
+      and ids == result.outputs
+      and every file in made { access.acts_for(user, file.owner_id) }
+  }
+
   recipe = error.found(tx.find<Recipe>(recipes(), id))
   for file in files.find_all(edit tx, recipe.outputs) {
     access.require_acts_for(user, file.owner_id)
