@@ -93,28 +93,29 @@ A cleanup's report has its `state` (`proposed`, `stale` or `applied`), its `free
 
 ## What's proved
 
-The proofs can't see what a SQL statement reads or writes. So these hold for any catalog and any saved report, once they have been read from the database.
+These rules hold for any catalog and any saved report, once those have been read from the database. The proofs can't see SQL. So it's only tested that each route reads the right rows, hands them to the proved code, and saves and sends its answer unchanged. It's also only tested that sign-in finds the right caller, and that a valid request is accepted.
 
 **Rebuilds**
-- A file is called recoverable exactly when it's stored, or some sequence of sound runs with available tools makes it from stored files. Two discarded files that are only made from each other never are.
-- The steps worked out for a file can be run in their order, and make that file.
-- The depth worked out for a file is exactly the one defined above, and its steps can make it in that many rounds. That they include no spare step that takes longer is only tested.
-- While the catalog stays the same, the pages of a list of rebuilds have each of its wanted files that isn't stored just once, and no other file. Each page has those files' steps, in their order. Fetching the list of wanted files, and the steps' commands, is only tested.
-- Reading just the wants and the recipes of the discarded and the selected files gives the same answers about what's recoverable, and how deep it is, as reading the whole catalog would.
+- A file counts as recoverable exactly when it's stored, or sound runs with available tools can make it from stored files. Two discarded files that are only made from each other never count.
+- A file's rebuild steps can be run in their order, and make that file.
+- A file's depth is exactly the one defined above, and its steps can make it in that many rounds. It's only tested that they have no spare step, which could take longer.
+- While the catalog stays the same, a list of rebuilds has each of its wanted, discarded files on just one page, with that file's steps in order. It has no other file.
+- It's enough to read the wants and recipes of the discarded and the selected files. The whole catalog would give the same answers about what's recoverable, and how deep it is.
 
-**Verdicts**
-- If no wanted file is lost before a cleanup, none is lost by its verdict, and twins that are each other's only backup never go together if either is wanted. Choosing the rescues always ends, and never panics.
-- A verdict rules once on each selected file, and discards no other. What it calls rebuildable is, and what it calls gone for good is neither rebuildable nor wanted.
-- A file that it rescues couldn't be rebuilt from what remains, and its `needed_for` is a wanted file that would be lost without it.
-- Its freed bytes are the sizes of the files that were stored and that it discards, each counted once.
+**Verdicts**, which give each file in a cleanup its outcome
+- If no wanted file is lost before a cleanup, none is lost by its verdict. Two files that are each other's only backup never go together if either is wanted.
+- A verdict gives each selected file one outcome, and discards no other file. A `rebuildable` file can be rebuilt from what remains. A `gone_for_good` file can't, and isn't wanted.
+- A `rescued` file couldn't be rebuilt from what remains, and its `needed_for` is a wanted file that would be lost without it. Choosing the rescues always ends, and never panics.
+- The freed bytes are the sizes of the stored files that the verdict discards, each counted once.
 
 **Applying**
-- An apply asks to discard exactly the files that its report calls rebuildable or gone for good. It does so only if the cleanup hasn't been applied, a fresh verdict gives every file the same outcome, and the caller is staff or owns all that goes. That a valid apply is accepted, and that sign-in finds the right caller, are only tested.
-- No route asks for a discard of other files than those that a report lets go, or without a fresh verdict that agrees with it. The checks of the caller and of an earlier apply are proved just for the one route that discards today.
-- An apply only discards a sweep's files if, in the catalog that it has just read, that loses no file that was stored or rebuildable, and leaves no file deeper than both `max_depth` and its depth then. Without `include_wanted`, none of them is wanted. That's proved for the same one route. Saving a sweep's terms and reading them back is only tested.
+- No route discards anything but the files that a report calls `rebuildable` or `gone_for_good`, and then only if a fresh verdict gives every file the same outcome.
+- `POST /cleanups/:id/apply` is the one route that discards today, and these are proved just for it:
+  - It discards all of those files. The cleanup hasn't been applied before, and the caller is staff or owns all that goes.
+  - Applying a sweep loses no file that was stored or rebuildable just before, and leaves none deeper than both `max_depth` and its depth then. Without `include_wanted`, it discards no wanted file.
 
 **Added inputs**
-- No route adds inputs to a run unless it has checked that the caller is staff or owns all of its outputs, and that none of the added files is one of them. Reading those outputs and their owners is only tested.
+- Once a run is recorded, only staff or the owner of all of its outputs can add an input to it, and none of its outputs can be added. The same checks when `POST /runs` records a run are only tested.
 
 ## What's checked on every call
 
