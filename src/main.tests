@@ -1039,6 +1039,44 @@ test "a lost input is added to a wanted file's recipe, if that has another" {
   })
 }
 
+// ## Fields and parameters that a route doesn't take
+
+fn is_unknown_name(reply: Reply, name: Str) -> Bool {
+  is_refusal(reply, 400, "unknown_name") and reply.text_at("field") == name
+}
+
+test "an apply or a restore that's sent a field or a parameter is refused, and does nothing" {
+  with_server(() => {
+    ann = add_member("ann")
+    _ = propose(ann, [add_file(ann, "/a/x", 5), add_file(ann, "/a/y", 7)])
+    expect is_unknown_name(ann.post("/cleanups/1/apply", `{"files":[1]}`), "files")
+    expect is_unknown_name(ann.post("/cleanups/1/apply", `{"dry_run":true}`), "dry_run")
+    expect is_unknown_name(ann.post("/cleanups/1/apply?dry_run=true", `{}`), "dry_run")
+    for body in ["[]", `{`] { expect ann.post("/cleanups/1/apply", body).status() == 400 }
+    expect discarded_ids() == "" and ann.get("/cleanups/1").text_at("state") == "proposed"
+
+    expect ann.post("/cleanups/1/apply", "").int_at("freed_bytes") == 12
+    expect is_unknown_name(ann.post("/files/1/restore", `{"bytes":900}`), "bytes")
+    expect discarded_ids() == "1 2"
+    expect ann.post("/files/1/restore", `{}`).status() == 200 and discarded_ids() == "2"
+  })
+}
+
+test "a misspelled filter is refused, and isn't taken for no filter" {
+  with_server(() => {
+    ann = add_member("ann")
+    _ = [add_file(ann, "/a/x", 5), add_file(ann, "/b/y", 7)]
+    expect is_unknown_name(ann.get("/space?undr=/a"), "undr")
+    expect is_unknown_name(ann.get("/files?is_stord=false"), "is_stord")
+    expect is_unknown_name(ann.post("/sweeps?under=/a", `{"bytes":1}`), "under")
+
+    space = ann.get("/space?under=/a")
+    expect space.int_at("files") == 1 and space.int_at("bytes") == 5
+    expect column(ann.get("/files?is_stored=true&limit=1"), "items", "path") == "/a/x"
+    expect anonymous().get("/healthz?x=1").status() == 200
+  })
+}
+
 // ## Races and failures
 
 // Sends both requests at once, in many orders.
