@@ -16,6 +16,7 @@
 10. Applying a sweep leaves no file deeper than both its `max_depth` and that file's depth just before, whatever has happened since it was proposed.
 11. A request to add inputs to a run adds all of its files or none of them.
 12. A run that gains inputs keeps its id, tool, command, outputs, soundness and earlier inputs, and no other run changes.
+13. A request with a field or parameter that its route doesn't take changes nothing.
 
 ## Other rules
 - Projects have to stop wanting the lost files before a lost tool, disk, recipe or forgotten input can be recorded. A stored file only leaves through a cleanup.
@@ -31,6 +32,7 @@
 - A run needs at least one input, and none of its outputs may be an input. So a sequencer's raw reads have no recipe.
 - An added input counts as if the run had been recorded with it, and can't be taken away. It may make discarded files deeper, even a sweep's, or leave those that nobody wants unrebuildable. The reply doesn't name them.
 - A request to add inputs with several faults gets the first of 400, 404, 403, `unknown_file`, `input_is_output` and `would_strand`.
+- An unknown parameter gets its 400 after a stranger's 401 and the 403 of a route for staff, and before any other refusal. So does a body on a write that takes no fields. A read's body is ignored.
 - A run is sound or unsound for all of its outputs together.
 - A file may have several recipes, and any sound one will do. Its steps take the fewest rounds when run in parallel, but aren't always the fewest steps or the cheapest.
 - In a selection, the files that can be rebuilt go first, and then the irreplaceable ones that no wanted file needs. Each group is tried largest first, and newest first on a tie. So inputs are rescued in place of their results, and the space freed isn't always the most possible.

@@ -50,6 +50,8 @@ The result is a proposed cleanup like any other. It also has `sweep`, which hold
 
 Each needs a bearer token, apart from `GET /healthz`. Everyone in the lab may read everything, and staff may act for any owner. A list's `next` is the `after` for the following page, and all but the lists of rebuilds take a `limit`. A write may have an `idempotency-key` header.
 
+A field or a query parameter that a route doesn't take gets 400 `unknown_name`, with its name in `field`, and the request changes nothing. A write that takes no fields accepts no body or `{}`, and any other body gets 400. Only `GET /healthz` ignores its query.
+
 | Route | What it does | Who |
 |-|-|-|
 | `POST /accounts` `{name, role}` | Adds a `member`, or `staff` | staff |
@@ -132,6 +134,7 @@ These rules hold for any catalog and any saved report, once those have been read
 - That the search for a file's steps comes to an end.
 - The SQL, including what's read for the proofs above and the second check's query, the replies, and who may do what on the other routes. The whole server is compared with the model through random histories. Those have two owners and two projects that share files, runs that are added, marked, given more inputs and retracted, and proposals and sweeps that are applied late, twice or by the wrong person.
 - That a request adds all of its inputs or none, and changes nothing else in that run or any other.
+- That each route refuses the fields and parameters that it doesn't take, and then changes nothing. The compiler sees to it that a new route gets the same check.
 - That no new entry overlaps another, on drawn paths and on two that are entered at once.
 - Requests that race, crashes and retries.
 - Size. With 300,000 discarded files in the catalog, a selection of 10,000 took about 3 s to propose and 5 to 9 s to apply, in 240 MB, and marking a run unsound took 4 s. Every want, cleanup, mark of unsound and addition of inputs reads all of the discarded files' recipes, so those slow down as more are discarded. At 300,000, four proposals at once took 6 s, and 3 of 12 at once got 503 after 30 s. At 2.2 million, a want took 9 s, and applying a cleanup of one file got 500 at the limit of 1 GiB.

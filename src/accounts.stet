@@ -6,16 +6,16 @@ import server/auth
 import server/db { Page, Tx }
 import server/http { Created, SignedIn, Staff }
 import server/row
-import server/verbs { Verbs }
 import ./access { Role }
 import ./inputs { Name, Paging }
+import ./routes
 
 pub fn add_routes(edit router: http.Router<Text>) {
-  router.change("POST /accounts", add_account)
-  router.read("GET /accounts", list_accounts)
+  routes.change(edit router, "POST /accounts", add_account)
+  routes.read(edit router, "GET /accounts", list_accounts)
 
   // A token is never stored, so a retry can't be sent the same one. It gets a new one.
-  router.change("POST /accounts/:id/token", replace_token, key: :ignored)
+  routes.change(edit router, "POST /accounts/:id/token", replace_token, key: :ignored)
 }
 
 data NewAccount is Json { name: Name, role: Role }

@@ -7,7 +7,6 @@ import server/db { Page, Tx }
 import server/http { Created, MaybeStaff, SignedIn }
 import server/row
 import server/row_ids { Id }
-import server/verbs { Verbs }
 import ./access { CleanupRows }
 import ./catalog { FileId }
 import ./depth_rule
@@ -16,15 +15,16 @@ import ./inputs { FileIds, Paging }
 import ./ledger
 import ./pages { Listing }
 import ./rebuilds { Position, Rebuilds }
+import ./routes
 import ./survey { Survey }
 import ./sweeps { Sweep }
 import ./verdict { Outcome, Ruling, Verdict }
 
 pub fn add_routes(edit router: http.Router<Text>) {
-  router.change("POST /cleanups", propose)
-  router.read("GET /cleanups", list_cleanups)
-  router.query("GET /cleanups/:id", show_cleanup)
-  router.change("POST /cleanups/:id/apply", apply)
+  routes.change(edit router, "POST /cleanups", propose)
+  routes.read(edit router, "GET /cleanups", list_cleanups)
+  routes.query(edit router, "GET /cleanups/:id", show_cleanup)
+  routes.change(edit router, "POST /cleanups/:id/apply", apply)
 }
 
 // A cleanup that was selected by hand has no `sweep`.

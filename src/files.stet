@@ -5,17 +5,17 @@ import sql { Row }
 import server/db { Page, Tx }
 import server/http { Created, MaybeStaff, SignedIn }
 import server/row_ids { Id }
-import server/verbs { Verbs }
 import ./access { Files }
 import ./accounts
 import ./catalog { FileId }
 import ./inputs { Paging }
+import ./routes
 
 pub fn add_routes(edit router: http.Router<Text>) {
-  router.change("POST /files", add_file)
-  router.read("GET /files", list_files)
-  router.read("GET /files/:id", show_file)
-  router.change("POST /files/:id/restore", restore_file)
+  routes.change(edit router, "POST /files", add_file)
+  routes.read(edit router, "GET /files", list_files)
+  routes.read(edit router, "GET /files/:id", show_file)
+  routes.change(edit router, "POST /files/:id/restore", restore_file)
 }
 
 // A path has only one spelling. If a file could be entered twice, discarding the entry that nobody

@@ -18,6 +18,7 @@ import ./files
 import ./ledger
 import ./projects
 import ./rebuilds
+import ./routes
 import ./runs
 import ./space
 import ./sweeps
@@ -43,6 +44,14 @@ claim before ledger.make(_, change) inside db.change {
 // A recipe gets its files when it's recorded. After that, only the ledger can add to its inputs.
 claim never uses access.new_run_inputs except [runs.add_run]
 claim never uses access.new_run_outputs except [runs.add_run]
+
+// Each route but the health check is of a kind that refuses what its handler would ignore.
+claim never uses http.Router.adds except [
+  routes.read,
+  routes.query,
+  routes.change,
+  http.Router.health,
+]
 
 fn add_routes(edit router: http.Router<Text>) {
   accounts.add_routes(edit router)

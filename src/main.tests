@@ -1209,6 +1209,16 @@ test "a parameter is known by its name, however that's written and wherever it c
   })
 }
 
+test "an apply waits for a body that's slow or large, and refuses that too" {
+  with_server(() => {
+    ann = set_up_pipeline()
+    _ = propose(ann, [4])
+    body = `{"dry_run":true}` + " ".repeat(each(0, 200_000))
+    expect is_unknown_name(ann.with_slow_body(5s).post("/cleanups/1/apply", body), "dry_run")
+    expect discarded_ids() == ""
+  })
+}
+
 test "a stranger, or a member on a route for staff, is refused for that first" {
   with_server(() => {
     expect anonymous().get("/files?x=1").status() == 401

@@ -6,18 +6,18 @@ import server/db { Page, Tx }
 import server/http { Created, MaybeStaff, SignedIn }
 import server/row
 import server/row_ids { Id }
-import server/verbs { Verbs }
 import ./access { Projects }
 import ./files { File }
 import ./inputs { FileIds, Name, Paging }
 import ./ledger
+import ./routes
 
 pub fn add_routes(edit router: http.Router<Text>) {
-  router.change("POST /projects", add_project)
-  router.read("GET /projects", list_projects)
-  router.change("POST /projects/:id/wants", want)
-  router.query("GET /projects/:id/wants", list_wants)
-  router.change("DELETE /projects/:id/wants/:file_id", stop_wanting)
+  routes.change(edit router, "POST /projects", add_project)
+  routes.read(edit router, "GET /projects", list_projects)
+  routes.change(edit router, "POST /projects/:id/wants", want)
+  routes.query(edit router, "GET /projects/:id/wants", list_wants)
+  routes.change(edit router, "DELETE /projects/:id/wants/:file_id", stop_wanting)
 }
 
 data Project is Json, Row { id: Id<Projects>, name: Text, owner_id: Int }

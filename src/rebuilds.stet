@@ -4,18 +4,18 @@ import json { Json }
 import server/db { Tx }
 import server/http { SignedIn }
 import server/row_ids { Id }
-import server/verbs { Verbs }
 import ./access { Files }
 import ./catalog { FileId }
 import ./files { File }
 import ./ledger
 import ./pages { Listing, Plan }
+import ./routes
 import ./runs { Recipe }
 import ./survey { Survey }
 
 pub fn add_routes(edit router: http.Router<Text>) {
-  router.query("GET /files/:id/rebuild", show_for_file)
-  router.query("GET /projects/:id/rebuilds", list_for_project)
+  routes.query(edit router, "GET /files/:id/rebuild", show_for_file)
+  routes.query(edit router, "GET /projects/:id/rebuilds", list_for_project)
 }
 
 pub data Rebuild is Json { id: Id<Files>, path: Text, steps: List<Recipe> }

@@ -6,20 +6,20 @@ import server/db { Page, Tx }
 import server/http { Created, MaybeStaff, SignedIn }
 import server/row
 import server/row_ids { Id }
-import server/verbs { Verbs }
 import ./access { Runs }
 import ./catalog { FileId }
 import ./files
 import ./inputs { FileIds, Paging }
 import ./ledger
+import ./routes
 
 pub fn add_routes(edit router: http.Router<Text>) {
-  router.change("POST /runs", add_run)
-  router.read("GET /runs", list_runs)
-  router.query("GET /runs/:id", show_run)
-  router.change("PATCH /runs/:id", mark_run)
-  router.change("POST /runs/:id/inputs", add_inputs)
-  router.change("DELETE /runs/:id", retract_run)
+  routes.change(edit router, "POST /runs", add_run)
+  routes.read(edit router, "GET /runs", list_runs)
+  routes.query(edit router, "GET /runs/:id", show_run)
+  routes.change(edit router, "PATCH /runs/:id", mark_run)
+  routes.change(edit router, "POST /runs/:id/inputs", add_inputs)
+  routes.change(edit router, "DELETE /runs/:id", retract_run)
 }
 
 pub data Recipe is Json, Row {

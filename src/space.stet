@@ -4,12 +4,14 @@ import sql { Row }
 import server/db { Tx }
 import server/http { SignedIn }
 import server/row
-import server/verbs { Verbs }
 import ./access { Files }
 import ./accounts
 import ./files { FilePath }
+import ./routes
 
-pub fn add_routes(edit router: http.Router<Text>) { router.query("GET /space", show_space) }
+pub fn add_routes(edit router: http.Router<Text>) {
+  routes.query(edit router, "GET /space", show_space)
+}
 
 // Some of the catalog, or all of it if there's no filter.
 pub data Scope is http.Query { under: FilePath? = none, owner_id: Int? = none }

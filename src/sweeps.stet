@@ -5,7 +5,6 @@ import json { Json }
 import server/db { Tx }
 import server/http { Created, MaybeStaff }
 import server/row_ids
-import server/verbs { Verbs }
 import ./access
 import ./catalog { Catalog, FileId }
 import ./choice { Candidate }
@@ -13,10 +12,13 @@ import ./cleanups { Report }
 import ./depth_rule
 import ./files { FilePath }
 import ./ledger
+import ./routes
 import ./space { Scope }
 import ./survey { Survey }
 
-pub fn add_routes(edit router: http.Router<Text>) { router.change("POST /sweeps", propose) }
+pub fn add_routes(edit router: http.Router<Text>) {
+  routes.change(edit router, "POST /sweeps", propose)
+}
 
 type Goal = Int where it >= 1
 type MaxDepth = Int where 1 <= it <= 10

@@ -5,15 +5,15 @@ import sql { Row }
 import server/db { Page, Tx }
 import server/http { Created, SignedIn, Staff }
 import server/row_ids { Id }
-import server/verbs { Verbs }
 import ./access { Tools }
 import ./inputs { Name, Paging }
 import ./ledger
+import ./routes
 
 pub fn add_routes(edit router: http.Router<Text>) {
-  router.change("POST /tools", add_tool)
-  router.read("GET /tools", list_tools)
-  router.change("PATCH /tools/:id", mark_tool)
+  routes.change(edit router, "POST /tools", add_tool)
+  routes.read(edit router, "GET /tools", list_tools)
+  routes.change(edit router, "PATCH /tools/:id", mark_tool)
 }
 
 pub data Tool is Json, Row { id: Id<Tools>, name: Text, is_available: Bool }
