@@ -1,5 +1,6 @@
 """What the scripts share: the built server, calls to it, and bulk entries in its database."""
-import http.client, json, os, subprocess, time
+import contextlib, http.client, json, os, subprocess, threading, time, uuid
+from concurrent.futures import ThreadPoolExecutor
 
 MOST_FILES, MOST_BYTES = 10_000, 10**14
 TOKEN = "a token for this script alone"
@@ -65,6 +66,32 @@ def propose(files):
 
 def clean_up(files):
     return call("POST", f"/cleanups/{propose(files)['id']}/apply")
+
+
+def record_sample(ref):
+    """Enters a new sample's reads and BAM, and their run. Returns the BAM."""
+    reads, bam = (call("POST", "/files", {"path": f"/samples/{uuid.uuid4()}", "bytes": size}, 201)["id"]
+                  for size in [50, 60])
+    add_run([reads, ref], [bam])
+    return bam
+
+
+@contextlib.contextmanager
+def meanwhile(work, pause):
+    """Has another caller repeat its work until the block ends. Fails if that does."""
+    ended = threading.Event()
+
+    def repeat():
+        while not ended.wait(pause):
+            work()
+
+    with ThreadPoolExecutor(1) as pool:
+        caller = pool.submit(repeat)
+        try:
+            yield
+        finally:
+            ended.set()
+        caller.result()
 
 
 def wait_until_up():
