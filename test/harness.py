@@ -1,13 +1,16 @@
 """What the scripts share: the built server, calls to it, and bulk entries in its database."""
-import contextlib, http.client, json, os, subprocess, threading, time, uuid
+import contextlib, http.client, itertools, json, os, subprocess, threading, time, uuid
 from concurrent.futures import ThreadPoolExecutor
 
 MOST_FILES, MOST_BYTES = 10_000, 10**14
 TOKEN = "a token for this script alone"
 
+# The copies of the server take the calls in turn.
+ports, call_numbers = [], itertools.count()
+
 
 def call(method, path, body=None, status=200):
-    connection = http.client.HTTPConnection("127.0.0.1", int(os.environ["PORT"]), timeout=120)
+    connection = http.client.HTTPConnection("127.0.0.1", ports[next(call_numbers) % len(ports)], timeout=120)
     headers = {"authorization": f"Bearer {TOKEN}", "content-type": "application/json"}
     began = time.time()
     connection.request(method, path, body and json.dumps(body), headers)
@@ -21,7 +24,8 @@ def call(method, path, body=None, status=200):
 
 
 def sql(text):
-    subprocess.run(["psql", os.environ["DATABASE_URL"], "-qv", "ON_ERROR_STOP=1", "-c", text], check=True)
+    command = ["psql", os.environ["DATABASE_URL"], "-qtAv", "ON_ERROR_STOP=1", "-c", text]
+    return subprocess.run(command, check=True, stdout=subprocess.PIPE, text=True).stdout.strip()
 
 
 def add_files(prefix, count, size):
@@ -97,7 +101,7 @@ def meanwhile(work, pause):
 def wait_until_up():
     for _ in range(600):
         try:
-            if call("GET", "/tools", status=None) == 200:
+            if all(call("GET", "/tools", status=None) == 200 for _ in ports):
                 return
         except ConnectionError:
             pass
@@ -105,10 +109,12 @@ def wait_until_up():
     raise SystemExit("the server didn't start")
 
 
-def play(scenes):
+def play(scenes, copies=1):
     """Starts the server, gives it tool 1 and project 1, and runs the scenes in turn."""
+    ports.extend(int(os.environ["PORT"]) + copy for copy in range(copies))
     with open("server.log", "w") as log:
-        server = subprocess.Popen([os.environ["PROGRAM"]], env={**os.environ, "ADMIN_TOKEN": TOKEN}, stderr=log)
+        servers = [subprocess.Popen([os.environ["PROGRAM"]], stderr=log,
+                                    env={**os.environ, "ADMIN_TOKEN": TOKEN, "PORT": str(port)}) for port in ports]
     try:
         wait_until_up()
         call("POST", "/tools", {"name": "pipeline"}, 201)
@@ -120,5 +126,6 @@ def play(scenes):
         print(*open("server.log").readlines()[-10:], sep="")
         raise
     finally:
-        server.terminate()
-        server.wait()
+        for server in servers:
+            server.terminate()
+            server.wait()

@@ -1,0 +1,59 @@
+#!/usr/bin/env python3
+"""Sends every kind of write at once, to two copies of the server.
+
+A write that has to start again can keep losing to quicker ones, and in a large catalog it then runs
+out of time. So here each has to succeed at its first try.
+"""
+from concurrent.futures import ThreadPoolExecutor
+from harness import *
+
+TABLES = ["account", "file", "tool", "run", "run_input", "run_output", "project", "want", "cleanup", "ruling"]
+SAMPLES, REF = 10_000, 1
+
+
+def old_samples():
+    assert add_files("ref", 1, 3) == [REF]
+    reads, bams = add_files("old/reads", SAMPLES, 50), add_files("old/bam", SAMPLES, 70)
+    add_runs("align", reads, bams)
+    want(bams)
+    clean_up(bams)
+
+
+def count_writes():
+    """Each statement that writes takes a number, which only stays in the table if it's committed."""
+    sql("""create table written (number bigserial);
+           create function note_write() returns trigger language plpgsql as
+             'begin insert into written default values; return null; end'""")
+    for table in TABLES:
+        sql(f"create trigger noted before insert or update or delete on {table} execute function note_write()")
+
+
+def researcher(name):
+    """Uses each route that writes, on files that no other caller touches."""
+    account = call("POST", "/accounts", {"name": name, "role": "member"}, 201)["id"]
+    call("POST", f"/accounts/{account}/token", status=201)
+    tool = call("POST", "/tools", {"name": name}, 201)["id"]
+    project = call("POST", "/projects", {"name": name}, 201)["id"]
+    reads, bam = (call("POST", "/files", {"path": f"/{name}/{kind}", "bytes": 1}, 201)["id"]
+                  for kind in ["reads", "bam"])
+    run = call("POST", "/runs", {"tool_id": tool, "command": name, "inputs": [reads], "outputs": [bam]}, 201)["id"]
+    add_inputs(run, [REF])
+    sweep = call("POST", "/sweeps", {"bytes": 1, "under": f"/{name}"}, 201)["id"]
+    assert call("POST", f"/cleanups/{sweep}/apply")["freed_bytes"] == 1
+    call("POST", f"/projects/{project}/wants", {"files": [bam]}, 204)
+    assert clean_up([reads])["freed_bytes"] == 0
+    call("POST", f"/files/{bam}/restore")
+    call("PATCH", f"/runs/{run}", {"is_sound": False})
+    call("PATCH", f"/tools/{tool}", {"is_available": False})
+    call("DELETE", f"/projects/{project}/wants/{bam}", status=204)
+    call("DELETE", f"/runs/{run}", status=204)
+
+
+def busy_lab():
+    with meanwhile(lambda: record_sample(REF), pause=0.01), ThreadPoolExecutor(6) as pool:
+        list(pool.map(researcher, [f"researcher-{number}" for number in range(12)]))
+    undone = sql("select max(number) - count(*) from written")
+    assert undone == "0", f"{undone} statements were undone"
+
+
+play([old_samples, count_writes, busy_lab], copies=2)
