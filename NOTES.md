@@ -23,7 +23,7 @@
 - An irreplaceable file that nobody wants or needs may go. To protect raw data, have a project want it.
 - The service deletes no bytes. Applying a cleanup is the permission to delete the files that it discards.
 - Anyone may propose a cleanup, and the owner of all that goes, or staff, applies it.
-- A few hundred thousand discarded files, and a few callers at once, are enough.
+- A few hundred thousand discarded files, and a few callers at once, are enough. At that load callers may wait for each other, but none is turned away.
 - Paths that differ in case or in Unicode form are separate.
 - A report gives outcomes just for the selected files. It doesn't name the unwanted files, discarded earlier, that it makes unrebuildable.
 - The catalog takes people's word that a recipe reproduces its outputs until it's marked unsound, and that a restored file is on disk. Delete an applied cleanup's files promptly, and don't restore one that's about to be deleted.

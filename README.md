@@ -4,7 +4,7 @@ A sequencing lab's file catalog, as an HTTP service on Postgres. It records file
 
 ## Running it
 
-Build it with `stet build`, and give it a database on Postgres 14 or later. It makes its own tables, and listens on 127.0.0.1:8080 unless you set `HOST` or `PORT`. Several copies can share a database. Stop any copy that's older than sweeps before anyone proposes one, since it would apply a sweep without its depth rule. One that's older than `is_sound` would also rely on unsound runs. Neither will start again on an upgraded database.
+Build it with `stet build`, and give it a database on Postgres 14 or later. It makes its own tables, and listens on 127.0.0.1:8080 unless you set `HOST` or `PORT`. Several copies can share a database. To upgrade from a build whose writes don't take turns, stop all of its copies before you start this one, since together they could lose a wanted file. It won't start again on an upgraded database.
 
     export ADMIN_TOKEN=$(openssl rand -hex 16)
     DATABASE_URL=postgres://user:password@localhost/lab tmp/main
@@ -51,6 +51,8 @@ The result is a proposed cleanup like any other. It also has `sweep`, which hold
 Each needs a bearer token, apart from `GET /healthz`. Everyone in the lab may read everything, and staff may act for any owner. A list's `next` is the `after` for the following page, and all but the lists of rebuilds take a `limit`. A write may have an `idempotency-key` header.
 
 A field or a query parameter that a route doesn't take gets 400 `unknown_name`, with its name in `field`, and the request changes nothing. A write that takes no fields accepts no body or `{}`, and any other body gets 400. Only `GET /healthz` ignores its query.
+
+Writes take turns, in the order that they arrive at any copy of the server, though proposals and sweeps can share one. So in a large catalog even a small write may wait some seconds for a cleanup. A request has 2 minutes, including its wait, and a write that runs out of those gets 503. Reads need no turn.
 
 | Route | What it does | Who |
 |-|-|-|
@@ -136,7 +138,7 @@ These rules hold for any catalog and any saved report, once those have been read
 - That a request adds all of its inputs or none, and changes nothing else in that run or any other.
 - That each route refuses the fields and parameters that it doesn't take, and then changes nothing. The compiler sees to it that a new route gets the same check.
 - That no new entry overlaps another, on drawn paths and on two that are entered at once.
-- Requests that race, crashes and retries.
+- Requests that race, crashes and retries, and that a write waits for the others and never has to start again. The compiler sees to it that each route that writes takes a turn, and that one which shares its turn only saves a proposal.
 - Size. With 300,000 discarded files in the catalog, a selection of 10,000 took about 3 s to propose and 5 to 9 s to apply, in 240 MB, and marking a run unsound took 4 s. Every want, cleanup, mark of unsound and addition of inputs reads all of the discarded files' recipes, so those slow down as more are discarded. At 300,000, four proposals at once took 6 s, and 3 of 12 at once got 503 after 30 s. At 2.2 million, a want took 9 s, and applying a cleanup of one file got 500 at the limit of 1 GiB.
 - The size of an addition. Adding 10,000 discarded inputs to a run of 10,000 took under 1 s, and to another run among 300,000 wanted and discarded files, 5 to 8 s. With a million inputs in a discarded file's run, each addition or apply took 4 to 9 s. test/inputs.py and slow/inputs.py have these catalogs.
 - Shared results. 10,000 reads, with five joint runs that lead to 50,000 wanted and discarded pairs of twins, took 1 s to propose and 2 s to apply. Files that are each needed on their own share one visit to their results, whatever recipes those have. But in the shapes below, each selected file still costs a visit. With 100,000 such results, 1,000 files took 2 to 4 s in the first two, and 10,000 got 500 at the limit of 10 s of CPU time. Then select fewer at once.

@@ -21,7 +21,7 @@ import ./sweeps { Sweep }
 import ./verdict { Outcome, Ruling, Verdict }
 
 pub fn add_routes(edit router: http.Router<Text>) {
-  routes.change(edit router, "POST /cleanups", propose)
+  routes.propose(edit router, "POST /cleanups", propose)
   routes.read(edit router, "GET /cleanups", list_cleanups)
   routes.query(edit router, "GET /cleanups/:id", show_cleanup)
   routes.change(edit router, "POST /cleanups/:id/apply", apply)

@@ -166,5 +166,7 @@ pub Migrations is db.Schema {
     db_rules.drop("run_is_final"),
     // An older build would apply a sweep without its depth rule, so it mustn't start.
     db.step("add_cleanup_sweep", "alter table cleanup add sweep jsonb").block_rollback(),
+    // An older build would write out of turn, so it mustn't start.
+    db.step("writes_take_turns", "select 1").block_rollback(),
   ]
 }

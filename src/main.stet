@@ -45,11 +45,13 @@ claim before ledger.make(_, change) inside db.change {
 claim never uses access.new_run_inputs except [runs.add_run]
 claim never uses access.new_run_outputs except [runs.add_run]
 
-// Each route but the health check is of a kind that refuses what its handler would ignore.
+// Each route but the health check refuses what its handler would ignore, and waits for its turn if
+// it writes.
 claim never uses http.Router.adds except [
   routes.read,
   routes.query,
   routes.change,
+  routes.propose,
   http.Router.health,
 ]
 
@@ -94,6 +96,7 @@ fn main() {
   http_config = http.Config {
     max_body: 1 << 20,
     cpu: 10s,
+    time_limit: 2m,  // This includes a write's wait for its turn.
     memory: 1 << 30,
     staff_role: Int(Role.staff),
   }
@@ -101,13 +104,12 @@ fn main() {
   // Check the settings first, since a migration can't be undone.
   http_config.validate(host)
 
-  // Transactions behave as if they ran one at a time, across all copies of the server. So what a
-  // handler has checked is still true when it commits.
-  var opened = db.open_from_settings(db.all_serializable())
+  // Each write waits for its turn (turns.stet). So what a handler has checked is still true when it
+  // commits.
+  var opened = db.open_from_settings(db.all_read_committed())
 
   // This leaves time to judge. Any longer, and the locks of a copy that died would outlast a retry.
   opened.idle_transaction_timeout = 10s
-  opened.max_write_pause = 10s  // so that a long cleanup can't keep losing to a busy pipeline
   opened.migrate<database.Migrations>()
 
   // Up to four cores serve requests. They share what's created above, and the database's

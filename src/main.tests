@@ -18,6 +18,7 @@ import ./lab {
 import ./audit
 import ./model { catalog_of }
 import ./survey { Survey }
+import ./turns
 
 with scenarios
 
@@ -1356,6 +1357,36 @@ test "a run that's retracted just as it gains an input leaves nothing behind" {
     statuses = race(() => add_inputs(ann, 1, [ref_id]), () => ann.delete("/runs/1"))
     expect statuses == [200, 204] or statuses == [404, 204]
     expect test_db.rows("select file_id::text from run_input").is_empty()
+  })
+}
+
+// Sends a request during another transaction's turn, which lasts for 50 s. It has to succeed.
+fn waits_for(is_proposal: Bool, request: concurrent fn() -> Reply) -> Bool {
+  with db.Pool = db.new_pool(), db.Db = test_db.of_scene() {
+    tasks.all(
+      () => db.transaction_no_retry(
+        tx => for _ in 0..50 {
+          if is_proposal { turns.wait_to_propose(edit tx) } else { turns.wait_to_change(edit tx) }
+          _ = tasks.sleep(1s)
+        }
+      ),
+      () => {
+        _ = tasks.sleep(1s)
+        began = Clock.monotonic()
+        expect request().status() < 300
+        Clock.monotonic() - began > 45s
+      },
+    ).1
+  }
+}
+
+test "a write waits out a long turn, but a read doesn't, and nor does one proposal for another" {
+  with_server(() => {
+    (ann, is_proposal) = (set_up_pipeline(), each(false, true))
+    expect waits_for(is_proposal, () => post_file(ann, "/new", 1))
+    expect waits_for(is_proposal, () => propose(ann, [4])) == not is_proposal
+    expect waits_for(is_proposal, () => sweep(ann, 1)) == not is_proposal
+    expect not waits_for(is_proposal, () => ann.get("/cleanups/1"))
   })
 }
 

@@ -6,11 +6,13 @@ import format
 import json { Json }
 import serving
 import server/db { Tx }
-import server/http { Input, Reply }
+import server/http { Created, Input, Reply }
 import server/marks
 import server/repeats
 import server/row_ids
 import server/verbs { Caller, Outcome, Route, Verbs }
+import ./cleanups { Report }
+import ./turns
 
 // The handler sends one statement, which only reads.
 pub inline fn read<W: Caller<Text>, A: record of Input + Named, R: Reply>(
@@ -37,7 +39,7 @@ pub inline fn query<W: Caller<Text>, A: record of Input + Named, R: Reply>(
   )
 }
 
-// The handler is one transaction.
+// The handler is one transaction, and no other writes while it runs.
 pub inline fn change<W: Caller<Text>, A: record of Input + Named, O: row_ids.Searchable + Outcome of db.Recorded>(
   edit router: http.Router<Text>,
   route: Route<http.Writes, Text, Strict<W, A>, A, O>,
@@ -46,11 +48,26 @@ pub inline fn change<W: Caller<Text>, A: record of Input + Named, O: row_ids.Sea
 ) {
   from handler
 
-  router.change(
-    route,
-    (by: Strict<W, A>, edit tx: Tx, ..args) => handler(by.caller, edit tx, ..args),
-    key,
-  )
+  router.change(route, key: key, f: (by: Strict<W, A>, edit tx: Tx, ..args) => {
+    turns.wait_to_change(edit tx)
+    handler(by.caller, edit tx, ..args)
+  })
+}
+
+// Like `change`, but the handler only saves a proposal. No proposal depends on another, so several
+// may run at once.
+pub inline fn propose<W: Caller<Text>, A: record of Input + Named>(
+  edit router: http.Router<Text>,
+  route: Route<http.Writes, Text, Strict<W, A>, A, Created<Report>>,
+  handler: pure fn(W, edit Tx, ..A) -> Created<Report> fails error.Error allowing marks.InTx,
+) {
+  from handler
+  claim never uses db.Db.write except [cleanups.save_proposal]
+
+  router.change(route, (by: Strict<W, A>, edit tx: Tx, ..args) => {
+    turns.wait_to_propose(edit tx)
+    handler(by.caller, edit tx, ..args)
+  })
 }
 
 // ## Names that a route doesn't take

@@ -17,7 +17,7 @@ import ./space { Scope }
 import ./survey { Survey }
 
 pub fn add_routes(edit router: http.Router<Text>) {
-  routes.change(edit router, "POST /sweeps", propose)
+  routes.propose(edit router, "POST /sweeps", propose)
 }
 
 type Goal = Int where it >= 1
