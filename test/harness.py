@@ -98,6 +98,13 @@ def meanwhile(work, pause):
         caller.result()
 
 
+@contextlib.contextmanager
+def within(seconds):
+    began = time.time()
+    yield
+    assert time.time() - began < seconds, f"that took {time.time() - began:.0f} s"
+
+
 def wait_until_up():
     for _ in range(600):
         try:
