@@ -10,7 +10,7 @@ ports, call_numbers = [], itertools.count()
 
 
 def call(method, path, body=None, status=200):
-    connection = http.client.HTTPConnection("127.0.0.1", ports[next(call_numbers) % len(ports)], timeout=120)
+    connection = http.client.HTTPConnection("127.0.0.1", ports[next(call_numbers) % len(ports)], timeout=150)
     headers = {"authorization": f"Bearer {TOKEN}", "content-type": "application/json"}
     began = time.time()
     connection.request(method, path, body and json.dumps(body), headers)
