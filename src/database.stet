@@ -168,5 +168,24 @@ pub Migrations is db.Schema {
     db.step("add_cleanup_sweep", "alter table cleanup add sweep jsonb").block_rollback(),
     // An older build would write out of turn, so it mustn't start.
     db.step("writes_take_turns", "select 1").block_rollback(),
+    // If one run has most of a table's rows, the planner expects the same of any run, and scans the
+    // table once for each. This has it expect few rows for a key, and so use the index. It counts
+    // from the next `analyze`. A table that has had none is left alone, since it would then be
+    // planned as if it stayed empty.
+    db.step(
+      "expect_few_rows_for_each_key",
+      """
+        alter table run_input alter run_id set (n_distinct = -1), alter file_id set (n_distinct = -1);
+        alter table run_output alter run_id set (n_distinct = -1), alter file_id set (n_distinct = -1);
+        alter table want alter project_id set (n_distinct = -1), alter file_id set (n_distinct = -1);
+        alter table ruling alter cleanup_id set (n_distinct = -1), alter file_id set (n_distinct = -1);
+        do $$ declare analyzed name; begin
+          for analyzed in
+            select distinct tablename from pg_stats where schemaname = current_schema()
+              and tablename in ('run_input', 'run_output', 'want', 'ruling')
+          loop execute format('analyze %I', analyzed); end loop;
+        end $$
+        """,
+    ),
   ]
 }

@@ -1040,6 +1040,22 @@ test "a lost input is added to a wanted file's recipe, if that has another" {
   })
 }
 
+test "an upgrade replaces statistics that were taken from one wide run" {
+  before_upgrade = database.Migrations.steps[..25]
+  rows: [Sql] = [
+    "insert into file (path, bytes, owner_id) select '/' || n, 1, 1 from generate_series(1, 99) n",
+    "insert into tool (name) values ('gatk')",
+    "insert into run (tool_id, command) values (1, 'joint call')",
+    "insert into run_input select 1, id from file",
+    "analyze run_input",
+  ]
+
+  test_db.run(main, before_upgrade, inserts: rows, () => {
+    expect test_db.rows("select n_distinct::text from pg_stats where attname = 'run_id'")
+      == [[some("-1")]]
+  })
+}
+
 // ## Fields and parameters that a route doesn't take
 
 fn is_unknown_name(reply: Reply, name: Str) -> Bool {
