@@ -1056,6 +1056,47 @@ test "an upgrade replaces statistics that were taken from one wide run" {
   })
 }
 
+// ## Removing an entry
+
+test "a mistaken entry is removed by its owner or staff, and its path is then free" {
+  with_server(() => {
+    (ann, bob) = (add_member("ann"), add_member("bob"))
+    expect add_file(bob, "/seq", 100) == 1
+    expect is_refusal(post_file(ann, "/seq/s1.fastq", 9), 409, "path_overlaps")
+    expect is_refusal(ann.delete("/files/1"), 403, "not_owner")
+    expect bob.delete("/files/1").status() == 204
+    expect ann.get("/files/1").status() == 404 and bob.delete("/files/1").status() == 404
+    expect ann.get("/space").int_at("files") == 0
+
+    reads = add_file(ann, "/seq/s1.fastq", 9)
+    expect reads != 1 and admin().delete("/files/{reads}").status() == 204
+    expect add_file(bob, "/seq", 100) > reads
+  })
+}
+
+test "an entry isn't removed while a run, a want or a cleanup has it" {
+  with_server(() => {
+    (ann, bob, tool) = (add_member("ann"), add_member("bob"), add_tool("bwa"))
+    (reads, bam) = (add_file(ann, "/reads", 1), add_file(ann, "/bam", 1))
+    notes = add_file(ann, "/notes", 1)
+    (scratch, old_log) = (add_file(ann, "/scratch", 1), add_file(ann, "/old", 1))
+    _ = [
+      mark_run(ann, add_run(ann, tool, [reads], [bam]), false),
+      want(ann, add_project(ann), [notes]),
+    ]
+    _ = [propose(ann, [scratch]), apply(ann, propose(ann, [old_log]))]
+    for file in [reads, bam, notes, scratch, old_log] {
+      expect is_refusal(admin().delete("/files/{file}"), 409, "in_use")
+      expect is_refusal(bob.delete("/files/{file}"), 403, "not_owner")
+    }
+
+    _ = ann.delete("/projects/1/wants/{notes}")
+    expect ann.delete("/files/{notes}").status() == 204
+    _ = ann.delete("/runs/1")
+    expect ann.delete("/files/{reads}").status() == 204
+  })
+}
+
 // ## Fields and parameters that a route doesn't take
 
 fn is_unknown_name(reply: Reply, name: Str) -> Bool {
