@@ -1097,6 +1097,76 @@ test "an entry isn't removed while a run, a want or a cleanup has it" {
   })
 }
 
+type Use = read_by_run | made_by_run | added_to_run | wanted | selected
+
+// Uses file 5, in the pipeline's lab.
+fn start_use(client: TestClient, use: Use) -> Reply {
+  match use {
+    :read_by_run => post_run(client, 1, [5], [4])
+    :made_by_run => post_run(client, 1, [4], [5])
+    :added_to_run => add_inputs(client, 1, [5])
+    :wanted => want(client, 1, [5])
+    :selected => propose(client, [5])
+  }
+}
+
+// All that the lab can read of its runs, wants and reports.
+fn records_shown() -> List<Text> {
+  cleanups =
+    List.filled_by(admin().get("/cleanups").int_at("items.size"), at => "/cleanups/{at + 1}")
+  lists: List<Text> = ["/runs", "/projects/1/wants", "/projects/1/rebuilds"]
+  (lists + cleanups).map(path => copy admin().get(path).body)
+}
+
+test "an entry is removed just when nothing uses it, and no run, want or report changes" {
+  with_server(() => {
+    ann = set_up_pipeline()
+    _ = [apply(ann, propose(ann, [3])), propose(ann, [1, 2])]
+    expect add_file(ann, "/seq", 1) == 5
+    use_count = Use.all.count(use => each(false, true) and start_use(ann, use).status() < 300)
+
+    (shown, rows) = (records_shown(), every_row())
+    reply = ann.delete("/files/5")
+    expect records_shown() == shown
+    if use_count == 0 {
+      expect reply.status() == 204 and every_row().size == rows.size - 1
+    } else {
+      expect is_refusal(reply, 409, "in_use") and every_row() == rows
+    }
+  })
+}
+
+test "an entry stays while it's discarded, or saved as a needed_for in a report of any state" {
+  with_discarded_files(() => {
+    _ = want(admin(), add_project(admin()), [2])
+    proposal = propose(admin(), [1])
+    expect proposal.int_at("files.0.needed_for") == 2
+    if each(false, true) { expect apply(admin(), proposal).status() == 200 }
+
+    for file in [2, 3] { _ = admin().post("/files/{file}/restore", "") }
+    for path in ["/runs/1", "/runs/2", "/projects/1/wants/2"] {
+      expect admin().delete(path).status() == 204
+    }
+
+    for file in [1, 2, 4] {
+      expect is_refusal(admin().delete("/files/{file}"), 409, "in_use")
+    }
+
+    expect admin().delete("/files/3").status() == 204
+  })
+}
+
+test "a removal is done once, and a repeat of the request that entered the file doesn't show it" {
+  with_server(() => {
+    (entering, removing) =
+      (admin().with_header("idempotency-key", "a"), admin().with_header("idempotency-key", "b"))
+    _ = add_file(entering, "/seq", 1)
+    for _ in 0..2 { expect removing.delete("/files/1").status() == 204 }
+    expect post_file(entering, "/seq", 1).status() == 409
+    expect admin().get("/files").int_at("items.size") == 0
+  })
+}
+
 // ## Fields and parameters that a route doesn't take
 
 fn is_unknown_name(reply: Reply, name: Str) -> Bool {
@@ -1164,6 +1234,7 @@ fn usages() -> List<Usage> {
     Usage { method: "PATCH", path: "/tools/1", body: `{"is_available":true}` },
     Usage { method: "POST", path: "/files", body: `{"path":"/new","bytes":1}` },
     Usage { method: "POST", path: "/files/2/restore" },
+    Usage { method: "DELETE", path: "/files/5" },
     Usage {
       method: "POST",
       path: "/runs",
@@ -1414,6 +1485,20 @@ test "a run that's retracted just as it gains an input leaves nothing behind" {
     statuses = race(() => add_inputs(ann, 1, [ref_id]), () => ann.delete("/runs/1"))
     expect statuses == [200, 204] or statuses == [404, 204]
     expect test_db.rows("select file_id::text from run_input").is_empty()
+  })
+}
+
+test "an entry isn't removed just as another request starts to use it" {
+  with_server(() => {
+    (ann, use) = (set_up_pipeline(), each(Use.all))
+    _ = add_file(ann, "/seq", 1)
+    before = records_shown()
+    statuses = race(() => admin().delete("/files/5"), () => start_use(ann, use))
+    if statuses[0] == 204 {
+      expect statuses[1] == 422 and records_shown() == before
+    } else {
+      expect statuses[0] == 409 and statuses[1] < 300 and ann.get("/files/5").status() == 200
+    }
   })
 }
 

@@ -47,6 +47,8 @@ def researcher(name):
     call("PATCH", f"/tools/{tool}", {"is_available": False})
     call("DELETE", f"/projects/{project}/wants/{bam}", status=204)
     call("DELETE", f"/runs/{run}", status=204)
+    mistake = call("POST", "/files", {"path": f"/{name}/mistake", "bytes": 1}, 201)["id"]
+    call("DELETE", f"/files/{mistake}", status=204)
 
 
 def busy_lab():
@@ -56,4 +58,21 @@ def busy_lab():
     assert undone == "0", f"{undone} statements were undone"
 
 
-play([old_samples, count_writes, busy_lab], copies=2)
+def racing_removals():
+    """One copy removes an entry just as the other starts to use it. Just one of them succeeds."""
+    uses = [
+        lambda file: ("/runs", {"tool_id": 1, "command": "use", "inputs": [file], "outputs": [REF]}),
+        lambda file: ("/runs", {"tool_id": 1, "command": "use", "inputs": [REF], "outputs": [file]}),
+        lambda file: ("/runs/1/inputs", {"files": [file]}),
+        lambda file: ("/projects/1/wants", {"files": [file]}),
+        lambda file: ("/cleanups", {"files": [file]}),
+    ]
+    with ThreadPoolExecutor(2) as pool:
+        for file, use in zip(add_files("contested", 50, 1), itertools.cycle(uses)):
+            calls = [("DELETE", f"/files/{file}", None), ("POST", *use(file))]
+            removed, used = pool.map(lambda each: call(*each, status=None), calls)
+            assert (removed, used) == (204, 422) or (removed == 409 and used < 300), (removed, used)
+            call("GET", f"/files/{file}", status=404 if removed == 204 else 200)
+
+
+play([old_samples, count_writes, busy_lab, racing_removals], copies=2)

@@ -57,6 +57,7 @@ def ordinary_work():
         lambda: add_inputs(run, reads[1:]),
         lambda: call("GET", "/projects/1/rebuilds"),
         lambda: call("GET", "/projects/1/wants"),
+        lambda: call("DELETE", f"/files/{add_files('mistake', 1, 1)[0]}", status=204),
     ]
     for step in steps:
         with within(20):
