@@ -17,9 +17,10 @@
 11. A request to add inputs to a run adds all of its files or none of them.
 12. A run that gains inputs keeps its id, tool, command, outputs, soundness and earlier inputs, and no other run changes.
 13. A request with a field or parameter that its route doesn't take changes nothing.
+14. Removing an entry leaves every run, want and report as it was, even if another request starts to use that entry at the same moment.
 
 ## Other rules
-- Projects have to stop wanting the lost files before a lost tool, disk, recipe or forgotten input can be recorded. A stored file only leaves through a cleanup.
+- Projects have to stop wanting the lost files before a lost tool, disk, recipe or forgotten input can be recorded. A stored file only leaves through a cleanup, unless nothing uses it and its entry is removed.
 - An irreplaceable file that nobody wants or needs may go. To protect raw data, have a project want it.
 - The service deletes no bytes. Applying a cleanup is the permission to delete the files that it discards.
 - Anyone may propose a cleanup, and the owner of all that goes, or staff, applies it.
@@ -28,6 +29,7 @@
 - A report gives outcomes just for the selected files. It doesn't name the unwanted files, discarded earlier, that it makes unrebuildable.
 - The catalog takes people's word that a recipe reproduces its outputs until it's marked unsound, and that a restored file is on disk. Delete an applied cleanup's files promptly, and don't restore one that's about to be deleted.
 - A path is absolute, has no ASCII control character and no empty, `.` or `..` part, and is entered once. It stays taken after its file is discarded. Links aren't followed, so enter each file under just one of its names.
+- A request that names a removed entry gets what it would for any unknown file, even if the two arrive together.
 - A file's path and size never change. A file is at most 100 TB, and a list of files in a request has 1 to 10,000 ids. An id that's repeated counts once. A run may pass 10,000 inputs by having more added.
 - A run needs at least one input, and none of its outputs may be an input. So a sequencer's raw reads have no recipe.
 - An added input counts as if the run had been recorded with it, and can't be taken away. It may make discarded files deeper, even a sweep's, or leave those that nobody wants unrebuildable. The reply doesn't name them.

@@ -62,6 +62,7 @@ Writes take turns, in the order that they arrive at any copy of the server, thou
 | `PATCH /tools/:id` `{is_available}` | Marks it available or not | staff |
 | `POST /files` `{path, bytes, owner_id?}` | Enters a stored file or folder | its owner |
 | `POST /files/:id/restore` | Records that a discarded file is on disk again | its owner |
+| `DELETE /files/:id` | Removes an entry that nothing uses | its owner |
 | `POST /runs` `{tool_id, command, inputs, outputs}` | Records a recipe | its outputs' owner |
 | `PATCH /runs/:id` `{is_sound}` | Marks it sound or not | its outputs' owner |
 | `POST /runs/:id/inputs` `{files}` | Adds inputs that it was recorded without | its outputs' owner |
@@ -77,6 +78,8 @@ Writes take turns, in the order that they arrive at any copy of the server, thou
 | `GET /files/:id`, `/runs/:id`, `/cleanups/:id` | One file, run or report | anyone |
 
 An entry may be a folder, but entries can't overlap. A path that lies inside an entry's, or has one inside it, gets 409 `path_overlaps`, with one such entry's path in `path`. That holds at any depth, whoever owns the entry, and even if it's discarded. Paths are compared exactly, by whole parts, and the same path twice gets 409 `path_taken`.
+
+To undo a mistaken entry, remove it. It then counts nowhere, its path is free, and its id is never used again. That only corrects the catalog, and is no permission to delete bytes. An entry gets 409 `in_use` while any run reads or makes it or any project wants it. It gets that for good once any cleanup, in any state, selects it or has it saved as a `needed_for`. So a discarded entry stays, and its path stays taken. Remove a mistake before anyone proposes a cleanup of it.
 
 A catalog that already has overlapping entries still opens, and treats them as separate files. So both of their sizes count, and such a folder can be discarded while a file in it is wanted. Check those by hand before you delete them.
 
@@ -137,6 +140,7 @@ These rules hold for any catalog and any saved report, once those have been read
 - The SQL, including what's read for the proofs above and the second check's query, the replies, and who may do what on the other routes. The whole server is compared with the model through random histories. Those have two owners and two projects that share files, runs that are added, marked, given more inputs and retracted, and proposals and sweeps that are applied late, twice or by the wrong person.
 - That a request adds all of its inputs or none, and changes nothing else in that run or any other.
 - That each route refuses the fields and parameters that it doesn't take, and then changes nothing. The compiler sees to it that a new route gets the same check.
+- That only an entry which nothing uses is removed, and that every run, want and report stays as it was, even if another request starts to use it at the same moment. The database's foreign keys would also refuse to remove one that's in use.
 - That no new entry overlaps another, on drawn paths and on two that are entered at once.
 - Requests that race, crashes and retries, and that a write waits for the others and never has to start again. The compiler sees to it that each route that writes takes a turn, and that one which shares its turn only saves a proposal.
 - Size. With 300,000 discarded files in the catalog, a selection of 10,000 took about 3 s to propose and 5 to 9 s to apply, in 240 MB, and marking a run unsound took 4 s. Every want, cleanup, mark of unsound and addition of inputs reads all of the discarded files' recipes, so those slow down as more are discarded. At 300,000, four proposals at once took 6 s, and 3 of 12 at once got 503 after 30 s. At 2.2 million, a want took 9 s, and applying a cleanup of one file got 500 at the limit of 1 GiB.

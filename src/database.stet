@@ -187,5 +187,16 @@ pub Migrations is db.Schema {
         end $$
         """,
     ),
+    db.step(
+      "index_ruling_by_file",
+      "create index concurrently if not exists ruling_by_file on ruling (file_id)",
+    ),
+    db.step(
+      "index_ruling_by_needed_for",
+      """
+        create index concurrently if not exists ruling_by_needed_for on ruling (needed_for)
+          where needed_for is not null
+        """,
+    ),
   ]
 }

@@ -1,9 +1,10 @@
-// The routes that record and list the lab's files.
+// The routes that record, list and remove the lab's files.
 import error
 import json { Json }
 import sql { Row }
 import server/db { Page, Tx }
 import server/http { Created, MaybeStaff, SignedIn }
+import server/row
 import server/row_ids { Id }
 import ./access { Files }
 import ./accounts
@@ -16,6 +17,7 @@ pub fn add_routes(edit router: http.Router<Text>) {
   routes.read(edit router, "GET /files", list_files)
   routes.read(edit router, "GET /files/:id", show_file)
   routes.change(edit router, "POST /files/:id/restore", restore_file)
+  routes.change(edit router, "DELETE /files/:id", remove_file)
 }
 
 // A path has only one spelling. If a file could be entered twice, discarding the entry that nobody
@@ -131,6 +133,27 @@ fn restore_file(user: MaybeStaff<Text>, edit tx: Tx, id: Int) -> File {
     "update {access.files_of(user, file.owner_id)} set is_stored = true where id = {id}"
   )
   File { ..file, is_stored: true }
+}
+
+// This is for an entry that was made by mistake. It's no permission to delete any bytes.
+fn remove_file(user: MaybeStaff<Text>, edit tx: Tx, id: Int) {
+  file = error.found(tx.find<File>(access.files(), id))
+  own_files = access.files_of(user, file.owner_id)
+  if not file.is_stored or is_referred_to(edit tx, id) {
+    fail error.conflict("a run, a project or a cleanup uses that entry", code: "in_use")
+  }
+
+  tx.must_change("delete from {own_files} where id = {id}")
+}
+
+// Each of these columns is also a foreign key, so the database would refuse to remove such a file.
+fn is_referred_to(edit tx: Tx, id: FileId) -> Bool {
+  row.required(tx.one<Bool>("""
+    select exists (select 1 from {access.run_inputs()} where file_id = {id})
+      or exists (select 1 from {access.run_outputs()} where file_id = {id})
+      or exists (select 1 from {access.wants()} where file_id = {id})
+      or exists (select 1 from {access.rulings()} where file_id = {id} or needed_for = {id})
+    """))
 }
 
 // Returns each of the files once, in order of id. Refuses the request if one isn't in the catalog.

@@ -1252,10 +1252,10 @@ fn usages() -> List<Usage> {
   ]
 }
 
-// The pipeline's BAM is discarded, and cleanup 2 would discard its log.
+// The pipeline's BAM is discarded, and cleanup 2 would discard its log. Nothing uses file 5.
 fn set_up_every_route() {
   ann = set_up_pipeline()
-  _ = [apply(ann, propose(ann, [2])), propose(ann, [4])]
+  _ = [apply(ann, propose(ann, [2])), propose(ann, [4]), post_file(ann, "/mistake", 1)]
 }
 
 fn every_row() -> List<List<Text?>> {
@@ -1746,6 +1746,7 @@ fn set_up_member(name: Str) -> Customer {
   _ = apply(member, propose(member, [ids[1]]))
   _ = propose(member, [ids[3]])
   _ = member.get("/space?under=/{name}")
+  _ = member.delete("/files/{add_file(member, "/{name}/mistake", 1)}")
   _ = add_run(member, tool, [ids[0]], [add_file(member, "/{name}/unwanted", 1)])
   _ = [sweep(member, 1), sweep(member, 1, `"include_wanted":true,"under":` + json.quote("/{name}"))]
   _ = [
