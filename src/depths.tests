@@ -28,3 +28,48 @@ test "the same files go, however soon recipes count as shared" {
 
   expect dead_ends > 1000
 }
+
+// ## Mixed cohorts
+
+const first_result = 100_000
+
+// Each BAM is made from its own reads. Each cohort has a joint run, whose results are discarded.
+fn with_cohorts(bams: [FileId], cohorts: [List<FileId>], results_each: Size) -> Catalog {
+  var facts = catalog_of(bams.map(bam => run(0, [bams.size + bam], [bam])))
+  for at, cohort in cohorts {
+    results = List.filled_by(results_each, result => first_result + at + cohorts.size * result)
+    facts.runs.push(run(0, cohort, results))
+    facts.discarded.extend(results)
+  }
+
+  facts
+}
+
+// The summary is discarded, and can be made from a result of any one of these cohorts.
+fn add_summary(edit facts: Catalog, summary: FileId, cohorts: [Int]) {
+  for at in cohorts { facts.runs.push(run(0, [first_result + at], [summary])) }
+  facts.discarded.add(summary)
+}
+
+fn random_halves(edit rng: random.Rng, bams: [FileId], count: Size) -> List<List<FileId>> {
+  List.filled_by(count, _ => bams.filter(_ => rng.below(2) == 0))
+}
+
+// Returns the BAMs that go. Fails if a joint run's results are visited for one BAM after another.
+fn swept_in_few_visits(facts: Catalog, bams: [FileId]) -> List<FileId> {
+  var depths = Depths.new(facts, bams, max_depth: 2), gone = List<FileId>()
+  for bam in bams {
+    if depths.discard_if_shallow(bam) { gone.push(bam) }
+    expect depths.visits[bams.size..].all(visits => visits < 500)
+  }
+
+  gone
+}
+
+test "10,000 BAMs in 50 mixed joint runs don't each visit the results" {
+  var rng = random.new(1)
+  bams = List.filled_by(10_000, at => at)
+  var facts = with_cohorts(bams, [bams] + random_halves(edit rng, bams, 49), results_each: 2000)
+  add_summary(edit facts, -1, cohorts: [0])
+  expect swept_in_few_visits(facts, bams) == []
+}
