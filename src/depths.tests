@@ -73,3 +73,32 @@ test "10,000 BAMs in 50 mixed joint runs don't each visit the results" {
   add_summary(edit facts, -1, cohorts: [0])
   expect swept_in_few_visits(facts, bams) == []
 }
+
+test "the same holds whichever joint runs make a summary too deep, alone or together" {
+  var rng = random.new(1)
+  (bams, all_cohorts) = (List.filled_by(1000, at => at), List.filled_by(20, at => at))
+  for _ in 0..30 {
+    summaries =
+      List.filled_by(1 + rng.below(8), _ => List.filled_by(1 + rng.below(4), _ => rng.below(20)))
+
+    // Most of the BAMs have to stay, since they're in all of the cohorts of some summary.
+    var cohorts = random_halves(edit rng, bams, 20)
+    for bam in bams[..900] {
+      for at in summaries[rng.below(summaries.size)] { cohorts[at].push_unique(bam) }
+    }
+
+    var facts = with_cohorts(bams, cohorts, results_each: 3)
+    for at, sources in summaries { add_summary(edit facts, -1 - at, sources) }
+
+    // A summary stays at depth 2 for as long as one of its cohorts has all of its BAMs.
+    var expected = List<FileId>(), touched = Set<Int>()
+    for bam in bams {
+      after = touched.union(Set.of(all_cohorts.filter(at => cohorts[at].has(bam))))
+      if summaries.any(sources => sources.all(at => after.has(at))) { continue }
+      expected.push(bam)
+      touched = after
+    }
+
+    expect swept_in_few_visits(facts, bams) == expected
+  }
+}
