@@ -151,5 +151,5 @@ These rules hold for any catalog and any saved report, once those have been read
   - A file has a recipe, and its results lead to another selected file, as when a cohort's BAMs are selected along with its final summary. This is only slow if some selected file can't be rebuilt.
   - Dozens of joint runs each read a different mix of the files, and their needed results have several recipes. 10,000 reads in 50 such runs took 7 to 9 s. A few such runs can be as slow, if they were recorded before the runs that made their inputs.
 - The size of a sweep. Over 10,000 samples it took about 1 s to propose and 1 s to apply. With 300,000 discarded files each took 4 to 6 s. Among 2 million files, `GET /space` took 1 s and a sweep took 6 s. test/sweeps.py and slow/sweeps.py have these catalogs. In the shapes below a sweep can run out of time, and then saves nothing. Narrow it with `under` or `owner_id`.
-  - Most candidates that have a recipe can't go. Passing over a million took 14 s. Each 100,000 of them reads all of the discarded files' recipes again, and a request has 30 s.
-  - Many files that have to stay share many discarded results. That's usually quick: 10,000 BAMs with 100,000 results took 1 s. But each file costs a visit to those results if it's in its own mix of joint runs, or if a result only gets too deep when both its joint recipe and that file's own do. With 50 mixed joint runs, the same cohort took 5 s on one machine. On a slower one it often got 500, since a request has 10 s of CPU time.
+  - Most candidates that have a recipe can't go. Passing over a million took 14 s. Each 100,000 of them reads all of the discarded files' recipes again, and other writes wait meanwhile.
+  - Many files that have to stay share many discarded results. That's usually quick: 10,000 BAMs with 100,000 results took 1 s, even in 50 joint runs that each read another mix of them. But each file costs a visit to those results if it has to stay for a reason of its own, as when a result only gets too deep once both its joint recipe and that file's own do. A request has 10 s of CPU time.

@@ -5,7 +5,7 @@
 
 The database has to be empty, so set DATA to a new folder.
 """
-import pathlib, random, sys
+import pathlib, sys
 
 sys.path.append(str(pathlib.Path(__file__).parent.parent / "test"))
 from harness import *
@@ -35,20 +35,6 @@ def shared_results():
     sql("update file set is_stored = true where not is_stored")
 
 
-def mixed_cohorts():
-    """Fifty joint runs each read another mix of the BAMs, and only the first leads to a summary."""
-    reads, bams = add_files("mixed/reads", MOST_FILES, 50), add_files("mixed/bam", MOST_FILES, 70)
-    results, summary = add_files("mixed/result", 100_000, 1), add_files("mixed/summary", 1, 1)
-    add_runs("align", reads, bams)
-    rng = random.Random(1)
-    for joint in range(50):
-        add_run(rng.sample(bams, MOST_FILES // 2) if joint else bams, results[joint::50])
-    add_run(results[:1], summary)
-    discard(results + summary)
-    call("POST", "/sweeps", {"bytes": 10**18, "under": "/mixed", "max_depth": 2}, 409)
-    sql("update file set is_stored = true where not is_stored")
-
-
 def many_discarded():
     reads, bams = add_files("old/reads", 310_000, 50), add_files("old/bam", 310_000, 70)
     add_runs("align", reads, bams)
@@ -68,4 +54,4 @@ def many_stored():
     call("POST", "/sweeps", {"bytes": 1}, 409)
 
 
-play([shared_results, mixed_cohorts, many_discarded, many_stored])
+play([shared_results, many_discarded, many_stored])

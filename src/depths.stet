@@ -11,7 +11,9 @@ import ./survey { Survey }
 //
 // A cohort's files would each visit all of the results that they share, only to be put back. So a
 // recipe that has had `shared_after` visits is put off until last, and `dead_ends` has the groups
-// of those that are known to make some file too deep. Depths only grow, so that stays true.
+// of those that are known to make some file too deep, each under one of its recipes. Depths only
+// grow, so that stays true. A group has just the recipes that are to blame, so it also stops a file
+// that's in another mix of cohorts.
 pub type Depths {
   graph: Graph,
   max_depth: Size,
@@ -19,7 +21,7 @@ pub type Depths {
   of_recipe: List<Int>,
   shared_after: Size,
   visits: List<Int>,
-  dead_ends: Set<List<Level>> = Set(),
+  dead_ends: Map<Size, List<List<Level>>> = Map(),
 }
 
 // A node or a recipe, with a depth.
@@ -55,33 +57,68 @@ pub fn Depths.new(
 pub fn Depths.discard_if_shallow(edit self, file: FileId) -> Bool {
   node = @graph.files.position(file) else panic("only a candidate is tried")
   var attempt = Attempt {}
-  is_shallow_so_far = @deepen(node, edit attempt) and @spread(edit attempt, puts_off_shared: true)
-  shared = attempt.put_off.keys().sorted().map(recipe => (recipe, @of_recipe[recipe]))
-  if not is_shallow_so_far or @dead_ends.has(shared) {
+  is_shallow_so_far =
+    @deepen(node, edit attempt) and @spread(edit attempt, puts_off_shared: true) is none
+  if not is_shallow_so_far or attempt.put_off.any(recipe => @has_reached_dead_end(recipe)) {
     @undo(attempt)
     return false
   }
 
   attempt.due = attempt.put_off.keys()
-  if @spread(edit attempt) { return true }
+  shared = Map.of(attempt.due, recipe => (recipe, @of_recipe[recipe]))
+  if @spread(edit attempt) is none { return true }
 
   @undo(attempt)
-  if @is_dead_end(shared) { @dead_ends.add(shared) }
+  if @find_dead_end(shared) is some(group) { @dead_ends.get_or_insert(group[0].0, []).push(group) }
   false
 }
 
-// Whether these depths of recipes would make a file too deep, with no other change.
-fn Depths.is_dead_end(edit self, recipes: [Level]) -> Bool {
-  var attempt = Attempt {}
-  for (recipe, depth) in recipes { @deepen_recipe(recipe, depth, edit attempt) }
-  is_shallow = @spread(edit attempt)
-  @undo(attempt)
-  not is_shallow
+fn Depths.has_reached_dead_end(self, recipe: Size) -> Bool {
+  groups = @dead_ends.get(recipe) else return false
+  groups.any(group => group.all(((each, depth)) => @of_recipe[each] >= depth))
 }
 
-// Deepens all that's made by the recipes that are due. Returns false once a file is too deep.
-// Files that rest on each other deepen each other in turn until then.
-fn Depths.spread(edit self, edit attempt: Attempt, puts_off_shared: Bool = false) -> Bool {
+// If these depths of recipes would make a file too deep, with no other change, returns those that
+// are to blame.
+fn Depths.find_dead_end(edit self, recipes: Map<Size, Int>) -> List<Level>? {
+  var attempt = Attempt {}
+  for recipe, depth in recipes { @deepen_recipe(recipe, depth, edit attempt) }
+  too_deep = @spread(edit attempt)
+  blamed = too_deep.map(node => @blame(node, attempt, given: recipes))
+  @undo(attempt)
+  blamed
+}
+
+// Goes back from a node that's too deep to the recipes that the attempt was `given`. A node is as
+// deep as it is because of all of its recipes, and a recipe because of any one input.
+fn Depths.blame(self, too_deep: Size, attempt: Attempt, given: Map<Size, Int>) -> List<Level> {
+  var before = Map<Size, Int>()
+  for (recipe, depth) in reverse attempt.recipes { before[recipe] = depth }
+
+  // Each of these nodes is deeper than the depth that's beside it.
+  var causes = Set<Level>(), visited = 0, blamed = Set<Level>()
+  causes.add((too_deep, @max_depth))
+  while visited < causes.size {
+    (node, depth) = causes.key_at(visited)
+    visited += 1
+    for recipe in @graph.made_by[node] {
+      if not (before.get(recipe) is some(earlier) and earlier < depth) { continue }
+      if given.get(recipe) is some(assumed) and assumed >= depth {
+        blamed.add((recipe, depth))
+      } else {
+        input = @graph.inputs[recipe].first_where(each => @of_node[each] >= depth)
+          else panic("only an input deepens a recipe")
+        causes.add((input, depth - 1))
+      }
+    }
+  }
+
+  blamed.keys()
+}
+
+// Deepens all that's made by the recipes that are due. Stops at a node that's too deep, and returns
+// it. Files that rest on each other deepen each other in turn until then.
+fn Depths.spread(edit self, edit attempt: Attempt, puts_off_shared: Bool = false) -> Size? {
   while attempt.due.pop() is some(recipe) {
     if puts_off_shared and @visits[recipe] >= @shared_after {
       attempt.put_off.add(recipe)
@@ -91,11 +128,11 @@ fn Depths.spread(edit self, edit attempt: Attempt, puts_off_shared: Bool = false
     @visits[recipe] += 1
     for at in 0..@graph.outputs[recipe].size {
       node = @graph.outputs[recipe][at]
-      if @is_outgrown(node) and not @deepen(node, edit attempt) { return false }
+      if @is_outgrown(node) and not @deepen(node, edit attempt) { return node }
     }
   }
 
-  true
+  none
 }
 
 // The node is discarded and followed, and none of its recipes gives its depth any more.

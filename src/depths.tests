@@ -23,7 +23,7 @@ test "the same files go, however soon recipes count as shared" {
 
     sized = files.map(file => (file, 1))
     expect gone == model.swept_files(runs, facts.discarded.keys(), sized, 99, max_depth)
-    dead_ends += depths.dead_ends.size
+    dead_ends += depths.dead_ends.values().sum(groups => groups.size)
   }
 
   expect dead_ends > 1000

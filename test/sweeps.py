@@ -1,5 +1,6 @@
 #!/usr/bin/env python3
 """Runs the built server's sweeps on large catalogs, and for many callers at once."""
+import random
 from concurrent.futures import ThreadPoolExecutor
 from harness import *
 
@@ -79,4 +80,17 @@ def largest_files():
     assert chosen(report) == results and report["sweep"]["short_by"] == 2**63 - 1 - freed
 
 
-play([racing_sweeps, small_lab, cohort, largest_files])
+def mixed_cohorts():
+    """Fifty joint runs each read another mix of the BAMs, and only the first leads to a summary."""
+    reads, bams = add_files("mixed/reads", MOST_FILES, 50), add_files("mixed/bam", MOST_FILES, 70)
+    results, summary = add_files("mixed/result", 100_000, 1), add_files("mixed/summary", 1, 1)
+    add_runs("align", reads, bams)
+    rng = random.Random(1)
+    for joint in range(50):
+        add_run(rng.sample(bams, MOST_FILES // 2) if joint else bams, results[joint::50])
+    add_run(results[:1], summary)
+    sql(f"update file set is_stored = false where id between {results[0]} and {summary[0]}")
+    assert sweep(1_000_000, 409, under="/mixed", max_depth=2)["code"] == "nothing_to_free"
+
+
+play([racing_sweeps, small_lab, cohort, largest_files, mixed_cohorts])
