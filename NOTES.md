@@ -1,7 +1,7 @@
 # Notes
 
 ## Open questions
-- Should a forgotten input be recorded even if it shows that a wanted file is lost? The ticket lets an added file be discarded, and names no refusal for that. But if it can't be rebuilt, or only from the run's own results, a wanted file may have no way back, which breaks rule 1. So just those requests get 409 `would_strand`, and the run keeps its incomplete recipe until the input is restored or given a recipe, or the projects stop wanting the lost files.
+None.
 
 ## Rules that must always hold
 1. Every file that a project wants is stored, or can be rebuilt from stored files by sound runs whose tools are available.

@@ -105,7 +105,7 @@ These rules hold for any catalog and any saved report, once those have been read
 **Rebuilds**
 - A file counts as recoverable exactly when it's stored, or sound runs with available tools can make it from stored files. Two discarded files that are only made from each other never count.
 - A file's rebuild steps can be run in their order, and make that file.
-- A file's depth is exactly the one defined above, and its steps can make it in that many rounds. It's only tested that they have no spare step, which could take longer.
+- A file's depth is exactly the one defined above, and its steps can make it in that many rounds. It's only tested that all of them together take no more rounds. They may have a spare step, so that two make the same file. Don't run those two at once.
 - While the catalog stays the same, a list of rebuilds has each of its wanted, discarded files on just one page, with that file's steps in order. It has no other file.
 - It's enough to read the wants and recipes of the discarded and the selected files. The whole catalog would give the same answers about what's recoverable, and how deep it is.
 
