@@ -9,3 +9,6 @@ limits src/main.stet
   only src/access may use server/tables
   only src/ledger may use src/access.files_for_ledger, src/access.wants_for_ledger, src/access.tools_for_ledger, src/access.runs_for_ledger, src/access.run_inputs_for_ledger
   nobody may use db.unchecked
+
+  // Handlers read typed inputs, so that src/routes knows which names each one takes.
+  only src/routes may use http.Request.any_sent
