@@ -145,7 +145,7 @@ These rules hold for any catalog and any saved report, once those have been read
 - Requests that race, crashes and retries, and that a write waits for the others and never has to start again. The compiler sees to it that each route that writes takes a turn, and that one which shares its turn only saves a proposal.
 - Size. With 300,000 discarded files in the catalog, a selection of 10,000 took about 3 s to propose and 5 to 9 s to apply, in 240 MB, and marking a run unsound took 4 s. Every want, cleanup, mark of unsound and addition of inputs reads all of the discarded files' recipes, so those slow down as more are discarded. At 300,000, four proposals at once took 6 s, and 3 of 12 at once got 503 after 30 s. At 2.2 million, a want took 9 s, and applying a cleanup of one file got 500 at the limit of 1 GiB.
 - The size of an addition. Adding 10,000 discarded inputs to a run of 10,000 took under 1 s, and to another run among 300,000 wanted and discarded files, 5 to 8 s. With a million inputs in a discarded file's run, each addition or apply took 4 to 9 s. test/inputs.py and slow/inputs.py have these catalogs.
-- That a wide run doesn't slow down other work, with nobody tending the database. Beside a run of 100,000 inputs, 9,000 indexes took about 1 s to propose and 1 s to apply. test/plans.py and slow/wide_run.py have these catalogs.
+- That a wide run doesn't slow down other work, with nobody tending the database. Beside a run of 100,000 inputs, 9,000 indexes took about 1 s to propose and 1 s to apply. slow/wide_run.py has that catalog, and test/lopsided_runs.py and test/lopsided_wants.py have others like it.
 - Shared results. 10,000 reads, with five joint runs that lead to 50,000 wanted and discarded pairs of twins, took 1 s to propose and 2 s to apply. Files that are each needed on their own share one visit to their results, whatever recipes those have. But in the shapes below, each selected file still costs a visit. With 100,000 such results, 1,000 files took 2 to 4 s in the first two, and 10,000 got 500 at the limit of 10 s of CPU time. Then select fewer at once.
   - A file can't be rebuilt, but another can stand in for it, as when either of a sample's two read files would do. Its needed results have several recipes.
   - A file has a recipe, and its results lead to another selected file, as when a cohort's BAMs are selected along with its final summary. This is only slow if some selected file can't be rebuilt.

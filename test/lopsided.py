@@ -1,4 +1,3 @@
-#!/usr/bin/env python3
 """Does ordinary work after Postgres has taken its statistics from a lopsided catalog.
 
 It takes new ones once a tenth of a table has changed, so those of a large table can be wrong for a
@@ -8,40 +7,6 @@ from harness import *
 
 TABLES = ["file", "run", "run_input", "run_output", "project", "want", "cleanup", "ruling"]
 MANY, SAMPLES = 100_000, 9_000
-
-
-def one_run_reads_all():
-    files = add_files("wide", MANY, 1)
-    run = add_run(files[1:2], files[:1])
-    sql(f"insert into run_input select {run}, generate_series({files[2]}, {files[-1]})")
-
-
-def one_run_makes_all():
-    files = add_files("wide", MANY, 1)
-    run = add_run(files[:1], files[1:2])
-    sql(f"insert into run_output select {run}, generate_series({files[2]}, {files[-1]})")
-
-
-def all_runs_are_alike():
-    source, result = add_files("common", 2, 1)
-    sql(f"""insert into run (tool_id, command) select 1, 'again' from generate_series(1, {MANY});
-            insert into run_input select id, {source} from run;
-            insert into run_output select id, {result} from run""")
-
-
-def all_projects_want_one_file():
-    [file] = add_files("common", 1, 1)
-    sql(f"""insert into project (name, owner_id) select 'another', 1 from generate_series(1, {MANY});
-            insert into want select id, {file} from project""")
-
-
-def one_project_wants_all():
-    add_files("wanted", MANY, 1)
-    sql("insert into want select 1, id from file")
-
-
-def one_cleanup_has_all():
-    clean_up(add_files("scratch", MOST_FILES, 1))
 
 
 def ordinary_work():
@@ -80,7 +45,3 @@ def after(shape):
 
     scene.__name__ = shape.__name__
     return scene
-
-
-play(map(after, [one_run_reads_all, one_run_makes_all, all_runs_are_alike, all_projects_want_one_file,
-                 one_project_wants_all, one_cleanup_has_all]))
