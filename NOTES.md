@@ -34,7 +34,7 @@ None.
 - A run needs at least one input, and none of its outputs may be an input. So a sequencer's raw reads have no recipe.
 - An added input counts as if the run had been recorded with it, and can't be taken away. It may make discarded files deeper, even a sweep's, or leave those that nobody wants unrebuildable. The reply doesn't name them.
 - A request to add inputs with several faults gets the first of 400, 404, 403, `unknown_file`, `input_is_output` and `would_strand`.
-- An unknown parameter gets its 400 after a stranger's 401 and the 403 of a route for staff, and before any other refusal. So does a body on a write that takes no fields. A read's body is ignored.
+- An unknown parameter gets its 400 after a stranger's 401 and the 403 of a route for staff, and before an unknown id's 404, `not_owner` or a 409. So does a body on a write that takes no fields. A read's body is ignored.
 - A run is sound or unsound for all of its outputs together.
 - A file may have several recipes, and any sound one will do. Its steps take the fewest rounds when run in parallel, but aren't always the fewest steps or the cheapest.
 - In a selection, the files that can be rebuilt go first, and then the irreplaceable ones that no wanted file needs. Each group is tried largest first, and newest first on a tie. So inputs are rescued in place of their results, and the space freed isn't always the most possible.

@@ -4,7 +4,7 @@ A sequencing lab's file catalog, as an HTTP service on Postgres. It records file
 
 ## Running it
 
-Build it with `stet build`, and give it a database on Postgres 14 or later. It makes its own tables, and listens on 127.0.0.1:8080 unless you set `HOST` or `PORT`. Several copies can share a database. To upgrade from a build whose writes don't take turns, stop all of its copies before you start this one, since together they could lose a wanted file. It won't start again on an upgraded database.
+Build it with `stet build`, and give it a database on Postgres 14 or later. It makes its own tables, and listens on 127.0.0.1:8080 unless you set `HOST` or `PORT`. Several copies can share a database. To upgrade from a build whose writes don't take turns, stop all of its copies before you start this one, since together they could lose a wanted file. The older build won't start again on an upgraded database.
 
     export ADMIN_TOKEN=$(openssl rand -hex 16)
     DATABASE_URL=postgres://user:password@localhost/lab tmp/main
@@ -52,7 +52,7 @@ Each needs a bearer token, apart from `GET /healthz`. Everyone in the lab may re
 
 A field or a query parameter that a route doesn't take gets 400 `unknown_name`, with its name in `field`, and the request changes nothing. A write that takes no fields accepts no body or `{}`, and any other body gets 400. Only `GET /healthz` ignores its query.
 
-Writes take turns, in the order that they arrive at any copy of the server, though proposals and sweeps can share one. So in a large catalog even a small write may wait some seconds for a cleanup. A request has 2 minutes, including its wait, and a write that runs out of those gets 503. Reads need no turn.
+Writes take turns, in the order that they arrive at any copy of the server, though proposals and sweeps can share one. So in a large catalog even a small write may wait some seconds for a cleanup. A request has 2 minutes, including its wait, and a write that runs out of those gets 503. Reads need no turn, but each waiting write holds one of its copy's 16 database connections, so raise `SQL_POOL` for more than a dozen callers at once.
 
 | Route | What it does | Who |
 |-|-|-|
@@ -79,7 +79,7 @@ Writes take turns, in the order that they arrive at any copy of the server, thou
 
 An entry may be a folder, but entries can't overlap. A path that lies inside an entry's, or has one inside it, gets 409 `path_overlaps`, with one such entry's path in `path`. That holds at any depth, whoever owns the entry, and even if it's discarded. Paths are compared exactly, by whole parts, and the same path twice gets 409 `path_taken`.
 
-To undo a mistaken entry, remove it. It then counts nowhere, its path is free, and its id is never used again. That only corrects the catalog, and is no permission to delete bytes. An entry gets 409 `in_use` while any run reads or makes it or any project wants it. It gets that for good once any cleanup, in any state, selects it or has it saved as a `needed_for`. So a discarded entry stays, and its path stays taken. Remove a mistake before anyone proposes a cleanup of it.
+To undo a mistaken entry, remove it. It then counts nowhere, its path is free, and its id is never used again. That only corrects the catalog, and is no permission to delete bytes. An entry gets 409 `in_use` if any run reads or makes it, any project wants it, or any cleanup, in any state, selects it or has it saved as a `needed_for`. So a discarded entry stays, and its path stays taken. No cleanup is ever removed, so remove a mistake before anyone proposes one of it.
 
 A catalog that already has overlapping entries still opens, and treats them as separate files. So both of their sizes count, and such a folder can be discarded while a file in it is wanted. Check those by hand before you delete them.
 
@@ -143,13 +143,14 @@ These rules hold for any catalog and any saved report, once those have been read
 - That only an entry which nothing uses is removed, and that every run, want and report stays as it was, even if another request starts to use it at the same moment. The database's foreign keys would also refuse to remove one that's in use.
 - That no new entry overlaps another, on drawn paths and on two that are entered at once.
 - Requests that race, crashes and retries, and that a write waits for the others and never has to start again. The compiler sees to it that each route that writes takes a turn, and that one which shares its turn only saves a proposal.
-- Size. With 300,000 discarded files in the catalog, a selection of 10,000 took about 3 s to propose and 5 to 9 s to apply, in 240 MB, and marking a run unsound took 4 s. Every want, cleanup, mark of unsound and addition of inputs reads all of the discarded files' recipes, so those slow down as more are discarded. At 300,000, four proposals at once took 6 s, and 3 of 12 at once got 503 after 30 s. At 2.2 million, a want took 9 s, and applying a cleanup of one file got 500 at the limit of 1 GiB.
+- Size. With 300,000 discarded files in the catalog, a selection of 10,000 took about 3 s to propose and 5 to 9 s to apply, in 240 MB, and marking a run unsound took 4 s. Every want, cleanup, mark of unsound and addition of inputs reads all of the discarded files' recipes, so those slow down as more are discarded. At 300,000, four proposals at once took 6 s, and 12 at once took 19 s. At 2.2 million, a want took 9 s, and applying a cleanup of one file got 500 at the limit of 1 GiB.
+- Several callers in a large catalog. Among 300,000 wanted and discarded files, four callers who added inputs each waited up to 30 s for a reply. Beside a busy pipeline, sweeps took 8 to 12 s and applies 9 to 14 s, and the pipeline's own requests took up to 17 s. All succeeded. slow/callers.py has these.
 - The size of an addition. Adding 10,000 discarded inputs to a run of 10,000 took under 1 s, and to another run among 300,000 wanted and discarded files, 5 to 8 s. With a million inputs in a discarded file's run, each addition or apply took 4 to 9 s. test/inputs.py and slow/inputs.py have these catalogs.
 - That a wide run doesn't slow down other work, with nobody tending the database. Beside a run of 100,000 inputs, 9,000 indexes took about 1 s to propose and 1 s to apply. slow/wide_run.py has that catalog, and test/lopsided_runs.py and test/lopsided_wants.py have others like it.
 - Shared results. 10,000 reads, with five joint runs that lead to 50,000 wanted and discarded pairs of twins, took 1 s to propose and 2 s to apply. Files that are each needed on their own share one visit to their results, whatever recipes those have. But in the shapes below, each selected file still costs a visit. With 100,000 such results, 1,000 files took 2 to 4 s in the first two, and 10,000 got 500 at the limit of 10 s of CPU time. Then select fewer at once.
   - A file can't be rebuilt, but another can stand in for it, as when either of a sample's two read files would do. Its needed results have several recipes.
   - A file has a recipe, and its results lead to another selected file, as when a cohort's BAMs are selected along with its final summary. This is only slow if some selected file can't be rebuilt.
   - Dozens of joint runs each read a different mix of the files, and their needed results have several recipes. 10,000 reads in 50 such runs took 7 to 9 s. A few such runs can be as slow, if they were recorded before the runs that made their inputs.
-- The size of a sweep. Over 10,000 samples it took about 1 s to propose and 1 s to apply. With 300,000 discarded files each took 4 to 6 s. Among 2 million files, `GET /space` took 1 s and a sweep took 6 s. test/sweeps.py and slow/sweeps.py have these catalogs. In the shapes below a sweep can run out of time, and then saves nothing. Narrow it with `under` or `owner_id`.
-  - Most candidates that have a recipe can't go. Passing over a million took 14 s. Each 100,000 of them reads all of the discarded files' recipes again, and other writes wait meanwhile.
+- The size of a sweep. Over 10,000 samples it took about 1 s to propose and 1 s to apply. With 300,000 discarded files each took 4 to 9 s. Among 2 million files, `GET /space` took 1 s and a sweep took 6 to 9 s. test/sweeps.py and slow/sweeps.py have these catalogs. In the shapes below a sweep can run out of time, and then saves nothing. Narrow it with `under` or `owner_id`.
+  - Most candidates that have a recipe can't go. Passing over a million took 14 to 25 s. Each 100,000 of them reads all of the discarded files' recipes again, and other writes wait meanwhile.
   - Many files that have to stay share many discarded results. That's usually quick: 10,000 BAMs with 100,000 results took 1 s, even in 50 joint runs that each read another mix of them. But each file costs a visit to those results if it has to stay for a reason of its own, as when a result only gets too deep once both its joint recipe and that file's own do. A request has 10 s of CPU time.
