@@ -9,11 +9,18 @@ import server/row
 import server/scenarios { Reply, TestClient, anonymous }
 import server/test_db
 import ./catalog { Catalog }
-import ./history { Situation }
-import ./lab {
+import ./scenes/history { Situation }
+import ./scenes/backstage { database_refuses, every_row }
+import ./scenes/lab {
   add_file, add_member, add_tool, admin, admin_token, column, is_refusal, post_file, add_run,
-  post_run, apply, discarded_ids, set_up_twins, propose, outcomes, set_up_pipeline, mark_tool,
-  add_project, want, with_token, mark_run, set_up_sample, add_neighbor, sweep, names, add_inputs,
+  post_run, apply, discarded_ids, propose, outcomes, mark_tool, add_project, want, with_token,
+  mark_run, sweep, add_inputs, clean_up, is_unknown_name, frees, state_of, inputs_of, records_shown,
+  share_bytes,
+}
+import ./scenes/set_ups {
+  Use, start_use, set_up_pipeline, set_up_twins, set_up_two_results, set_up_bam_without_log,
+  set_up_chain, set_up_sample, add_neighbor, reads_id, bam_id, ref_id, set_up_forgotten_ref,
+  add_index,
 }
 import ./audit
 import ./model { catalog_of }
@@ -25,6 +32,9 @@ with scenarios
 // The test database accepts any client, so its password is empty.
 with Keys, KeyChecks =
   FakeKeys.with_keys([("DATABASE_URL", "".bytes), ("ADMIN_TOKEN", admin_token.bytes)])
+
+// A scene's own statements go to the server's database.
+with db.Db = test_db.of_scene()
 
 fn with_server(scene: fn()) { test_db.run(main, database.Migrations.steps, scene) }
 
@@ -143,13 +153,6 @@ test "entries that overlapped before an upgrade stay, and are still judged as se
     expect outcomes(apply(admin(), propose(admin(), [1]))) == "gone_for_good"
     expect admin().post("/files/1/restore", "").status() == 200
   })
-}
-
-// Deleting one of the two would delete the other.
-fn share_bytes(a: Str, b: Str) -> Bool {
-  (first, second) = (a.split('/').list(), b.split('/').list())
-  depth = min(first.size, second.size)
-  first[..depth] == second[..depth]
 }
 
 test "a path is entered just when it shares no bytes on disk with an entry" {
@@ -486,15 +489,6 @@ test "a file that was reported rebuildable isn't lost for good by a late apply" 
   })
 }
 
-// Files 2 and 3 are both made from file 1, and Ann's project wants them.
-fn set_up_two_results() -> TestClient {
-  (ann, tool) = (add_member("ann"), add_tool("pipeline"))
-  (a, b, c) = (add_file(ann, "/a", 1), add_file(ann, "/b", 1), add_file(ann, "/c", 1))
-  _ = [add_run(ann, tool, [a], [b]), add_run(ann, tool, [a], [c])]
-  expect want(ann, add_project(ann), [b, c]).status() == 204
-  ann
-}
-
 test "a rescue is for a file that's still wanted" {
   with_server(() => {
     ann = set_up_two_results()
@@ -525,20 +519,6 @@ test "a stale or an applied report doesn't name a file that nobody wants any mor
 }
 
 // ## Unsound runs
-
-// Ann's run 1 made a BAM and a log, files 2 and 3, from file 1. She wants the BAM, and has
-// discarded the log.
-fn set_up_bam_without_log() -> TestClient {
-  (ann, tool) = (add_member("ann"), add_tool("bwa"))
-  for (path, bytes) in [("/reads", 90), ("/bam", 40), ("/log", 1)] {
-    _ = add_file(ann, path, bytes)
-  }
-
-  expect post_run(ann, tool, [1], [2, 3]).status() == 201
-  expect want(ann, add_project(ann), [2]).status() == 204
-  expect apply(ann, propose(ann, [3])).status() == 200
-  ann
-}
 
 test "an unsound run stays on record, but permits no deletion and gives no steps" {
   with_server(() => {
@@ -686,13 +666,6 @@ test "the 100 largest parts and owners are listed, but all are counted" {
 
 // ## Sweeps
 
-fn frees(report: Reply, files: Str, bytes: Int) -> Bool {
-  report.status() == 201
-    and names(report) == files
-    and report.int_at("freed_bytes") == bytes
-    and outcomes(report).split(' ').all(outcome => outcome == "rebuildable")
-}
-
 test "a sweep chooses the largest files that can be rebuilt, until it has its goal" {
   with_server(() => {
     ann = set_up_sample()
@@ -723,14 +696,6 @@ test "a sweep frees more with wanted files or more depth, and relies on no unsou
   })
 }
 
-// Runs make Ann's files 1 to 3 each from the last, and her project 1 wants nothing.
-fn set_up_chain() -> TestClient {
-  (ann, tool) = (add_member("ann"), add_tool("pipeline"))
-  (a, b, c) = (add_file(ann, "/a", 1), add_file(ann, "/b", 10), add_file(ann, "/c", 100))
-  _ = [add_run(ann, tool, [a], [b]), add_run(ann, tool, [b], [c]), add_project(ann)]
-  ann
-}
-
 test "a sweep looks after a file that was discarded earlier, though nobody wants it" {
   with_server(() => {
     ann = set_up_chain()
@@ -738,10 +703,6 @@ test "a sweep looks after a file that was discarded earlier, though nobody wants
     expect is_refusal(sweep(ann, 10), 409, "nothing_to_free")
     expect frees(sweep(ann, 10, `"max_depth":2`), "b", 10)
   })
-}
-
-fn state_of(proposal: Reply) -> Text {
-  admin().get("/cleanups/{proposal.int_at("id")}").text_at("state")
 }
 
 test "a sweep is stale while it would go too deep, or while one of its files is wanted" {
@@ -869,32 +830,6 @@ test "a cleanup from before sweeps has no depth rule" {
 }
 
 // ## Forgotten inputs
-
-const reads_id = 1
-const bam_id = 2
-const ref_id = 3
-
-// Returns Ann and Bob. Her run 1 was recorded without his reference, and her project 1 wants the
-// BAM.
-fn set_up_forgotten_ref() -> (TestClient, TestClient) {
-  (ann, bob, tool) = (add_member("ann"), add_member("bob"), add_tool("bwa"))
-  _ = [add_file(ann, "/lab/reads", 50), add_file(ann, "/lab/bam", 70), add_file(bob, "/lab/ref", 3)]
-  _ = add_run(ann, tool, [reads_id], [bam_id])
-  expect want(ann, add_project(ann), [bam_id]).status() == 204
-  (ann, bob)
-}
-
-// Run 2 makes it from the reference.
-fn add_index(ann: TestClient) -> Int {
-  index = add_file(ann, "/lab/index", 8)
-  _ = add_run(ann, 1, [ref_id], [index])
-  index
-}
-
-// Returns the outcomes.
-fn clean_up(files: [Int]) -> Text { outcomes(apply(admin(), propose(admin(), files))) }
-
-fn inputs_of(run: Int) -> Text { admin().get("/runs/{run}").json_at("inputs") }
 
 test "a run gains an input once, and all else stays as it was" {
   with_server(() => {
@@ -1097,27 +1032,6 @@ test "an entry isn't removed while a run, a want or a cleanup has it" {
   })
 }
 
-type Use = read_by_run | made_by_run | added_to_run | wanted | selected
-
-// Uses file 5, in the pipeline's lab.
-fn start_use(client: TestClient, use: Use) -> Reply {
-  match use {
-    :read_by_run => post_run(client, 1, [5], [4])
-    :made_by_run => post_run(client, 1, [4], [5])
-    :added_to_run => add_inputs(client, 1, [5])
-    :wanted => want(client, 1, [5])
-    :selected => propose(client, [5])
-  }
-}
-
-// All that the lab can read of its runs, wants and reports.
-fn records_shown() -> List<Text> {
-  cleanups =
-    List.filled_by(admin().get("/cleanups").int_at("items.size"), at => "/cleanups/{at + 1}")
-  lists: List<Text> = ["/runs", "/projects/1/wants", "/projects/1/rebuilds"]
-  (lists + cleanups).map(path => copy admin().get(path).body)
-}
-
 test "an entry is removed just when nothing uses it, and no run, want or report changes" {
   with_server(() => {
     ann = set_up_pipeline()
@@ -1168,10 +1082,6 @@ test "a removal is done once, and a repeat of the request that entered the file 
 }
 
 // ## Fields and parameters that a route doesn't take
-
-fn is_unknown_name(reply: Reply, name: Str) -> Bool {
-  is_refusal(reply, 400, "unknown_name") and reply.text_at("field") == name
-}
 
 test "an apply or a restore that's sent a field or a parameter is refused, and does nothing" {
   with_server(() => {
@@ -1256,17 +1166,6 @@ fn usages() -> List<Usage> {
 fn set_up_every_route() {
   ann = set_up_pipeline()
   _ = [apply(ann, propose(ann, [2])), propose(ann, [4]), post_file(ann, "/mistake", 1)]
-}
-
-fn every_row() -> List<List<Text?>> {
-  test_db.rows("""
-    select account::text from account union all select file::text from file
-    union all select tool::text from tool union all select run::text from run
-    union all select run_input::text from run_input union all select run_output::text from run_output
-    union all select project::text from project union all select want::text from want
-    union all select cleanup::text from cleanup union all select ruling::text from ruling
-    order by 1
-    """)
 }
 
 test "each route refuses just the parameters that it doesn't take, and then changes nothing" {
@@ -1504,22 +1403,20 @@ test "an entry isn't removed just as another request starts to use it" {
 
 // Sends a request during another transaction's turn, which lasts for 50 s. It has to succeed.
 fn waits_for(is_proposal: Bool, request: concurrent fn() -> Reply) -> Bool {
-  with db.Pool = db.new_pool(), db.Db = test_db.of_scene() {
-    tasks.all(
-      () => db.transaction_no_retry(
-        tx => for _ in 0..50 {
-          if is_proposal { turns.wait_to_propose(edit tx) } else { turns.wait_to_change(edit tx) }
-          _ = tasks.sleep(1s)
-        }
-      ),
-      () => {
+  tasks.all(
+    () => db.transaction_no_retry(
+      tx => for _ in 0..50 {
+        if is_proposal { turns.wait_to_propose(edit tx) } else { turns.wait_to_change(edit tx) }
         _ = tasks.sleep(1s)
-        began = Clock.monotonic()
-        expect request().status() < 300
-        Clock.monotonic() - began > 45s
-      },
-    ).1
-  }
+      }
+    ),
+    () => {
+      _ = tasks.sleep(1s)
+      began = Clock.monotonic()
+      expect request().status() < 300
+      Clock.monotonic() - began > 45s
+    },
+  ).1
 }
 
 test "a write waits out a long turn, but a read doesn't, and nor does one proposal for another" {
@@ -1569,44 +1466,34 @@ test "a transaction that a dead server left open doesn't outlast a retry" {
 
 // ## What a new route couldn't do
 
-fn is_refused(statement: sql.Statement) -> Bool {
-  with db.Pool = db.new_pool(), db.Db = test_db.of_scene() {
-    _ = db.execute(statement) catch _ { return true }
-  }
-
-  false
-}
-
 test "the database keeps recipes and applied cleanups as they are" {
   with_server(() => {
     ann = set_up_pipeline()
     expect apply(ann, propose(ann, [3])).status() == 200
-    expect is_refused("update {access.runs_for_ledger()} set command = 'another'")
-    expect is_refused("update {access.runs_for_ledger()} set tool_id = {add_tool("another")}")
-    expect is_refused("update {access.new_run_inputs()} set file_id = 4")
-    expect is_refused("update {access.new_run_outputs()} set file_id = 4")
-    expect is_refused("delete from {access.new_run_inputs()}")
-    expect is_refused("delete from {access.new_run_outputs()} where run_id = 2")
-    expect is_refused("update {access.cleanups()} set applied_by = null, applied_at = null")
-    expect not is_refused("delete from {access.runs_to_change()} where id = 1")
+    expect database_refuses("update {access.runs_for_ledger()} set command = 'another'")
+    expect database_refuses("update {access.runs_for_ledger()} set tool_id = {add_tool("another")}")
+    expect database_refuses("update {access.new_run_inputs()} set file_id = 4")
+    expect database_refuses("update {access.new_run_outputs()} set file_id = 4")
+    expect database_refuses("delete from {access.new_run_inputs()}")
+    expect database_refuses("delete from {access.new_run_outputs()} where run_id = 2")
+    expect database_refuses("update {access.cleanups()} set applied_by = null, applied_at = null")
+    expect not database_refuses("delete from {access.runs_to_change()} where id = 1")
   })
 }
 
 // Writes a cleanup of the pipeline's log, which has 4 bytes, as a mistaken route might.
 fn is_forgery_refused(freed_bytes: Int) -> Bool {
-  with db.Pool = db.new_pool(), db.Db = test_db.of_scene() {
-    db.transaction(tx => {
-      id = row.required(tx.execute_one<Int>("""
-        insert into {access.cleanups()} (proposed_by, freed_bytes) values (1, {freed_bytes})
-        returning id
-        """))
-      tx.execute("""
-        insert into {access.rulings()} (cleanup_id, file_id, outcome)
-        values ({id}, 4, 'gone_for_good')
-        """)
-    }) catch _ {
-      return true
-    }
+  db.transaction(tx => {
+    id = row.required(tx.execute_one<Int>("""
+      insert into {access.cleanups()} (proposed_by, freed_bytes) values (1, {freed_bytes})
+      returning id
+      """))
+    tx.execute("""
+      insert into {access.rulings()} (cleanup_id, file_id, outcome)
+      values ({id}, 4, 'gone_for_good')
+      """)
+  }) catch _ {
+    return true
   }
 
   false
@@ -1620,17 +1507,19 @@ test "the database refuses a cleanup whose freed bytes aren't its files'" {
 }
 
 fn can_mark_applied() -> Bool {
-  not is_refused("update {access.cleanups()} set applied_by = 1, applied_at = now()")
+  not database_refuses("update {access.cleanups()} set applied_by = 1, applied_at = now()")
 }
 
 fn store_only(files: [Int]) {
-  expect not is_refused("update {access.files_for_ledger()} set is_stored = (id = any({files}))")
+  expect not database_refuses(
+    "update {access.files_for_ledger()} set is_stored = (id = any({files}))"
+  )
 }
 
 test "the database only calls a cleanup applied once its files are as it said" {
   with_server(() => {
     expect outcomes(propose(set_up_pipeline(), [1, 2, 3])) == "rescued rebuildable rebuildable"
-    expect is_refused("delete from {access.rulings()} where file_id = 1")
+    expect database_refuses("delete from {access.rulings()} where file_id = 1")
     expect not can_mark_applied()
     store_only([1, 2, 4])
     expect not can_mark_applied()
@@ -1644,7 +1533,7 @@ test "the database only calls a cleanup applied once its files are as it said" {
 test "the database doesn't apply a cleanup that has gained a file since its bytes were counted" {
   with_server(() => {
     _ = propose(set_up_pipeline(), [2])
-    expect not is_refused("""
+    expect not database_refuses("""
       insert into {access.rulings()} (cleanup_id, file_id, outcome) values (1, 4, 'gone_for_good')
       """)
     store_only([1, 3])
@@ -1655,15 +1544,17 @@ test "the database doesn't apply a cleanup that has gained a file since its byte
 test "a want can't be added behind the ledger's back" {
   with_server(() => {
     _ = set_up_pipeline()
-    expect is_refused("insert into {access.wants_to_remove()} (project_id, file_id) values (1, 4)")
-    expect not is_refused("delete from {access.wants_to_remove()}")
+    expect database_refuses(
+      "insert into {access.wants_to_remove()} (project_id, file_id) values (1, 4)"
+    )
+    expect not database_refuses("delete from {access.wants_to_remove()}")
   })
 }
 
 test "a run can't be marked unsound behind the ledger's back" {
   with_server(() => {
     _ = set_up_pipeline()
-    expect is_refused("update {access.runs_to_change()} set is_sound = false")
+    expect database_refuses("update {access.runs_to_change()} set is_sound = false")
   })
 }
 
@@ -1672,9 +1563,7 @@ test "a run can't be marked unsound behind the ledger's back" {
 // With no `files`, the goals are all that the projects want.
 fn missing_after(steps: [Int], files: [Int] = []) -> Int? {
   goals = if files.is_empty() { audit.every_want() } else { audit.just(files) }
-  with db.Pool = db.new_pool(), db.Db = test_db.of_scene() {
-    db.snapshot(tx => audit.find_missing(edit tx, steps, goals))
-  }
+  db.snapshot(tx => audit.find_missing(edit tx, steps, goals))
 }
 
 test "the audit only accepts steps that the tables bear out" {
@@ -1688,18 +1577,16 @@ test "the audit only accepts steps that the tables bear out" {
     expect missing_after([2]) == 2  // as if an input had been missed, or taken to be stored
     expect missing_after([1]) == 3 and missing_after([2, 1]) == 2 and missing_after([1, 9]) == 3
 
-    expect not is_refused("update {access.runs_for_ledger()} set is_sound = (id = 1)")
+    expect not database_refuses("update {access.runs_for_ledger()} set is_sound = (id = 1)")
     expect missing_after([1, 2]) == 3
 
-    expect not is_refused("update {access.tools_for_ledger()} set is_available = (id = 2)")
+    expect not database_refuses("update {access.tools_for_ledger()} set is_available = (id = 2)")
     expect missing_after([1, 2]) == 2
   })
 }
 
 fn unconfirmed(change: ledger.Change, as_read: Catalog) -> Int? {
-  with db.Pool = db.new_pool(), db.Db = test_db.of_scene() {
-    db.snapshot(tx => ledger.find_unconfirmed(edit tx, change, Survey.of(as_read)))
-  }
+  db.snapshot(tx => ledger.find_unconfirmed(edit tx, change, Survey.of(as_read)))
 }
 
 test "no change is confirmed on a reading that missed an input, a discarded file or a want" {
@@ -1731,7 +1618,7 @@ test "no change is confirmed on a reading that missed an input, a discarded file
 test "the audit doesn't take a cycle for a backup" {
   with_server(() => {
     _ = set_up_twins()
-    expect not is_refused("update {access.files_for_ledger()} set is_stored = false")
+    expect not database_refuses("update {access.files_for_ledger()} set is_stored = false")
     for steps in [[1, 2, 1], [2, 1, 2]] { expect missing_after(steps) is not none }
   })
 }

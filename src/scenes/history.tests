@@ -3,11 +3,10 @@ import json
 import random
 import server/db
 import server/scenarios { Reply, TestClient }
-import server/test_db
-import ./catalog { Catalog, FileId, Run }
+import ../catalog { Catalog, FileId, Run }
 import ./lab { admin, column, is_refusal }
-import ./ledger
-import ./model
+import ../ledger
+import ../model
 
 // What a history may come across. The test expects each, so that it can't quietly stop trying one.
 pub type Situation =
@@ -457,12 +456,10 @@ fn Lab.act(edit self) {
 // `catalog.is_enough`.
 fn Records.check_load(self, selected: [FileId]) {
   at_risk = @discarded.keys() + selected
-  with db.Pool = db.new_pool(), db.Db = test_db.of_scene() {
-    loaded = db.snapshot(tx => ledger.load(edit tx, selected))
-    expect loaded.discarded == @discarded
-    expect loaded.wanted == Set.of(at_risk.filter(file => @is_wanted(file)))
-    expect loaded.runs == @runs().filter(run => run.outputs.any(file => at_risk.has(file)))
-  }
+  loaded = db.snapshot(tx => ledger.load(edit tx, selected))
+  expect loaded.discarded == @discarded
+  expect loaded.wanted == Set.of(at_risk.filter(file => @is_wanted(file)))
+  expect loaded.runs == @runs().filter(run => run.outputs.any(file => at_risk.has(file)))
 }
 
 fn Lab.compare(edit self) {
