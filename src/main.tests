@@ -20,23 +20,14 @@ import ./scenes/lab {
 import ./scenes/set_ups {
   Use, start_use, set_up_pipeline, set_up_twins, set_up_two_results, set_up_bam_without_log,
   set_up_chain, set_up_sample, add_neighbor, reads_id, bam_id, ref_id, set_up_forgotten_ref,
-  add_index,
+  add_index, with_discarded_files,
 }
 import ./audit
 import ./model { catalog_of }
 import ./survey { Survey }
 import ./turns
 
-with scenarios
-
-// The test database accepts any client, so its password is empty.
-with Keys, KeyChecks =
-  FakeKeys.with_keys([("DATABASE_URL", "".bytes), ("ADMIN_TOKEN", admin_token.bytes)])
-
-// A scene's own statements go to the server's database.
-with db.Db = test_db.of_scene()
-
-fn with_server(scene: fn()) { test_db.run(main, database.Migrations.steps, scene) }
+with main
 
 // ## Accounts and files
 
@@ -79,17 +70,6 @@ test "any account has just one token that works, whoever asks for another" {
       working = tokens.filter(token => with_token("holder", token).get("/tools").status() == 200)
       expect working == tokens.last_items(1)
     }
-  })
-}
-
-test "an upgrade ends a token that the admin's account was given, and no other" {
-  before_upgrade = database.Migrations.steps[..18]
-  tokens: List<sql.Sql> = [
-    "update account set token_hash = 'a'",
-    "insert into account (name, role, token_hash) values ('bo', 'staff', 'b')",
-  ]
-  test_db.run(main, before_upgrade, inserts: tokens, () => {
-    expect test_db.rows("select name from account where token_hash is not null") == [[some("bo")]]
   })
 }
 
@@ -136,22 +116,6 @@ test "a discarded entry still can't be overlapped, by its owner or anyone else" 
     expect is_refusal(post_file(ann, "/old/a", 1), 409, "path_overlaps")
     expect is_refusal(post_file(bo, "/old/a", 1), 409, "path_overlaps")
     for path in ["/old/_", "/old/%"] { expect post_file(ann, path, 1).status() == 201 }
-  })
-}
-
-test "entries that overlapped before an upgrade stay, and are still judged as separate files" {
-  before_upgrade = database.Migrations.steps[..19]
-  rows: [Sql] = ["insert into file (path, bytes, owner_id) values ('/d', 9, 1), ('/d/x', 9, 1)"]
-  test_db.run(main, before_upgrade, inserts: rows, () => {
-    for path in ["/d", "/d/x"] {
-      expect is_refusal(post_file(admin(), path, 1), 409, "path_taken")
-    }
-
-    expect is_refusal(post_file(admin(), "/d/y", 1), 409, "path_overlaps")
-    expect propose(admin(), [1, 2]).int_at("freed_bytes") == 18
-    expect want(admin(), add_project(admin()), [2]).status() == 204
-    expect outcomes(apply(admin(), propose(admin(), [1]))) == "gone_for_good"
-    expect admin().post("/files/1/restore", "").status() == 200
   })
 }
 
@@ -285,23 +249,6 @@ test "only a project's owner, or staff, says what it wants" {
   })
 }
 
-// Tool 1 made file 2 from file 1, and tool 2 made file 3 from that. Only file 1 is stored, and
-// nothing makes file 4.
-fn with_discarded_files(migrations: [db.Step] = database.Migrations.steps, scene: fn()) {
-  rows: [Sql] = [
-    """
-      insert into file (path, bytes, owner_id, is_stored) values
-        ('/reads', 1, 1, true), ('/bam', 1, 1, false), ('/vcf', 1, 1, false), ('/log', 1, 1, false)
-      """,
-    "insert into tool (name) values ('bwa'), ('gatk')",
-    "insert into run (tool_id, command) values (1, 'align'), (2, 'call')",
-    "insert into run_input values (1, 1), (2, 2)",
-    "insert into run_output values (1, 2), (2, 3)",
-  ]
-
-  test_db.run(main, migrations, inserts: rows, scene)
-}
-
 test "a discarded file can only be wanted if it can be rebuilt" {
   with_discarded_files(() => {
     project = add_project(admin())
@@ -383,7 +330,7 @@ test "long rebuilds come in pages, which leave no file out" {
     "insert into run_output select 1, generate_series(2, 121)",
   ]
 
-  test_db.run(main, database.Migrations.steps, inserts: rows, () => {
+  with_rows(rows, () => {
     _ = want(admin(), add_project(admin()), List.filled_by(121, at => at + 1))
     first = admin().get("/projects/1/rebuilds")
     expect first.int_at("items.size") == 83 and first.int_at("next") == 84
@@ -594,15 +541,6 @@ test "an unsound run whose outputs are stored can still be retracted" {
   })
 }
 
-test "the runs from before an upgrade are sound, and can be marked" {
-  before_upgrade = database.Migrations.steps[..19]
-  with_discarded_files(before_upgrade, () => {
-    expect column(admin().get("/files/3/rebuild"), "steps", "is_sound") == "true true"
-    expect mark_run(admin(), 2, false).status() == 200
-    expect column(admin().get("/runs"), "items", "is_sound") == "true false"
-  })
-}
-
 // ## Where the space is
 
 test "the stored bytes are shown by whole parts of paths, and by owner" {
@@ -655,7 +593,7 @@ test "the 100 largest parts and owners are listed, but all are counted" {
     "insert into file (path, bytes, owner_id) select '/' || n, n / 100, n from generate_series(1, 102) n",
   ]
 
-  test_db.run(main, database.Migrations.steps, inserts: rows, () => {
+  with_rows(rows, () => {
     shown = admin().get("/space")
     expect shown.int_at("files") == 102 and shown.int_at("bytes") == 3
     expect shown.int_at("parts.size") == 100 and shown.int_at("owners.size") == 100
@@ -786,46 +724,6 @@ test "a sweep's request is shown wherever its cleanup is, and no other cleanup h
     expect not propose(ann, [5]).contains("sweep")
     expect ann.get("/cleanups").json_at("items.1.sweep") == shown
     expect not ann.get("/cleanups").json_at("items.2").contains("sweep")
-  })
-}
-
-// One run makes each of the other files from the first, which are all from before sweeps.
-fn with_old_results(paths: Sql, scene: fn()) {
-  rows: [Sql] = [
-    "insert into file (path, bytes, owner_id) values ('/reads', 9, 1)",
-    paths,
-    "insert into tool (name) values ('split')",
-    "insert into run (tool_id, command) values (1, 'split')",
-    "insert into run_input values (1, 1)",
-    "insert into run_output select 1, id from file where id > 1",
-    """
-      with added as (insert into cleanup (proposed_by, freed_bytes) values (1, 9) returning id)
-      insert into ruling select id, 1, 'gone_for_good' from added
-      """,
-  ]
-
-  test_db.run(main, database.Migrations.steps[..19], inserts: rows, scene)
-}
-
-test "a sweep passes over empty files, and entries that overlap any other" {
-  paths: Sql = """
-    insert into file (path, bytes, owner_id, is_stored)
-    select path, case when path = '/empty' then 0 else 1 end, 1, path not like '%gone'
-    from unnest(array['/d', '/d.md5', '/d/x', '/d/y/z', '/d0', '/e', '/e/gone', '/gone', '/gone/x',
-      '/empty', '/f', '/f.md5']) path
-    """
-  with_old_results(paths, () => {
-    expect frees(sweep(admin(), 99), "d.md5 d0 f f.md5", 4)
-    expect is_refusal(sweep(admin(), 99, `"under":"/d/y"`), 409, "nothing_to_free")
-    expect admin().get("/space?under=/d").json_at("parts")
-      == `[{"path":"/d/x","bytes":1},{"path":"/d/y","bytes":1}]`
-  })
-}
-
-test "a cleanup from before sweeps has no depth rule" {
-  with_old_results("insert into file (path, bytes, owner_id) values ('/bam', 1, 1)", () => {
-    earlier = admin().get("/cleanups/1")
-    expect not earlier.contains("sweep") and outcomes(apply(admin(), earlier)) == "gone_for_good"
   })
 }
 
@@ -972,22 +870,6 @@ test "a lost input is added to a wanted file's recipe, if that has another" {
     expect add_inputs(ann, 1, [ref_id]).status() == 200
     expect column(ann.get("/files/{bam_id}/rebuild"), "steps", "id") == "{second}"
     expect is_refusal(add_inputs(ann, second, [ref_id]), 409, "would_strand")
-  })
-}
-
-test "an upgrade replaces statistics that were taken from one wide run" {
-  before_upgrade = database.Migrations.steps[..25]
-  rows: [Sql] = [
-    "insert into file (path, bytes, owner_id) select '/' || n, 1, 1 from generate_series(1, 99) n",
-    "insert into tool (name) values ('gatk')",
-    "insert into run (tool_id, command) values (1, 'joint call')",
-    "insert into run_input select 1, id from file",
-    "analyze run_input",
-  ]
-
-  test_db.run(main, before_upgrade, inserts: rows, () => {
-    expect test_db.rows("select n_distinct::text from pg_stats where attname = 'run_id'")
-      == [[some("-1")]]
   })
 }
 

@@ -1,5 +1,9 @@
 // The small catalogs that several scenes start from.
+import sql
+import server/db { Schema }
 import server/scenarios { Reply, TestClient }
+import ../database
+import ../main { with_rows }
 import ./lab {
   add_file, add_inputs, add_member, add_project, add_run, add_tool, apply, post_run, propose, want,
 }
@@ -112,4 +116,21 @@ pub fn add_index(ann: TestClient) -> Int {
   index = add_file(ann, "/lab/index", 8)
   _ = add_run(ann, 1, [ref_id], [index])
   index
+}
+
+// Tool 1 made file 2 from file 1, and tool 2 made file 3 from that. Only file 1 is stored, and
+// nothing makes file 4.
+pub fn with_discarded_files(migrations: [db.Step] = database.Migrations.steps, scene: fn()) {
+  rows: [Sql] = [
+    """
+      insert into file (path, bytes, owner_id, is_stored) values
+        ('/reads', 1, 1, true), ('/bam', 1, 1, false), ('/vcf', 1, 1, false), ('/log', 1, 1, false)
+      """,
+    "insert into tool (name) values ('bwa'), ('gatk')",
+    "insert into run (tool_id, command) values (1, 'align'), (2, 'call')",
+    "insert into run_input values (1, 1), (2, 2)",
+    "insert into run_output values (1, 2), (2, 3)",
+  ]
+
+  with_rows(rows, migrations, scene)
 }
