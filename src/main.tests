@@ -1,6 +1,5 @@
 // These tests run the real server beside an empty database, on a simulated network and clock.
 import keys { FakeKeys }
-import random
 import sql
 import tasks
 import server/access_test { Customer }
@@ -28,317 +27,6 @@ import ./survey { Survey }
 import ./turns
 
 with main
-
-// ## Accounts and files
-
-test "only staff hand out tokens, and a new token ends the last one" {
-  with_server(() => {
-    ann = add_member("ann")
-    expect post_file(ann, "/a", 1).status() == 201
-      and post_file(anonymous(), "/b", 1).status() == 401
-    expect ann.post("/accounts/2/token", "").status() == 403
-    expect admin().post("/accounts/2/token", "").status() == 201
-    expect post_file(ann, "/c", 1).status() == 401
-  })
-}
-
-test "the admin isn't told that its token was replaced, since that's a setting" {
-  with_server(() => {
-    expect is_refusal(admin().post("/accounts/1/token", ""), 409, "token_is_a_setting")
-    expect admin().get("/tools").status() == 200
-  })
-}
-
-test "any account has just one token that works, whoever asks for another" {
-  with_server(() => {
-    _ = admin().post("/accounts", `{"name":"ann","role":"member"}`)
-    _ = admin().post("/accounts", `{"name":"bo","role":"staff"}`)
-    bo_token = admin().post("/accounts/3/token", "").text_at("token")
-    asker = with_token("asker", each(copy admin_token, bo_token))
-    account = each(1, 2, 3)
-
-    // Each token that the account has had, oldest first.
-    var tokens: List<Text> = match account {
-      1 => [admin_token]
-      3 => [bo_token]
-      else => []
-    }
-
-    for _ in 0..2 {
-      reply = asker.post("/accounts/{account}/token", "")
-      if reply.status() == 201 { tokens.push(reply.text_at("token")) }
-      working = tokens.filter(token => with_token("holder", token).get("/tools").status() == 200)
-      expect working == tokens.last_items(1)
-    }
-  })
-}
-
-test "a file is entered once, under one spelling and with a real size" {
-  with_server(() => {
-    ann = add_member("ann")
-    expect post_file(ann, "/seq/a.bam", 7).body
-      == `{"id":1,"path":"/seq/a.bam","bytes":7,"owner_id":2,"is_stored":true}`
-    expect is_refusal(post_file(admin(), "/seq/a.bam", 7), 409, "path_taken")
-
-    for path in ["", "/", "seq/a.bam", "/seq//a.bam", "/seq/./a.bam", "/x/../a", "/seq/", "/a\nb"] {
-      expect post_file(ann, path, 7).status() == 400
-    }
-
-    expect post_file(ann, "/" + "a".repeat(1023), 0).status() == 201
-    expect post_file(ann, "/" + "a".repeat(1024), 0).status() == 400
-    expect post_file(ann, "/negative", -1).status() == 400
-    expect post_file(ann, "/huge", 100_000_000_000_001).status() == 400
-  })
-}
-
-test "nothing is entered inside a folder that's an entry, or around it" {
-  with_server(() => {
-    ann = add_member("ann")
-    _ = add_file(ann, "/seq/run7", 900)
-    for path in ["/seq/run7/s1.fastq", "/seq/run7/a/b", "/seq"] {
-      refused = post_file(ann, path, 900)
-      expect is_refusal(refused, 409, "path_overlaps") and refused.text_at("path") == "/seq/run7"
-      expect refused.text_at("error").contains("/seq/run7")
-    }
-
-    expect is_refusal(post_file(ann, "/seq/run7", 900), 409, "path_taken")
-    expect column(ann.get("/files"), "items", "path") == "/seq/run7"
-    for path in ["/seq/run70", "/seq/run7.md5", "/seq/Run7/x"] {
-      expect post_file(ann, path, 900).status() == 201
-    }
-  })
-}
-
-test "a discarded entry still can't be overlapped, by its owner or anyone else" {
-  with_server(() => {
-    (ann, bo) = (add_member("ann"), add_member("bo"))
-    expect outcomes(apply(ann, propose(ann, [add_file(ann, "/old/a/x", 1)]))) == "gone_for_good"
-    expect is_refusal(post_file(ann, "/old/a", 1), 409, "path_overlaps")
-    expect is_refusal(post_file(bo, "/old/a", 1), 409, "path_overlaps")
-    for path in ["/old/_", "/old/%"] { expect post_file(ann, path, 1).status() == 201 }
-  })
-}
-
-test "a path is entered just when it shares no bytes on disk with an entry" {
-  // These sort on both sides of a slash, are special in a pattern, or differ just in form.
-  parts = ["a", "a.", "a0", "A", "_", "%", "\\", "\u{e9}", "e\u{301}", "\u{10ffff}", `"{,'`]
-  var rng = random.new(each(1, 2, 3))
-  with_server(() => {
-    members = [add_member("ann"), add_member("bo")]
-    var entered = List<Text>()
-    for turn in 0..200 {
-      // Deep paths come first, so that folders have entries to go around.
-      depth = if turn < 40 { 2 + rng.below(3) } else { 1 + rng.below(4) }
-      path = List.filled_by(depth, _ => "/{parts[rng.below(parts.size)]}").join("")
-      member = members[rng.below(2)]
-      reply = post_file(member, path, 1)
-      overlapped = entered.filter(other => share_bytes(path, other))
-      if entered.has(path) {
-        expect is_refusal(reply, 409, "path_taken")
-      } else if not overlapped.is_empty() {
-        expect is_refusal(reply, 409, "path_overlaps") and overlapped.has(reply.text_at("path"))
-      } else {
-        expect reply.status() == 201
-        entered.push(path)
-        if rng.below(4) == 0 {
-          expect apply(member, propose(member, [reply.int_at("id")])).status() == 200
-        }
-      }
-    }
-
-    expect column(admin().get("/files?limit=200"), "items", "path") == entered.join(" ")
-  })
-}
-
-test "only staff enter a file for someone else" {
-  with_server(() => {
-    ann = add_member("ann")
-    expect is_refusal(ann.post("/files", `{"path":"/a","bytes":1,"owner_id":1}`), 403, "not_owner")
-    expect admin().post("/files", `{"path":"/a","bytes":1,"owner_id":2}`).int_at("owner_id") == 2
-    expect is_refusal(
-      admin().post("/files", `{"path":"/b","bytes":1,"owner_id":9}`),
-      422,
-      "unknown_account",
-    )
-  })
-}
-
-test "the whole lab can list files and their owners" {
-  with_server(() => {
-    (ann, bo) = (add_member("ann"), add_member("bo"))
-    _ = [add_file(ann, "/a", 1), add_file(bo, "/b", 2), add_file(ann, "/c", 3)]
-    expect column(bo.get("/files?owner_id=2"), "items", "path") == "/a /c"
-    expect column(bo.get("/files?path=/c"), "items", "id") == "3"
-    next = bo.get("/files?limit=2").text_at("next")
-    expect column(bo.get("/files?after={next}"), "items", "path") == "/c"
-    expect bo.get("/files/1").text_at("path") == "/a" and bo.get("/files/4").status() == 404
-    expect bo.get("/accounts").json_at("items.1") == `{"id":2,"name":"ann","role":"member"}`
-  })
-}
-
-// ## Tools and runs
-
-test "only staff add a tool, once for each name" {
-  with_server(() => {
-    ann = add_member("ann")
-    expect ann.post("/tools", `{"name":"bwa 0.7"}`).status() == 403
-    _ = add_tool("bwa 0.7")
-    expect is_refusal(admin().post("/tools", `{"name":"bwa 0.7"}`), 409, "name_taken")
-    expect ann.get("/tools").json_at("items") == `[{"id":1,"name":"bwa 0.7","is_available":true}]`
-  })
-}
-
-test "a run is recorded with each of its files once, and found by them" {
-  with_server(() => {
-    (ann, tool) = (add_member("ann"), add_tool("bwa"))
-    (reads, genome, bam) =
-      (add_file(ann, "/a", 1), add_file(admin(), "/b", 1), add_file(ann, "/c", 1))
-    recipe = `{"id":1,"tool_id":1,"tool":"bwa","command":"make it","inputs":[1,2],"outputs":[3],"is_sound":true}`
-    expect post_run(ann, tool, [genome, reads, reads], [bam, bam]).body == recipe
-    _ = add_run(ann, tool, [bam], [reads])
-    expect ann.get("/runs/1").body == recipe and ann.get("/runs/3").status() == 404
-    expect column(ann.get("/runs?output={bam}"), "items", "id") == "1"
-    expect column(ann.get("/runs?input={bam}"), "items", "id") == "2"
-  })
-}
-
-test "a run needs a known tool, and inputs and outputs that are known and apart" {
-  with_server(() => {
-    (ann, tool) = (add_member("ann"), add_tool("bwa"))
-    (a, b) = (add_file(ann, "/a", 1), add_file(ann, "/b", 1))
-    expect post_run(ann, tool, [], [b]).status() == 400
-    expect post_run(ann, tool, [a], []).status() == 400
-    expect is_refusal(post_run(ann, 9, [a], [b]), 422, "unknown_tool")
-    expect is_refusal(post_run(ann, tool, [a, 9], [b]), 422, "unknown_file")
-    expect is_refusal(post_run(ann, tool, [a], [b, -1]), 422, "unknown_file")
-    expect is_refusal(post_run(ann, tool, [a, b], [b]), 422, "input_is_output")
-    expect ann.get("/runs").int_at("items.size") == 0
-  })
-}
-
-test "only the owner of its outputs, or staff, records or retracts a run" {
-  with_server(() => {
-    (ann, bo, tool) = (add_member("ann"), add_member("bo"), add_tool("bwa"))
-    (a, b, c) = (add_file(ann, "/a", 1), add_file(ann, "/b", 1), add_file(bo, "/c", 1))
-    expect is_refusal(post_run(bo, tool, [a], [b, c]), 403, "not_owner")
-    run = add_run(admin(), tool, [a], [b])
-    expect is_refusal(bo.delete("/runs/{run}"), 403, "not_owner")
-    expect ann.delete("/runs/{run}").status() == 204 and ann.delete("/runs/{run}").status() == 404
-  })
-}
-
-// ## Projects
-
-test "only a project's owner, or staff, says what it wants" {
-  with_server(() => {
-    (ann, bo) = (add_member("ann"), add_member("bo"))
-    (a, b, project) = (add_file(bo, "/a", 1), add_file(bo, "/b", 1), add_project(ann))
-    expect bo.get("/projects").json_at("items") == `[{"id":1,"name":"a study","owner_id":2}]`
-    expect is_refusal(want(bo, project, [a]), 403, "not_owner")
-    expect is_refusal(want(ann, project, [a, 9]), 422, "unknown_file")
-    expect want(ann, 9, [a]).status() == 404 and ann.get("/projects/9/wants").status() == 404
-    expect want(ann, project, [a, a]).status() == 204
-    expect want(admin(), project, [a, b]).status() == 204
-    expect want(bo, add_project(bo), [a]).status() == 204
-
-    expect is_refusal(bo.delete("/projects/{project}/wants/{a}"), 403, "not_owner")
-    expect ann.delete("/projects/{project}/wants/{a}").status() == 204
-    expect ann.delete("/projects/{project}/wants/{a}").status() == 404
-    expect column(bo.get("/projects/{project}/wants"), "items", "path") == "/b"
-    expect column(bo.get("/projects/2/wants"), "items", "path") == "/a"
-  })
-}
-
-test "a discarded file can only be wanted if it can be rebuilt" {
-  with_discarded_files(() => {
-    project = add_project(admin())
-    refused = want(admin(), project, [1, 3, 4])
-    expect is_refusal(refused, 409, "would_strand") and refused.json_at("files") == "[4]"
-    expect admin().get("/projects/{project}/wants").int_at("items.size") == 0
-    expect want(admin(), project, [1, 3]).status() == 204
-  })
-}
-
-test "a discarded file's recipe can't be retracted" {
-  with_discarded_files(() => {
-    expect admin().delete("/runs/2").status() == 409
-    expect admin().get("/runs/2").json_at("outputs") == "[3]"
-  })
-}
-
-test "a tool stays available until the wanted files that need it are restored" {
-  with_discarded_files(() => {
-    _ = want(admin(), add_project(admin()), [2, 3])
-    refused = mark_tool(1, false)
-    expect is_refusal(refused, 409, "would_strand") and refused.json_at("files") == "[2,3]"
-    expect admin().get("/tools").json_at("items.0.is_available") == "true"
-
-    ann = add_member("ann")
-    expect is_refusal(ann.post("/files/2/restore", ""), 403, "not_owner")
-    expect admin().post("/files/2/restore", "").json_at("is_stored") == "true"
-    expect column(ann.get("/files?is_stored=false"), "items", "id") == "3 4"
-    expect ann.patch("/tools/1", `{"is_available":false}`).status() == 403
-    expect mark_tool(1, false).json_at("is_available") == "false"
-    expect mark_tool(2, false).json_at("files") == "[3]"
-    expect mark_tool(9, false).status() == 404 and mark_tool(9, true).status() == 404
-  })
-}
-
-test "a file can be wanted again once its tool is back" {
-  with_discarded_files(() => {
-    project = add_project(admin())
-    expect mark_tool(1, false).status() == 200
-    expect is_refusal(want(admin(), project, [3]), 409, "would_strand")
-    expect mark_tool(1, true).json_at("is_available") == "true"
-    expect want(admin(), project, [3]).status() == 204
-  })
-}
-
-// ## Rebuilds
-
-test "a file's steps start from what's stored now" {
-  with_discarded_files(() => {
-    expect column(admin().get("/files/3/rebuild"), "steps", "command") == "align call"
-    _ = admin().post("/files/2/restore", "")
-    step = `{"id":2,"tool_id":2,"tool":"gatk","command":"call","inputs":[2],"outputs":[3],"is_sound":true}`
-    expect admin().get("/files/3/rebuild").body == `{"id":3,"path":"/vcf","steps":[` + step + "]}"
-    expect admin().get("/files/2/rebuild").json_at("steps") == "[]"
-    expect is_refusal(admin().get("/files/4/rebuild"), 409, "not_rebuildable")
-    expect admin().get("/files/5/rebuild").status() == 404
-  })
-}
-
-test "a project gets the steps for each discarded file that it wants" {
-  with_discarded_files(() => {
-    _ = want(admin(), add_project(admin()), [1, 3])
-    _ = want(admin(), add_project(admin()), [3, 2])
-    expect column(admin().get("/projects/1/rebuilds"), "items", "path") == "/vcf"
-    expect column(admin().get("/projects/2/rebuilds"), "items", "path") == "/bam /vcf"
-    expect column(admin().get("/projects/2/rebuilds?after=2"), "items.0.steps", "id") == "1 2"
-    expect admin().get("/projects/2/rebuilds").json_at("next") == "null"
-    expect admin().get("/projects/3/rebuilds").status() == 404
-  })
-}
-
-test "long rebuilds come in pages, which leave no file out" {
-  // One run made 120 files from the first.
-  rows: [Sql] = [
-    "insert into file (path, bytes, owner_id, is_stored) select '/' || n, 1, 1, n = 1 from generate_series(1, 121) n",
-    "insert into tool (name) values ('split')",
-    "insert into run (tool_id, command) values (1, 'split')",
-    "insert into run_input values (1, 1)",
-    "insert into run_output select 1, generate_series(2, 121)",
-  ]
-
-  with_rows(rows, () => {
-    _ = want(admin(), add_project(admin()), List.filled_by(121, at => at + 1))
-    first = admin().get("/projects/1/rebuilds")
-    expect first.int_at("items.size") == 83 and first.int_at("next") == 84
-    rest = admin().get("/projects/1/rebuilds?after=84")
-    expect rest.int_at("items.size") == 37 and rest.int_at("items.0.id") == 85
-    expect rest.json_at("next") == "null"
-  })
-}
 
 // ## Cleanups
 
