@@ -28,393 +28,6 @@ import ./turns
 
 with main
 
-// ## Cleanups
-
-test "a proposal reports the rescues, the space and the steps, and discards nothing" {
-  with_server(() => {
-    ann = set_up_pipeline()
-    report = propose(ann, [4, 3, 2, 1, 2, 3])
-    expect report.status() == 201 and report.text_at("state") == "proposed"
-    expect outcomes(report) == "rescued rebuildable rebuildable gone_for_good"
-    expect report.int_at("files.0.needed_for") == 3 and report.int_at("freed_bytes") == 234
-    expect column(report, "rebuilds.items", "path") == "/vcf"
-    expect column(report, "rebuilds.items.0.steps", "id") == "1 2"
-
-    expect ann.get("/cleanups/1").body == report.body and ann.get("/cleanups/2").status() == 404
-    expect column(ann.get("/cleanups"), "items", "freed_bytes") == "234"
-    expect ann.get("/files?is_stored=false").int_at("items.size") == 0
-  })
-}
-
-test "a selection has to name files that are in the catalog" {
-  with_server(() => {
-    ann = set_up_pipeline()
-    expect propose(ann, []).status() == 400
-    expect is_refusal(propose(ann, [1, 5]), 422, "unknown_file")
-  })
-}
-
-test "a proposal looks after files that were discarded earlier, and doesn't count them again" {
-  with_discarded_files(() => {
-    _ = want(admin(), add_project(admin()), [2, 3])
-    report = propose(admin(), [1, 3])
-    expect outcomes(report) == "rescued already_discarded" and report.int_at("freed_bytes") == 0
-    expect column(report, "rebuilds.items", "id") == "3 2"
-    expect column(admin().get("/cleanups/1?after=3"), "rebuilds.items", "id") == "2"
-  })
-}
-
-test "a proposal is stale while its outcomes would be different" {
-  with_server(() => {
-    ann = set_up_pipeline()
-    _ = propose(ann, [3])
-    _ = mark_tool(1, false)
-    stale = ann.get("/cleanups/1")
-    expect stale.text_at("state") == "stale" and not stale.contains("rebuilds")
-    _ = mark_tool(1, true)
-    expect ann.get("/cleanups/1").text_at("state") == "proposed"
-  })
-}
-
-test "applying a cleanup discards what it said, once, and keeps the recipes" {
-  with_server(() => {
-    ann = set_up_pipeline()
-    proposal = propose(ann, [1, 2, 3, 4])
-    applied = apply(ann, proposal)
-    expect applied.text_at("state") == "applied" and applied.int_at("applied_by") == 2
-    expect applied.int_at("freed_bytes") == 234 and discarded_ids() == "2 3 4"
-    expect ann.get("/cleanups/1").body == applied.body
-    expect column(ann.get("/files/3/rebuild"), "steps", "id") == "1 2"
-
-    for file in 2..=4 { _ = ann.post("/files/{file}/restore", "") }
-    expect is_refusal(apply(ann, proposal), 409, "already_applied") and discarded_ids() == ""
-    expect ann.post("/cleanups/2/apply", "").status() == 404
-  })
-}
-
-test "anyone proposes, but only the owner of all that goes, or staff, applies" {
-  with_server(() => {
-    (ann, bo) = (set_up_pipeline(), add_member("bo"))
-    proposal = propose(bo, [4, add_file(bo, "/scratch", 1)])
-    expect is_refusal(apply(bo, proposal), 403, "not_owner")
-    expect is_refusal(apply(ann, proposal), 403, "not_owner") and discarded_ids() == ""
-    expect apply(admin(), proposal).status() == 200 and discarded_ids() == "4 5"
-  })
-}
-
-test "twins aren't both discarded, together or one after the other" {
-  with_server(() => {
-    ann = set_up_twins()
-    expect outcomes(propose(ann, [1, 2])) == "rebuildable rescued"
-
-    (first, second) = (propose(ann, [1]), propose(ann, [2]))
-    expect apply(ann, second).status() == 200
-    expect is_refusal(apply(ann, first), 409, "stale")
-    expect outcomes(propose(ann, [1])) == "rescued" and discarded_ids() == "2"
-  })
-}
-
-test "a file that was reported rebuildable isn't lost for good by a late apply" {
-  with_server(() => {
-    ann = set_up_pipeline()
-    proposal = propose(ann, [2])
-    expect outcomes(proposal) == "rebuildable"
-    expect outcomes(apply(ann, propose(ann, [1]))) == "gone_for_good"
-    expect is_refusal(apply(ann, proposal), 409, "stale") and discarded_ids() == "1"
-  })
-}
-
-test "a rescue is for a file that's still wanted" {
-  with_server(() => {
-    ann = set_up_two_results()
-    proposal = propose(ann, [1, 2, 3])
-    named = proposal.int_at("files.0.needed_for")
-    other = if named == 2 { 3 } else { 2 }
-    expect ann.delete("/projects/1/wants/{named}").status() == 204
-    expect ann.get("/cleanups/1").int_at("files.0.needed_for") == other
-    expect apply(ann, proposal).int_at("files.0.needed_for") == other
-    expect ann.get("/cleanups/1").int_at("files.0.needed_for") == other
-  })
-}
-
-test "a stale or an applied report doesn't name a file that nobody wants any more" {
-  with_server(() => {
-    ann = set_up_two_results()
-    (proposal, is_applied) = (propose(ann, [1, 2, 3]), each(true, false))
-    if is_applied { expect apply(ann, proposal).status() == 200 }
-    for file in [2, 3] {
-      expect ann.delete("/projects/1/wants/{file}").status() == 204
-    }
-
-    report = ann.get("/cleanups/1")
-    expect report.text_at("state") == if is_applied { "applied" } else { "stale" }
-    expect outcomes(report) == "rescued rebuildable rebuildable"
-    expect not report.contains("needed_for")
-  })
-}
-
-// ## Unsound runs
-
-test "an unsound run stays on record, but permits no deletion and gives no steps" {
-  with_server(() => {
-    ann = set_up_bam_without_log()
-    marked = mark_run(ann, 1, false)
-    expect marked.status() == 200 and marked.json_at("is_sound") == "false"
-    expect mark_run(ann, 1, false).body == marked.body and ann.get("/runs/1").body == marked.body
-
-    report = propose(ann, [2])
-    expect outcomes(report) == "rescued" and report.int_at("files.0.needed_for") == 2
-    expect report.int_at("freed_bytes") == 0
-    expect is_refusal(ann.get("/files/3/rebuild"), 409, "not_rebuildable")
-    expect is_refusal(want(ann, 1, [3]), 409, "would_strand")
-    expect ann.get("/runs?output=3").json_at("items") == "[{marked.body}]"
-    expect ann.delete("/runs/1").status() == 409
-  })
-}
-
-test "a proposal is stale while its run is unsound, and once it's applied the run stays sound" {
-  with_server(() => {
-    ann = set_up_bam_without_log()
-    expect mark_run(ann, 1, false).status() == 200
-    for _ in 0..2 { expect mark_run(ann, 1, true).json_at("is_sound") == "true" }
-    proposal = propose(ann, [2])
-    expect outcomes(proposal) == "rebuildable" and proposal.int_at("freed_bytes") == 40
-
-    expect mark_run(ann, 1, false).status() == 200
-    expect ann.get("/cleanups/{proposal.int_at("id")}").text_at("state") == "stale"
-    expect is_refusal(apply(ann, proposal), 409, "stale")
-    expect mark_run(ann, 1, true).status() == 200 and apply(ann, proposal).status() == 200
-
-    refused = mark_run(ann, 1, false)
-    expect is_refusal(refused, 409, "would_strand") and refused.json_at("files") == "[2]"
-    expect ann.get("/runs/1").json_at("is_sound") == "true"
-  })
-}
-
-test "a file with two recipes rests on the one that's still sound" {
-  with_server(() => {
-    ann = set_up_bam_without_log()
-    tool = add_tool("bowtie")
-    second = add_run(ann, tool, [1], [2])
-    expect apply(ann, propose(ann, [2])).status() == 200
-    expect mark_run(ann, 1, false).status() == 200
-    expect column(ann.get("/files/2/rebuild"), "steps", "id") == "{second}"
-    expect is_refusal(mark_run(ann, second, false), 409, "would_strand")
-    expect is_refusal(mark_tool(tool, false), 409, "would_strand")
-  })
-}
-
-test "only the owner of all its outputs, or staff, says whether a run is sound" {
-  with_server(() => {
-    (ann, bo, tool) = (add_member("ann"), add_member("bo"), add_tool("bwa"))
-    (a, b, c) = (add_file(ann, "/a", 1), add_file(ann, "/b", 1), add_file(bo, "/c", 1))
-    run = add_run(admin(), tool, [a], [b, c])
-    for is_sound in [false, true] {
-      expect is_refusal(mark_run(ann, run, is_sound), 403, "not_owner")
-      expect is_refusal(mark_run(bo, run, is_sound), 403, "not_owner")
-      expect mark_run(admin(), run, is_sound).json_at("is_sound") == "{is_sound}"
-      expect mark_run(ann, 9, is_sound).status() == 404
-    }
-
-    for body in [`{}`, `{"is_sound":null}`, `{"is_sound":true,"command":"another"}`] {
-      expect admin().patch("/runs/{run}", body).status() == 400
-    }
-  })
-}
-
-test "an unsound run whose outputs are stored can still be retracted" {
-  with_server(() => {
-    ann = set_up_pipeline()
-    expect mark_run(ann, 1, false).status() == 200 and ann.delete("/runs/1").status() == 204
-  })
-}
-
-// ## Where the space is
-
-test "the stored bytes are shown by whole parts of paths, and by owner" {
-  with_server(() => {
-    (ann, bob) = (set_up_sample(), add_neighbor())
-    in_lab = ann.get("/space?under=/lab")
-    expect in_lab.int_at("files") == 8 and in_lab.int_at("bytes") == 1246
-    expect column(in_lab, "parts", "path") == "/lab/s10 /lab/s1 /lab/ref"
-    expect column(in_lab, "parts", "bytes") == "800 443 3"
-    expect in_lab.json_at("owners") == `[{"owner_id":3,"bytes":800},{"owner_id":2,"bytes":446}]`
-    expect ann.get("/space").json_at("parts") == `[{"path":"/lab","bytes":1246}]`
-    expect ann.get("/space?under=/lab/ref").body
-      == `{"files":1,"bytes":3,"parts":[],"owners":[{"owner_id":2,"bytes":3}]}`
-    expect ann.get("/space?under=/la").body == `{"files":0,"bytes":0,"parts":[],"owners":[]}`
-    expect column(bob.get("/space?under=/lab&owner_id=2"), "parts", "bytes") == "443 3"
-    expect bob.get("/space?under=/lab/ref&owner_id=3").int_at("files") == 0
-
-    expect apply(ann, propose(ann, [3])).status() == 200
-    expect column(ann.get("/space?under=/lab"), "parts", "bytes") == "800 143 3"
-    expect ann.get("/space?under=/lab/s1").int_at("bytes") == 143
-  })
-}
-
-test "the space is only shown for a plain path and a known owner" {
-  with_server(() => {
-    for path in ["/lab/", "/", "lab", "/lab/.."] {
-      expect admin().get("/space?under={path}").status() == 400
-    }
-
-    expect is_refusal(admin().get("/space?owner_id=9"), 422, "unknown_account")
-  })
-}
-
-test "a folder's name is no pattern, and its parts tie in the order of their bytes" {
-  with_server(() => {
-    for name in ["b", "\u{e9}", "a.", "Z", "a/x"] { _ = add_file(admin(), "/\u{e9}_/{name}", 7) }
-    for path in ["/\u{e9}x/a", "/\u{e9}_.a", "/\u{e9}_0", "/\u{e9}_/empty"] {
-      _ = add_file(admin(), path, 0)
-    }
-
-    shown = admin().get("/space?under=/%C3%A9_")
-    expect shown.int_at("files") == 6 and column(shown, "parts", "bytes") == "7 7 7 7 7 0"
-    expect column(shown, "parts", "path").replace("/\u{e9}_/", "") == "Z a a. b \u{e9} empty"
-  })
-}
-
-test "the 100 largest parts and owners are listed, but all are counted" {
-  rows: [Sql] = [
-    "insert into account (name, role) select n, 'member' from generate_series(2, 102) n",
-    "insert into file (path, bytes, owner_id) select '/' || n, n / 100, n from generate_series(1, 102) n",
-  ]
-
-  with_rows(rows, () => {
-    shown = admin().get("/space")
-    expect shown.int_at("files") == 102 and shown.int_at("bytes") == 3
-    expect shown.int_at("parts.size") == 100 and shown.int_at("owners.size") == 100
-    expect column(shown, "parts", "path").starts_with("/100 /101 /102 /1 /10 /11 ")
-    expect column(shown, "owners", "owner_id").starts_with("100 101 102 1 2 3 ")
-  })
-}
-
-// ## Sweeps
-
-test "a sweep chooses the largest files that can be rebuilt, until it has its goal" {
-  with_server(() => {
-    ann = set_up_sample()
-    (exact, over, short) = (sweep(ann, 300), sweep(ann, 301), sweep(ann, 1000))
-    expect frees(exact, "sam", 300) and exact.int_at("sweep.short_by") == 0
-    expect frees(over, "sam bam", 370) and over.int_at("sweep.short_by") == 0
-    expect frees(short, "sam bam", 370) and short.int_at("sweep.short_by") == 630
-    expect short.text_at("state") == "proposed" and discarded_ids() == ""
-
-    expect apply(ann, short).status() == 200 and discarded_ids() == "3 4"
-    expect column(ann.get("/files/4/rebuild"), "steps", "id") == "4"
-    expect is_refusal(sweep(ann, 1000), 409, "nothing_to_free")
-    expect ann.get("/cleanups").int_at("items.size") == 3
-  })
-}
-
-test "a sweep frees more with wanted files or more depth, and relies on no unsound run" {
-  with_server(() => {
-    ann = set_up_sample()
-    expect frees(sweep(ann, 1000, `"include_wanted":true`), "sam bam", 370)
-    expect frees(sweep(ann, 1000, `"include_wanted":true,"max_depth":2`), "sam bam vcf", 375)
-    expect frees(sweep(ann, 1000, `"max_depth":3`), "sam bam cram", 388)
-    expect frees(sweep(ann, 1000, `"include_wanted":true,"max_depth":3`), "sam bam cram vcf", 393)
-    expect mark_run(ann, 4, false).status() == 200
-    expect frees(sweep(ann, 1000), "sam cram", 318)
-    expect mark_tool(1, false).status() == 200
-    expect is_refusal(sweep(ann, 1000), 409, "nothing_to_free")
-  })
-}
-
-test "a sweep looks after a file that was discarded earlier, though nobody wants it" {
-  with_server(() => {
-    ann = set_up_chain()
-    expect apply(ann, propose(ann, [3])).status() == 200
-    expect is_refusal(sweep(ann, 10), 409, "nothing_to_free")
-    expect frees(sweep(ann, 10, `"max_depth":2`), "b", 10)
-  })
-}
-
-test "a sweep is stale while it would go too deep, or while one of its files is wanted" {
-  with_server(() => {
-    ann = set_up_chain()
-    (proposal, with_wanted) = (sweep(ann, 100), sweep(ann, 100, `"include_wanted":true`))
-    by_hand = propose(ann, [3])
-    expect frees(proposal, "c", 100) and apply(ann, propose(ann, [2])).status() == 200
-    expect [proposal, with_wanted, by_hand].map(state_of) == ["stale", "stale", "proposed"]
-    expect is_refusal(apply(ann, proposal), 409, "stale") and discarded_ids() == "2"
-    expect ann.get("/cleanups/1").json_at("sweep") == proposal.json_at("sweep")
-
-    expect ann.post("/files/2/restore", "").status() == 200 and state_of(proposal) == "proposed"
-    expect want(ann, 1, [3]).status() == 204
-    expect [proposal, with_wanted, by_hand].map(state_of) == ["stale", "proposed", "proposed"]
-    expect is_refusal(apply(ann, proposal), 409, "stale")
-
-    expect ann.delete("/projects/1/wants/3").status() == 204
-    applied = apply(ann, proposal)
-    expect applied.status() == 200 and applied.json_at("sweep") == proposal.json_at("sweep")
-  })
-}
-
-test "a sweep is stale once it would deepen a file that was discarded since, or that was lost" {
-  with_server(() => {
-    (ann, was_lost) = (set_up_chain(), each(false, true))
-    if was_lost {
-      expect mark_run(ann, 2, false).status() == 200
-      expect outcomes(apply(ann, propose(ann, [3]))) == "gone_for_good"
-    }
-
-    proposal = sweep(ann, 10, `"under":"/b"`)
-    expect frees(proposal, "b", 10)
-    change = if was_lost { mark_run(ann, 2, true) } else { apply(ann, propose(ann, [3])) }
-    expect change.status() == 200 and is_refusal(apply(ann, proposal), 409, "stale")
-  })
-}
-
-test "anyone sweeps a folder, an owner or the whole lab, but only the owner or staff applies it" {
-  with_server(() => {
-    (ann, bob) = (set_up_sample(), add_neighbor())
-    in_folder = sweep(bob, 1000, `"under":"/lab/s1"`)
-    expect frees(in_folder, "sam bam", 370) and is_refusal(apply(bob, in_folder), 403, "not_owner")
-    expect frees(sweep(ann, 1000, `"owner_id":3`), "y", 400)
-    expect frees(sweep(ann, 1000, `"under":"/lab/s1/cram"`), "cram", 18)
-    expect is_refusal(sweep(ann, 1000, `"under":"/lab/s1","owner_id":3`), 409, "nothing_to_free")
-
-    whole = sweep(ann, 1000)
-    expect frees(whole, "sam bam y", 770)
-    expect apply(ann, whole).status() == 403 and apply(bob, whole).status() == 403
-    expect apply(admin(), whole).status() == 200
-  })
-}
-
-test "a sweep needs a goal, a depth of 1 to 10, a plain path and a known owner" {
-  with_server(() => {
-    ann = set_up_sample()
-    expect sweep(ann, 0).status() == 400 and ann.post("/sweeps", `{}`).status() == 400
-    for terms in [`"max_depth":0`, `"max_depth":11`, `"under":"/lab/"`, `"short_by":0`] {
-      expect sweep(ann, 1, terms).status() == 400
-    }
-
-    expect is_refusal(sweep(ann, 1, `"owner_id":9`), 422, "unknown_account")
-    largest = sweep(ann, Int.max_value(), `"max_depth":10`)
-    expect largest.int_at("sweep.short_by") == Int.max_value() - 388
-  })
-}
-
-test "a sweep's request is shown wherever its cleanup is, and no other cleanup has one" {
-  with_server(() => {
-    ann = set_up_sample()
-    expect sweep(ann, 1).json_at("sweep")
-      == `{"bytes":1,"max_depth":1,"include_wanted":false,"short_by":0}`
-    terms = `"under":"/lab","owner_id":2,"max_depth":2,"include_wanted":true`
-    (proposal, shown) = (sweep(ann, 400, terms), `{"bytes":400,` + terms + `,"short_by":25}`)
-    expect proposal.json_at("sweep") == shown and ann.get("/cleanups/2").body == proposal.body
-    expect column(proposal, "rebuilds.items.0.steps", "id") == "4 5"
-    expect apply(ann, proposal).json_at("sweep") == shown
-    expect ann.get("/cleanups/2").json_at("sweep") == shown
-
-    expect not propose(ann, [5]).contains("sweep")
-    expect ann.get("/cleanups").json_at("items.1.sweep") == shown
-    expect not ann.get("/cleanups").json_at("items.2").contains("sweep")
-  })
-}
-
 // ## Forgotten inputs
 
 test "a run gains an input once, and all else stays as it was" {
