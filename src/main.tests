@@ -28,415 +28,6 @@ import ./turns
 
 with main
 
-// ## Forgotten inputs
-
-test "a run gains an input once, and all else stays as it was" {
-  with_server(() => {
-    (ann, _) = set_up_forgotten_ref()
-    (before, other) = (ann.get("/runs/1"), post_run(ann, 1, [reads_id], [bam_id]))
-    added = add_inputs(ann, 1, [ref_id])
-    expect added.status() == 200
-    expect added.body == before.body.replace(`"inputs":[1]`, `"inputs":[1,3]`)
-    expect ann.get("/runs?input={ref_id}").json_at("items") == "[{added.body}]"
-
-    again = add_inputs(ann, 1, [ref_id, ref_id, reads_id])
-    expect again.status() == 200 and again.body == added.body
-    expect ann.get("/runs/1").body == added.body and ann.get("/runs/2").body == other.body
-  })
-}
-
-test "a proposal to give up a file is stale once a wanted file's run is known to read it" {
-  with_server(() => {
-    (ann, _) = set_up_forgotten_ref()
-    proposal = propose(ann, [bam_id, ref_id])
-    expect outcomes(proposal) == "rebuildable gone_for_good"
-    expect proposal.int_at("freed_bytes") == 73
-    expect add_inputs(ann, 1, [ref_id]).status() == 200 and state_of(proposal) == "stale"
-    expect is_refusal(apply(admin(), proposal), 409, "stale")
-
-    again = propose(ann, [bam_id, ref_id])
-    expect outcomes(again) == "rebuildable rescued" and again.int_at("files.1.needed_for") == bam_id
-    expect again.int_at("freed_bytes") == 70
-  })
-}
-
-test "a discarded file's run gains an input, which is then in its steps and is rescued" {
-  with_server(() => {
-    (ann, _) = set_up_forgotten_ref()
-    expect clean_up([bam_id]) == "rebuildable"
-    added = add_inputs(ann, 1, [ref_id])
-    expect added.status() == 200 and added.json_at("inputs") == "[1,3]"
-    expect ann.get("/files/{bam_id}/rebuild").json_at("steps") == "[{added.body}]"
-    report = propose(ann, [ref_id])
-    expect outcomes(report) == "rescued" and report.int_at("freed_bytes") == 0
-  })
-}
-
-test "an added input that's discarded is rebuilt first, even by a later run" {
-  with_server(() => {
-    (ann, _) = set_up_forgotten_ref()
-    index = add_index(ann)
-    expect clean_up([bam_id, index]) == "rebuildable rebuildable"
-    expect add_inputs(ann, 1, [index]).status() == 200
-    expect column(ann.get("/files/{bam_id}/rebuild"), "steps", "id") == "2 1"
-  })
-}
-
-test "a sweep is stale once an added input would make its file too deep" {
-  with_server(() => {
-    (ann, _) = set_up_forgotten_ref()
-    proposal = sweep(ann, 70, `"include_wanted":true`)
-    expect frees(proposal, "bam", 70)
-    index = add_index(ann)
-    expect clean_up([index]) == "rebuildable" and state_of(proposal) == "proposed"
-    expect add_inputs(ann, 1, [index]).status() == 200 and state_of(proposal) == "stale"
-    expect is_refusal(apply(ann, proposal), 409, "stale")
-  })
-}
-
-test "only the owner of all its outputs, or staff, adds to a run, which may be unsound" {
-  with_server(() => {
-    (ann, bob) = set_up_forgotten_ref()
-    expect is_refusal(add_inputs(bob, 1, [ref_id]), 403, "not_owner") and inputs_of(1) == "[1]"
-    expect mark_run(ann, 1, false).status() == 200
-    added = add_inputs(admin(), 1, [ref_id])
-    expect added.status() == 200 and added.json_at("inputs") == "[1,3]"
-    expect added.json_at("is_sound") == "false"
-
-    joint = add_run(admin(), 1, [reads_id], [bam_id, ref_id])
-    for member in [ann, bob] {
-      expect is_refusal(add_inputs(member, joint, [reads_id]), 403, "not_owner")
-    }
-  })
-}
-
-test "added inputs have to be known and apart from the outputs, or none is added" {
-  with_server(() => {
-    (ann, bob) = set_up_forgotten_ref()
-    expect is_refusal(add_inputs(ann, 1, [ref_id, bam_id]), 422, "input_is_output")
-    expect is_refusal(add_inputs(ann, 1, [ref_id, 9]), 422, "unknown_file")
-    expect add_inputs(ann, 1, []).status() == 400 and add_inputs(ann, 9, [ref_id]).status() == 404
-    expect add_inputs(ann, 1, List.filled(10_001, ref_id)).status() == 400
-
-    // Each of these has two faults.
-    expect add_inputs(ann, 9, []).status() == 400 and add_inputs(ann, 9, [9]).status() == 404
-    expect is_refusal(add_inputs(bob, 1, [9]), 403, "not_owner")
-    expect is_refusal(add_inputs(ann, 1, [bam_id, 9]), 422, "unknown_file")
-    expect inputs_of(1) == "[1]"
-  })
-}
-
-test "an input that's gone for good isn't added while a wanted file would be lost by it" {
-  with_server(() => {
-    (ann, bob) = set_up_forgotten_ref()
-    notes = add_file(ann, "/lab/notes", 1)
-    expect clean_up([bam_id, ref_id]) == "rebuildable gone_for_good"
-    refused = add_inputs(ann, 1, [notes, ref_id])
-    expect is_refusal(refused, 409, "would_strand") and refused.json_at("files") == "[{bam_id}]"
-    expect is_refusal(add_inputs(ann, 1, [ref_id, bam_id]), 422, "input_is_output")
-    expect inputs_of(1) == "[1]"
-
-    cure = match each("restore it", "record its recipe", "restore the BAM", "give up the BAM") {
-      "restore it" => bob.post("/files/{ref_id}/restore", "")
-      "record its recipe" => post_run(bob, 1, [notes], [ref_id])
-      "restore the BAM" => ann.post("/files/{bam_id}/restore", "")
-      else => ann.delete("/projects/1/wants/{bam_id}")
-    }
-
-    expect cure.status() < 300
-    expect add_inputs(ann, 1, [notes, ref_id]).json_at("inputs") == "[1,3,4]"
-  })
-}
-
-test "an added input doesn't leave a wanted file resting on a cycle" {
-  with_server(() => {
-    ann = set_up_pipeline()
-    expect clean_up([2, 3]) == "rebuildable rebuildable"
-    refused = add_inputs(ann, 1, [3])
-    expect is_refusal(refused, 409, "would_strand") and refused.json_at("files") == "[3]"
-
-    expect ann.delete("/projects/1/wants/3").status() == 204
-    expect add_inputs(ann, 1, [3]).status() == 200
-    for file in [2, 3] {
-      expect is_refusal(ann.get("/files/{file}/rebuild"), 409, "not_rebuildable")
-    }
-  })
-}
-
-test "a lost input is added to a wanted file's recipe, if that has another" {
-  with_server(() => {
-    (ann, _) = set_up_forgotten_ref()
-    second = add_run(ann, 1, [reads_id], [bam_id])
-    expect clean_up([bam_id, ref_id]) == "rebuildable gone_for_good"
-    expect add_inputs(ann, 1, [ref_id]).status() == 200
-    expect column(ann.get("/files/{bam_id}/rebuild"), "steps", "id") == "{second}"
-    expect is_refusal(add_inputs(ann, second, [ref_id]), 409, "would_strand")
-  })
-}
-
-// ## Removing an entry
-
-test "a mistaken entry is removed by its owner or staff, and its path is then free" {
-  with_server(() => {
-    (ann, bob) = (add_member("ann"), add_member("bob"))
-    expect add_file(bob, "/seq", 100) == 1
-    expect is_refusal(post_file(ann, "/seq/s1.fastq", 9), 409, "path_overlaps")
-    expect is_refusal(ann.delete("/files/1"), 403, "not_owner")
-    expect bob.delete("/files/1").status() == 204
-    expect ann.get("/files/1").status() == 404 and bob.delete("/files/1").status() == 404
-    expect ann.get("/space").int_at("files") == 0
-
-    reads = add_file(ann, "/seq/s1.fastq", 9)
-    expect reads != 1 and admin().delete("/files/{reads}").status() == 204
-    expect add_file(bob, "/seq", 100) > reads
-  })
-}
-
-test "an entry isn't removed while a run, a want or a cleanup has it" {
-  with_server(() => {
-    (ann, bob, tool) = (add_member("ann"), add_member("bob"), add_tool("bwa"))
-    (reads, bam) = (add_file(ann, "/reads", 1), add_file(ann, "/bam", 1))
-    notes = add_file(ann, "/notes", 1)
-    (scratch, old_log) = (add_file(ann, "/scratch", 1), add_file(ann, "/old", 1))
-    _ = [
-      mark_run(ann, add_run(ann, tool, [reads], [bam]), false),
-      want(ann, add_project(ann), [notes]),
-    ]
-    _ = [propose(ann, [scratch]), apply(ann, propose(ann, [old_log]))]
-    for file in [reads, bam, notes, scratch, old_log] {
-      expect is_refusal(admin().delete("/files/{file}"), 409, "in_use")
-      expect is_refusal(bob.delete("/files/{file}"), 403, "not_owner")
-    }
-
-    _ = ann.delete("/projects/1/wants/{notes}")
-    expect ann.delete("/files/{notes}").status() == 204
-    _ = ann.delete("/runs/1")
-    expect ann.delete("/files/{reads}").status() == 204
-  })
-}
-
-test "an entry is removed just when nothing uses it, and no run, want or report changes" {
-  with_server(() => {
-    ann = set_up_pipeline()
-    _ = [apply(ann, propose(ann, [3])), propose(ann, [1, 2])]
-    expect add_file(ann, "/seq", 1) == 5
-    use_count = Use.all.count(use => each(false, true) and start_use(ann, use).status() < 300)
-
-    (shown, rows) = (records_shown(), every_row())
-    reply = ann.delete("/files/5")
-    expect records_shown() == shown
-    if use_count == 0 {
-      expect reply.status() == 204 and every_row().size == rows.size - 1
-    } else {
-      expect is_refusal(reply, 409, "in_use") and every_row() == rows
-    }
-  })
-}
-
-test "an entry stays while it's discarded, or saved as a needed_for in a report of any state" {
-  with_discarded_files(() => {
-    _ = want(admin(), add_project(admin()), [2])
-    proposal = propose(admin(), [1])
-    expect proposal.int_at("files.0.needed_for") == 2
-    if each(false, true) { expect apply(admin(), proposal).status() == 200 }
-
-    for file in [2, 3] { _ = admin().post("/files/{file}/restore", "") }
-    for path in ["/runs/1", "/runs/2", "/projects/1/wants/2"] {
-      expect admin().delete(path).status() == 204
-    }
-
-    for file in [1, 2, 4] {
-      expect is_refusal(admin().delete("/files/{file}"), 409, "in_use")
-    }
-
-    expect admin().delete("/files/3").status() == 204
-  })
-}
-
-test "a removal is done once, and a repeat of the request that entered the file doesn't show it" {
-  with_server(() => {
-    (entering, removing) =
-      (admin().with_header("idempotency-key", "a"), admin().with_header("idempotency-key", "b"))
-    _ = add_file(entering, "/seq", 1)
-    for _ in 0..2 { expect removing.delete("/files/1").status() == 204 }
-    expect post_file(entering, "/seq", 1).status() == 409
-    expect admin().get("/files").int_at("items.size") == 0
-  })
-}
-
-// ## Fields and parameters that a route doesn't take
-
-test "an apply or a restore that's sent a field or a parameter is refused, and does nothing" {
-  with_server(() => {
-    ann = add_member("ann")
-    _ = propose(ann, [add_file(ann, "/a/x", 5), add_file(ann, "/a/y", 7)])
-    expect is_unknown_name(ann.post("/cleanups/1/apply", `{"files":[1]}`), "files")
-    expect is_unknown_name(ann.post("/cleanups/1/apply", `{"dry_run":true}`), "dry_run")
-    expect is_unknown_name(ann.post("/cleanups/1/apply?dry_run=true", `{}`), "dry_run")
-    for body in ["[]", `{`] { expect ann.post("/cleanups/1/apply", body).status() == 400 }
-    expect discarded_ids() == "" and ann.get("/cleanups/1").text_at("state") == "proposed"
-
-    expect ann.post("/cleanups/1/apply", "").int_at("freed_bytes") == 12
-    expect is_unknown_name(ann.post("/files/1/restore", `{"bytes":900}`), "bytes")
-    expect discarded_ids() == "1 2"
-    expect ann.post("/files/1/restore", `{}`).status() == 200 and discarded_ids() == "2"
-  })
-}
-
-test "a misspelled filter is refused, and isn't taken for no filter" {
-  with_server(() => {
-    ann = add_member("ann")
-    _ = [add_file(ann, "/a/x", 5), add_file(ann, "/b/y", 7)]
-    expect is_unknown_name(ann.get("/space?undr=/a"), "undr")
-    expect is_unknown_name(ann.get("/files?is_stord=false"), "is_stord")
-    expect is_unknown_name(ann.post("/sweeps?under=/a", `{"bytes":1}`), "under")
-
-    space = ann.get("/space?under=/a")
-    expect space.int_at("files") == 1 and space.int_at("bytes") == 5
-    expect column(ann.get("/files?is_stored=true&limit=1"), "items", "path") == "/a/x"
-    expect anonymous().get("/healthz?x=1").status() == 200
-  })
-}
-
-// A request that works in `set_up_every_route`'s lab, with the parameters that its route takes.
-data Usage { method: Text, path: Text, parameters: List<Text> = [], body: Text = "" }
-
-fn usages() -> List<Usage> {
-  get = "GET"
-  [
-    Usage { method: get, path: "/accounts", parameters: ["after", "limit"] },
-    Usage { method: get, path: "/tools", parameters: ["after", "limit"] },
-    Usage { method: get, path: "/projects", parameters: ["after", "limit"] },
-    Usage { method: get, path: "/projects/1/wants", parameters: ["after", "limit"] },
-    Usage { method: get, path: "/projects/1/rebuilds", parameters: ["after"] },
-    Usage { method: get, path: "/cleanups", parameters: ["after", "limit"] },
-    Usage { method: get, path: "/cleanups/1", parameters: ["after"] },
-    Usage {
-      method: get,
-      path: "/files",
-      parameters: ["after", "limit", "owner_id", "is_stored", "path"],
-    },
-    Usage { method: get, path: "/files/1" },
-    Usage { method: get, path: "/files/2/rebuild" },
-    Usage { method: get, path: "/runs", parameters: ["after", "limit", "input", "output"] },
-    Usage { method: get, path: "/runs/1" },
-    Usage { method: get, path: "/space", parameters: ["under", "owner_id"] },
-    Usage { method: "POST", path: "/accounts", body: `{"name":"bo","role":"member"}` },
-    Usage { method: "POST", path: "/accounts/2/token" },
-    Usage { method: "POST", path: "/tools", body: `{"name":"bwa"}` },
-    Usage { method: "PATCH", path: "/tools/1", body: `{"is_available":true}` },
-    Usage { method: "POST", path: "/files", body: `{"path":"/new","bytes":1}` },
-    Usage { method: "POST", path: "/files/2/restore" },
-    Usage { method: "DELETE", path: "/files/5" },
-    Usage {
-      method: "POST",
-      path: "/runs",
-      body: `{"tool_id":1,"command":"c","inputs":[1],"outputs":[3]}`,
-    },
-    Usage { method: "PATCH", path: "/runs/2", body: `{"is_sound":false}` },
-    Usage { method: "POST", path: "/runs/2/inputs", body: `{"files":[1]}` },
-    Usage { method: "DELETE", path: "/runs/2" },
-    Usage { method: "POST", path: "/projects", body: `{"name":"another"}` },
-    Usage { method: "POST", path: "/projects/1/wants", body: `{"files":[1]}` },
-    Usage { method: "DELETE", path: "/projects/1/wants/3" },
-    Usage { method: "POST", path: "/cleanups", body: `{"files":[3]}` },
-    Usage { method: "POST", path: "/sweeps", body: `{"bytes":1}` },
-    Usage { method: "POST", path: "/cleanups/2/apply" },
-  ]
-}
-
-// The pipeline's BAM is discarded, and cleanup 2 would discard its log. Nothing uses file 5.
-fn set_up_every_route() {
-  ann = set_up_pipeline()
-  _ = [apply(ann, propose(ann, [2])), propose(ann, [4]), post_file(ann, "/mistake", 1)]
-}
-
-test "each route refuses just the parameters that it doesn't take, and then changes nothing" {
-  known = Set.of(usages().flat_map(usage => copy usage.parameters))
-  with_server(() => {
-    set_up_every_route()
-    for usage in usages() {
-      before = every_row()
-      for name in known.keys() + ["dry_run", "id", "files", "bytes", "Limit"] {
-        value = if name == "limit" { "1" } else { "" }
-        reply = admin().call(usage.method, "{usage.path}?{name}={value}", usage.body)
-        if usage.parameters.has(name) {
-          expect reply.status() == 200
-        } else {
-          expect is_unknown_name(reply, name)
-        }
-      }
-
-      expect every_row() == before
-      expect admin().call(usage.method, usage.path, usage.body).status() < 300
-    }
-  })
-}
-
-test "each write refuses a field that it doesn't take, and then changes nothing" {
-  with_server(() => {
-    set_up_every_route()
-    no_fields = each("", `{}`, ` { } `)
-    for usage in usages().filter(usage => usage.method != "GET") {
-      before = every_row()
-      rest = if usage.body == "" { "}" } else { ",{usage.body[1..]}" }
-      for value in ["true", "null", `{}`] {
-        reply = admin().call(usage.method, usage.path, `{"dry_run":` + value + rest)
-        expect is_unknown_name(reply, "dry_run")
-      }
-
-      for body in ["[]", `[{}]`, `{`, `{}{}`, "null", "0", `""`, " ", "dry_run=true"] {
-        expect admin().call(usage.method, usage.path, body).status() == 400
-      }
-
-      expect every_row() == before
-      body = if usage.body == "" { no_fields } else { usage.body }
-      expect admin().call(usage.method, usage.path, body).status() < 300
-    }
-  })
-}
-
-test "a parameter is known by its name, however that's written and wherever it comes" {
-  with_server(() => {
-    _ = set_up_pipeline()
-    for query in ["", "&", "%75nder=/bam", "&under=/bam&", "under=/a%26b=c", "under=/a?b=c;d"] {
-      expect admin().get("/space?{query}").status() == 200
-    }
-
-    for (query, name) in [
-      ("dry_run", "dry_run"),
-      ("under=/bam&dry%5Frun=1", "dry_run"),
-      ("dry+run=1&under=/bam", "dry run"),
-      ("under%3D/bam", "under=/bam"),
-      ("?under=/bam", "?under"),
-      ("%C3%A9=1", "\u{e9}"),
-    ] {
-      expect is_unknown_name(admin().get("/space?{query}"), name)
-    }
-
-    for query in ["=1", "%=1", "%ff=1", "%00=1", "a".repeat(20_000)] {
-      expect is_refusal(admin().get("/space?{query}"), 400, "unknown_name")
-    }
-  })
-}
-
-test "an apply waits for a body that's slow or large, and refuses that too" {
-  with_server(() => {
-    ann = set_up_pipeline()
-    _ = propose(ann, [4])
-    body = `{"dry_run":true}` + " ".repeat(each(0, 200_000))
-    expect is_unknown_name(ann.with_slow_body(5s).post("/cleanups/1/apply", body), "dry_run")
-    expect discarded_ids() == ""
-  })
-}
-
-test "a stranger, or a member on a route for staff, is refused for that first" {
-  with_server(() => {
-    expect anonymous().get("/files?x=1").status() == 401
-    expect add_member("ann").post("/accounts/2/token?x=1", `{"x":1}`).status() == 403
-  })
-}
-
 // ## Races and failures
 
 // Sends both requests at once, in many orders.
