@@ -6,10 +6,13 @@ import server/scenarios { Reply, TestClient }
 import ../catalog { Catalog, FileId, Run }
 import ./lab { admin, column, is_refusal }
 import ../ledger
+import ../main { with_server }
 import ../model
 
+with main
+
 // What a history may come across. The test expects each, so that it can't quietly stop trying one.
-pub type Situation =
+type Situation =
   | want_refused
   | want_outlasts_another
   | retirement_refused
@@ -477,7 +480,7 @@ fn Lab.compare(edit self) {
 }
 
 // Call this in a scene with an empty database. Returns the situations that the history met.
-pub fn play(seed: Int, actions: Size) -> Set<Situation> {
+fn play(seed: Int, actions: Size) -> Set<Situation> {
   clients: List<TestClient> = [lab.add_member("ann"), lab.add_member("bo"), admin()]
   var history = Lab { rng: random.new(seed), clients }
   for client in clients[..2] { _ = lab.add_project(client) }
@@ -496,4 +499,12 @@ pub fn play(seed: Int, actions: Size) -> Set<Situation> {
   }
 
   history.met
+}
+
+test "the server agrees with the model through a lab's random history" {
+  set_time_limit(5m)
+  var met = Set<Situation>()
+  for seed in 0..16 { with_server(() => met.add_all(play(seed, actions: 81))) }
+
+  expect Situation.all.filter(situation => not met.has(situation)) == []
 }
