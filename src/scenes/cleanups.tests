@@ -1,8 +1,8 @@
 // Proposing and applying a cleanup by hand.
 import ../main { with_server }
 import ./lab {
-  add_file, add_member, add_project, admin, apply, column, discarded_ids, is_refusal, mark_tool,
-  outcomes, propose, want,
+  add_file, add_member, add_project, add_run, add_tool, admin, apply, clean_up, column,
+  discarded_ids, is_refusal, mark_tool, outcomes, propose, want, would_free,
 }
 import ./set_ups { set_up_pipeline, set_up_twins, set_up_two_results, with_discarded_files }
 
@@ -128,5 +128,21 @@ test "a stale or an applied report doesn't name a file that nobody wants any mor
     expect report.text_at("state") == if is_applied { "applied" } else { "stale" }
     expect outcomes(report) == "rescued rebuildable rebuildable"
     expect not report.contains("needed_for")
+  })
+}
+
+test "a path that's used again counts on its old recipe, until that's retracted" {
+  with_server(() => {
+    (ann, tool) = (add_member("ann"), add_tool("bwa"))
+    (old_reads, new_reads) = (add_file(ann, "/old", 50), add_file(ann, "/new", 60))
+    out = add_file(ann, "/out", 70)
+    first = add_run(ann, tool, [old_reads], [out])
+    expect clean_up([out]) == "rebuildable" and ann.post("/files/{out}/restore", "").status() == 200
+    _ = add_run(ann, tool, [new_reads], [out])
+    expect want(ann, add_project(ann), [out]).status() == 204
+    expect would_free([new_reads, out]) == ("gone_for_good rebuildable", 130)
+
+    expect ann.delete("/runs/{first}").status() == 204
+    expect would_free([new_reads, out]) == ("rescued rebuildable", 70)
   })
 }

@@ -109,3 +109,11 @@ test "the whole lab can list files and their owners" {
     expect bo.get("/accounts").json_at("items.1") == `{"id":2,"name":"ann","role":"member"}`
   })
 }
+
+test "an overlap's reply has its code and the entry's path" {
+  with_server(() => {
+    _ = add_file(admin(), `/a"b`, 1)
+    expect post_file(admin(), `/a"b/c`, 1).body
+      == `{"error":"that path overlaps an entry: /a\"b","code":"path_overlaps","path":"/a\"b"}`
+  })
+}

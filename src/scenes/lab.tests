@@ -73,8 +73,14 @@ pub fn apply(client: TestClient, proposal: Reply) -> Reply {
   client.post("/cleanups/{proposal.int_at("id")}/apply", "")
 }
 
-// Returns the outcomes.
+// Proposes a cleanup and applies it. Returns the outcomes.
 pub fn clean_up(files: [Int]) -> Text { outcomes(apply(admin(), propose(admin(), files))) }
+
+// Proposes a cleanup, and returns its outcomes and its freed bytes.
+pub fn would_free(files: [Int]) -> (Text, Int) {
+  report = propose(admin(), files)
+  (outcomes(report), report.int_at("freed_bytes"))
+}
 
 // ## Replies
 

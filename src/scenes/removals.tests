@@ -2,7 +2,7 @@
 import ../main { with_server }
 import ./backstage { every_row }
 import ./lab {
-  add_file, add_member, add_project, add_run, add_tool, admin, apply, is_refusal, mark_run,
+  add_file, add_member, add_project, add_run, add_tool, admin, apply, column, is_refusal, mark_run,
   post_file, propose, records_shown, want,
 }
 import ./set_ups { Use, set_up_pipeline, start_use, with_discarded_files }
@@ -94,5 +94,19 @@ test "a removal is done once, and a repeat of the request that entered the file 
     for _ in 0..2 { expect removing.delete("/files/1").status() == 204 }
     expect post_file(entering, "/seq", 1).status() == 409
     expect admin().get("/files").int_at("items.size") == 0
+  })
+}
+
+test "a removed entry still ends its page, and can't be restored as a stored one can" {
+  with_server(() => {
+    (a, b) = (post_file(admin(), "/a", 1), add_file(admin(), "/b", 1))
+    _ = add_file(admin(), "/c", 1)
+    next = admin().get("/files?limit=2").text_at("next")
+    expect admin().delete("/files/{b}").status() == 204
+    expect column(admin().get("/files?limit=2&after={next}"), "items", "path") == "/c"
+
+    expect admin().post("/files/{b}/restore", "").status() == 404
+    restored = admin().post("/files/{a.int_at("id")}/restore", "")
+    expect restored.status() == 200 and restored.body == a.body
   })
 }

@@ -1,8 +1,8 @@
 // Proposing and applying a sweep.
 import ../main { with_server }
 import ./lab {
-  admin, apply, column, discarded_ids, frees, is_refusal, mark_run, mark_tool, outcomes, propose,
-  state_of, sweep, want,
+  add_file, add_member, add_run, add_tool, admin, apply, column, discarded_ids, frees, is_refusal,
+  mark_run, mark_tool, outcomes, propose, state_of, sweep, want,
 }
 import ./set_ups { add_neighbor, set_up_chain, set_up_sample }
 
@@ -128,5 +128,21 @@ test "a sweep's request is shown wherever its cleanup is, and no other cleanup h
     expect not propose(ann, [5]).contains("sweep")
     expect ann.get("/cleanups").json_at("items.1.sweep") == shown
     expect not ann.get("/cleanups").json_at("items.2").contains("sweep")
+  })
+}
+
+test "a cleanup by hand can lose a swept file that nobody wants" {
+  with_server(() => {
+    (ann, bob, tool) = (add_member("ann"), add_member("bob"), add_tool("bwa"))
+    (reads, bam) = (add_file(ann, "/reads", 50), add_file(bob, "/bam", 70))
+    _ = add_run(bob, tool, [reads], [bam])
+    expect apply(bob, sweep(bob, 70)).status() == 200
+
+    by_hand = apply(ann, propose(ann, [reads]))
+    expect outcomes(by_hand) == "gone_for_good" and by_hand.int_at("freed_bytes") == 50
+    expect is_refusal(bob.get("/files/{bam}/rebuild"), 409, "not_rebuildable")
+    swept = bob.get("/cleanups/1")
+    expect swept.text_at("state") == "applied"
+    expect outcomes(swept) == "rebuildable" and swept.int_at("freed_bytes") == 70
   })
 }

@@ -3,8 +3,8 @@ import server/scenarios { anonymous }
 import ../main { with_server }
 import ./backstage { every_row }
 import ./lab {
-  add_file, add_member, admin, apply, column, discarded_ids, is_refusal, is_unknown_name, post_file,
-  propose,
+  add_file, add_member, admin, apply, clean_up, column, discarded_ids, is_refusal, is_unknown_name,
+  post_file, propose,
 }
 import ./set_ups { set_up_pipeline }
 
@@ -178,5 +178,34 @@ test "a stranger, or a member on a route for staff, is refused for that first" {
   with_server(() => {
     expect anonymous().get("/files?x=1").status() == 401
     expect add_member("ann").post("/accounts/2/token?x=1", `{"x":1}`).status() == 403
+  })
+}
+
+test "an unknown name is refused before an unknown id, another owner or a conflict" {
+  with_server(() => {
+    (ann, bob) = (set_up_pipeline(), add_member("bob"))
+    expect clean_up([4]) == "gone_for_good"
+    for (client, method, path, status) in [
+      (ann, "GET", "/files/9", 404),
+      (bob, "DELETE", "/files/1", 403),
+      (ann, "DELETE", "/files/1", 409),
+      (ann, "POST", "/cleanups/1/apply", 409),
+    ] {
+      expect client.call(method, path, "").status() == status
+      expect is_unknown_name(client.call(method, "{path}?x=1", ""), "x")
+      if method != "GET" {
+        expect is_unknown_name(client.call(method, path, `{"x": 1}`), "x")
+      }
+    }
+  })
+}
+
+test "a read's body is ignored" {
+  with_server(() => {
+    ann = set_up_pipeline()
+    for path in ["/files/1", "/files/9"] {
+      (plain, with_body) = (ann.get(path), ann.call("GET", path, `{"x": 1}`))
+      expect with_body.status() == plain.status() and with_body.body == plain.body
+    }
   })
 }

@@ -1,8 +1,8 @@
 // Marking a run that doesn't reproduce its outputs.
 import ../main { with_server }
 import ./lab {
-  add_file, add_member, add_run, add_tool, admin, apply, column, is_refusal, mark_run, mark_tool,
-  outcomes, propose, want,
+  add_file, add_inputs, add_member, add_project, add_run, add_tool, admin, apply, clean_up, column,
+  is_refusal, mark_run, mark_tool, outcomes, propose, want, would_free,
 }
 import ./set_ups { set_up_bam_without_log, set_up_pipeline }
 
@@ -79,5 +79,26 @@ test "an unsound run whose outputs are stored can still be retracted" {
   with_server(() => {
     ann = set_up_pipeline()
     expect mark_run(ann, 1, false).status() == 200 and ann.delete("/runs/1").status() == 204
+  })
+}
+
+test "a bad recipe is relied on until its lost files are given up and it's marked" {
+  with_server(() => {
+    (ann, tool) = (add_member("ann"), add_tool("bwa"))
+    (reads, x, y) = (add_file(ann, "/reads", 9), add_file(ann, "/x", 9), add_file(ann, "/y", 9))
+    (lost, ref) = (add_file(ann, "/lost", 9), add_file(ann, "/ref", 9))
+    run = add_run(ann, tool, [reads], [x, y])
+    expect want(ann, add_project(ann), [x, y]).status() == 204
+    expect clean_up([x, lost]) == "rebuildable gone_for_good"
+    expect is_refusal(mark_run(ann, run, false), 409, "would_strand")
+    expect is_refusal(add_inputs(ann, run, [lost, ref]), 409, "would_strand")
+    expect would_free([y, ref]) == ("rebuildable gone_for_good", 18)
+
+    expect add_inputs(ann, run, [ref]).status() == 200
+    expect would_free([y, ref]) == ("rebuildable rescued", 9)
+
+    expect ann.delete("/projects/1/wants/{x}").status() == 204
+    expect mark_run(ann, run, false).status() == 200
+    expect would_free([y, ref]) == ("rescued gone_for_good", 9)
   })
 }

@@ -62,3 +62,10 @@ test "a file can be wanted again once its tool is back" {
     expect want(admin(), project, [3]).status() == 204
   })
 }
+
+test "a refusal to strand files has its code and their ids" {
+  with_discarded_files(() => {
+    expect want(admin(), add_project(admin()), [4]).body
+      == `{"error":"a wanted file would be neither stored nor rebuildable","code":"would_strand","files":[4]}`
+  })
+}
