@@ -10,6 +10,7 @@ import ./access { Files }
 import ./accounts
 import ./catalog { FileId }
 import ./inputs { Paging }
+import ./refusals
 import ./routes
 
 pub fn add_routes(edit router: http.Router<Text>) {
@@ -51,7 +52,11 @@ fn add_file(user: MaybeStaff<Text>, edit tx: Tx, new: NewFile) -> Created<File> 
     else fail error.conflict("that path is already in the catalog", code: "path_taken")
 
   // An entry may be a folder, and discarding that would delete any entry inside it.
-  if find_overlap(edit tx, new.path) is some(other) { fail overlap_refusal(other) }
+  if find_overlap(edit tx, new.path) is some(other) {
+    failure = error.conflict("that path overlaps an entry", code: "path_overlaps")
+    fail refusals.with_detail(failure, "path", other, message_end: ": {other}")
+  }
+
   Created(file)
 }
 
@@ -99,19 +104,6 @@ fn folders_around(path: Str) -> List<Text> {
   }
 
   folders
-}
-
-const overlap_attachment: Str = "overlapped path"
-
-fn overlap_refusal(take other: Text) -> error.Error {
-  failure = error.conflict("that path overlaps an entry", code: "path_overlaps")
-  error.with_attachment(failure, overlap_attachment, other.into_bytes())
-}
-
-// If a new path was refused with this, returns the entry's path that it overlaps.
-pub fn overlapped_by(failure: error.Error) -> Text? {
-  (_, path) = try failure.attachments().first_where(((name, _)) => name == overlap_attachment)
-  path.utf8()
 }
 
 data Filter is http.Query { owner_id: Int? = none, is_stored: Bool? = none, path: FilePath? = none }

@@ -1,12 +1,12 @@
 // Reads the catalog from the database, and makes every change that could leave a wanted file lost.
 // package.stet lets no other module make one.
 import error
-import json
 import sql { Row }
 import server/db { Tx }
 import ./access
 import ./audit
 import ./catalog { Catalog, FileId, Run }
+import ./refusals
 import ./survey { Survey }
 
 pub type Change =
@@ -28,7 +28,12 @@ pub fn make(edit tx: Tx, change: Change) {
   write(edit tx, change)
   survey = Survey.of(load(edit tx))
   stranded = survey.stranded()
-  if not stranded.is_empty() { fail refusal(stranded) }
+  if not stranded.is_empty() {
+    failure =
+      error.conflict("a wanted file would be neither stored nor rebuildable", code: "would_strand")
+    fail refusals.with_detail(failure, "files", stranded)
+  }
+
   if find_unconfirmed(edit tx, change, survey) is some(file) {
     panic("the catalog was misread, since its steps don't rebuild file {file}")
   }
@@ -109,18 +114,4 @@ pub fn load(edit tx: Tx, selected: [FileId] = []) -> Catalog {
       outputs: run.outputs,
     }),
   }
-}
-
-const stranded_attachment: Str = "stranded files"
-
-fn refusal(stranded: [FileId]) -> error.Error {
-  failure =
-    error.conflict("a wanted file would be neither stored nor rebuildable", code: "would_strand")
-  error.with_attachment(failure, stranded_attachment, json.encode(stranded).into_bytes())
-}
-
-// If `make` failed with this, returns the wanted files that would have been lost.
-pub fn stranded_by(failure: error.Error) -> List<FileId>? {
-  (_, files) = try failure.attachments().first_where(((name, _)) => name == stranded_attachment)
-  json.try_decode<List<FileId>>(try files.utf8())
 }

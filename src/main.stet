@@ -2,8 +2,6 @@
 // still be rebuilt from what remains. Any number of copies can share the database.
 
 import cores
-import error
-import json
 import keys
 import settings
 import system
@@ -18,6 +16,7 @@ import ./files
 import ./ledger
 import ./projects
 import ./rebuilds
+import ./refusals
 import ./routes
 import ./runs
 import ./space
@@ -68,19 +67,6 @@ fn add_routes(edit router: http.Router<Text>) {
   router.health("/healthz", () => true)
 }
 
-// A path that overlaps an entry says which. So does a change that would strand wanted files, so
-// that they can be rebuilt or given up.
-fn error_reply(request: http.Request, failure: error.Error) -> http.Response {
-  if files.overlapped_by(failure) is some(path) {
-    body = json.object().put("error", "{failure.public_message()}: {path}")
-    return http.json(409, body.put("code", failure.client_code()).put("path", path).finish())
-  }
-
-  stranded = ledger.stranded_by(failure) else return http.json_errors(request, failure)
-  body = json.object().put("error", failure.public_message()).put("code", failure.client_code())
-  http.json(409, body.put("files", stranded).finish())
-}
-
 // HOSTS lists the names that the server answers to, and DATABASE_URL names the database.
 fn main() {
   system.private_file_modes()  // so that this machine's other users can't read what it saves
@@ -122,7 +108,7 @@ fn main() {
         port,
         http_config,
         request => access.sign_in(request, admin_token),
-        error_reply,
+        refusals.reply,
         add_routes,
       )
     }
