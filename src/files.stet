@@ -10,6 +10,7 @@ import ./access { Files }
 import ./accounts
 import ./catalog { FileId }
 import ./inputs { Paging }
+import ./paths { FilePath }
 import ./refusals
 import ./routes
 
@@ -19,19 +20,6 @@ pub fn add_routes(edit router: http.Router<Text>) {
   routes.read(edit router, "GET /files/:id", show_file)
   routes.change(edit router, "POST /files/:id/restore", restore_file)
   routes.change(edit router, "DELETE /files/:id", remove_file)
-}
-
-// A path has only one spelling. If a file could be entered twice, discarding the entry that nobody
-// wants would delete the one that somebody does.
-pub type FilePath = Text
-  where is_plain_path(it),
-    "must be an absolute path of up to 1024 bytes, with no ASCII control characters and no empty, . or .. parts"
-
-fn is_plain_path(path: Str) -> Bool {
-  parts = path.strip_prefix("/") else return false
-  path.size <= 1024
-    and path.bytes.all(byte => byte >= ' ' and byte != 127)
-    and parts.split('/').all(part => part != "" and part != "." and part != "..")
 }
 
 // Up to 100 TB.
@@ -51,59 +39,12 @@ fn add_file(user: MaybeStaff<Text>, edit tx: Tx, new: NewFile) -> Created<File> 
     """)
     else fail error.conflict("that path is already in the catalog", code: "path_taken")
 
-  // An entry may be a folder, and discarding that would delete any entry inside it.
-  if find_overlap(edit tx, new.path) is some(other) {
+  if paths.find_overlap(edit tx, new.path) is some(other) {
     failure = error.conflict("that path overlaps an entry", code: "path_overlaps")
     fail refusals.with_detail(failure, "path", other, message_end: ": {other}")
   }
 
   Created(file)
-}
-
-// Returns the path of an entry that's around this one or inside it.
-fn find_overlap(edit tx: Tx, path: Str) -> Text? {
-  (start, end) = bounds_inside(path)
-
-  // Without the `order by`, the planner may scan the table in the hope of an early match.
-  tx.one<Text>("""
-    select path from {access.files()} where path = any({folders_around(path)})
-    union all (
-      select path from {access.files()}
-      where path collate "C" > {start} and path collate "C" < {end}
-      order by path collate "C" limit 1)
-    limit 1
-    """)
-}
-
-// Returns each entry that's around another or inside one, as some in an old catalog are.
-pub fn find_overlapping(edit tx: Tx) -> Set<FileId> {
-  // No path has a control character. So with one in place of each slash, the paths inside a folder
-  // come just after it, and before its `bound`. A join would be quadratic on a plan that was made
-  // while the catalog was small.
-  Set.of(tx.all<FileId>("""
-    select id from (
-      select id, key, bound, lead(key) over in_order as next_key,
-        max(bound) over (in_order rows between unbounded preceding and 1 preceding) as earlier_bound
-      from (
-        select id, replace(path collate "C", '/', chr(1)) as key,
-          replace(path collate "C", '/', chr(1)) || chr(2) as bound
-        from {access.files()}) entry
-      window in_order as (order by key)) placed
-    where next_key < bound or key < earlier_bound
-    """))
-}
-
-// The paths inside a folder are between these two, in the order of bytes, where "0" comes just
-// after "/". That may not be the database's own order.
-pub fn bounds_inside(folder: Str) -> (Text, Text) { ("{folder}/", "{folder}0") }
-
-fn folders_around(path: Str) -> List<Text> {
-  var folders = List<Text>()
-  for at in 1..path.size {
-    if path[at] == '/' { folders.push(path[..at]) }
-  }
-
-  folders
 }
 
 data Filter is http.Query { owner_id: Int? = none, is_stored: Bool? = none, path: FilePath? = none }

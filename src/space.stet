@@ -4,33 +4,11 @@ import sql { Row }
 import server/db { Tx }
 import server/http { SignedIn }
 import server/row
-import ./access { Files }
-import ./accounts
-import ./files { FilePath }
 import ./routes
+import ./scope { Scope }
 
 pub fn add_routes(edit router: http.Router<Text>) {
   routes.query(edit router, "GET /space", show_space)
-}
-
-// Some of the catalog, or all of it if there's no filter.
-pub data Scope is http.Query { under: FilePath? = none, owner_id: Int? = none }
-
-// Refuses the request if the owner is unknown.
-pub fn Scope.stored_files(self, edit tx: Tx) -> sql.Rows<Files> {
-  var rows = access.files().where("is_stored")
-  if @owner_id is some(owner_id) {
-    accounts.require_known(edit tx, owner_id)
-    rows = rows.where("owner_id = {owner_id}")
-  }
-
-  if @under is some(under) {
-    (start, end) = files.bounds_inside(under)
-    rows =
-      rows.where("path = {under} or (path collate \"C\" > {start} and path collate \"C\" < {end})")
-  }
-
-  rows
 }
 
 // The sizes of enough files add up to more than an Int holds, so the database's digits are sent on.

@@ -10,10 +10,11 @@ import ./catalog { Catalog, FileId }
 import ./choice { Candidate }
 import ./cleanups { Report }
 import ./depth_rule
-import ./files { FilePath }
+import ./files
 import ./ledger
+import ./paths { FilePath }
 import ./routes
-import ./space { Scope }
+import ./scope { Scope }
 import ./survey { Survey }
 
 pub fn add_routes(edit router: http.Router<Text>) {
@@ -87,6 +88,6 @@ fn find_candidates(edit tx: Tx, terms: Terms) -> List<Candidate> {
     order by bytes desc, id desc
     """)
 
-  overlapping = files.find_overlapping(edit tx)
+  overlapping = paths.find_overlapping(edit tx)
   found.filter(candidate => not overlapping.has(candidate.id))
 }
