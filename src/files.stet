@@ -72,6 +72,9 @@ fn restore_file(user: MaybeStaff<Text>, edit tx: Tx, id: Int) -> File {
 fn remove_file(user: MaybeStaff<Text>, edit tx: Tx, id: Int) {
   file = error.found(tx.find<File>(access.files(), id))
   own_files = access.files_of(user, file.owner_id)
+
+  // A discarded entry stays, so that its path stays taken. The cleanup that discarded it refers to
+  // it too, but nothing in the database makes sure that there is one.
   if not file.is_stored or is_referred_to(edit tx, id) {
     fail error.conflict("a run, a project or a cleanup uses that entry", code: "in_use")
   }

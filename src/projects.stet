@@ -20,7 +20,7 @@ pub fn add_routes(edit router: http.Router<Text>) {
   routes.change(edit router, "DELETE /projects/:id/wants/:file_id", stop_wanting)
 }
 
-data Project is Json, Row { id: Id<Projects>, name: Text, owner_id: Int }
+pub data Project is Json, Row { id: Id<Projects>, name: Text, owner_id: Int }
 data NewProject is Json { name: Name }
 
 fn add_project(user: MaybeStaff<Text>, edit tx: Tx, new: NewProject) -> Created<Project> {
@@ -34,7 +34,9 @@ fn list_projects(_: SignedIn<Text>, paging: Paging) -> Page<Project> {
   db.page<Project>(access.projects(), "id", paging.page())
 }
 
-fn find(edit tx: Tx, id: Int) -> Project { error.found(tx.find<Project>(access.projects(), id)) }
+pub fn find(edit tx: Tx, id: Int) -> Project {
+  error.found(tx.find<Project>(access.projects(), id))
+}
 
 data NewWants is Json { files: FileIds }
 

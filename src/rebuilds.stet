@@ -9,6 +9,7 @@ import ./catalog { FileId }
 import ./files { File }
 import ./ledger
 import ./pages { Listing, Plan }
+import ./projects
 import ./routes
 import ./runs { Recipe }
 import ./survey { Survey }
@@ -33,7 +34,7 @@ fn show_for_file(_: SignedIn<Text>, edit tx: Tx, id: Int) -> Rebuild {
 }
 
 fn list_for_project(_: SignedIn<Text>, edit tx: Tx, id: Int, position: Position) -> Rebuilds {
-  _ = error.found(tx.one<Int>("select id from {access.projects()} where id = {id}"))
+  _ = projects.find(edit tx, id)
   wanted = tx.all<FileId>("select file_id from {access.wants()} where project_id = {id}")
   page(edit tx, Survey.of(ledger.load(edit tx)), Listing { wanted: Set.of(wanted) }, position)
 }
