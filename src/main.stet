@@ -17,6 +17,7 @@ import ./ledger
 import ./projects
 import ./rebuilds
 import ./refusals
+import ./reports
 import ./routes
 import ./runs
 import ./space
@@ -26,7 +27,7 @@ import ./tools
 // No route discards any files but those of a report that it has just found to be still true.
 claim before ledger.make(_, change) inside db.change {
   if change is :discard(ids) {
-    any cleanups.judge_again(_, _, entries) returned some(_) { cleanups.is_what_goes(ids, entries) }
+    any reports.judge_again(_, _, entries) returned some(_) { reports.is_what_goes(ids, entries) }
   }
 }
 

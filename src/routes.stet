@@ -6,12 +6,12 @@ import format
 import json { Json }
 import serving
 import server/db { Tx }
-import server/http { Created, Input, Reply }
+import server/http { Input, Reply }
 import server/marks
 import server/repeats
 import server/row_ids
 import server/verbs { Caller, Outcome, Route, Verbs }
-import ./cleanups { Report }
+import ./proposals
 import ./turns
 
 // The handler sends one statement, which only reads.
@@ -56,13 +56,13 @@ pub inline fn change<W: Caller<Text>, A: record of Input + Named, O: row_ids.Sea
 
 // Like `change`, but the handler only saves a proposal. No proposal depends on another, so several
 // may run at once.
-pub inline fn propose<W: Caller<Text>, A: record of Input + Named>(
+pub inline fn propose<W: Caller<Text>, A: record of Input + Named, O: row_ids.Searchable + Outcome of db.Recorded>(
   edit router: http.Router<Text>,
-  route: Route<http.Writes, Text, Strict<W, A>, A, Created<Report>>,
-  handler: pure fn(W, edit Tx, ..A) -> Created<Report> fails error.Error allowing marks.InTx,
+  route: Route<http.Writes, Text, Strict<W, A>, A, O>,
+  handler: pure fn(W, edit Tx, ..A) -> O fails error.Error allowing marks.InTx,
 ) {
   from handler
-  claim never uses db.Db.write except [cleanups.save_proposal]
+  claim never uses db.Db.write except [proposals.save]
 
   router.change(route, (by: Strict<W, A>, edit tx: Tx, ..args) => {
     turns.wait_to_propose(edit tx)

@@ -1,62 +1,20 @@
 // A sweep is a cleanup whose files the service chooses, from those that are cheap to rebuild.
 import error
 import format { Flat }
-import json { Json }
 import server/db { Tx }
 import server/http { Created, MaybeStaff }
-import server/row_ids
 import ./access
-import ./catalog { Catalog, FileId }
 import ./choice { Candidate }
-import ./cleanups { Report }
-import ./depth_rule
 import ./files
 import ./ledger
-import ./paths { FilePath }
+import ./paths
+import ./reports { Report }
 import ./routes
 import ./scope { Scope }
-import ./survey { Survey }
+import ./sweep_terms { Sweep, Terms }
 
 pub fn add_routes(edit router: http.Router<Text>) {
   routes.propose(edit router, "POST /sweeps", propose)
-}
-
-type Goal = Int where it >= 1
-type MaxDepth = Int where 1 <= it <= 10
-
-// A cleanup saves these as JSON.
-pub data Terms is Json {
-  bytes: Goal,
-  under: FilePath? = none,
-  owner_id: Int? = none,
-  max_depth: MaxDepth = 1,
-  include_wanted: Bool = false,
-}
-
-pub data Sweep is Json { terms: Flat<Terms>, short_by: Int }
-
-// A repeat of a request may be shown these, since the cleanup around them has their row's id.
-pub Sweep is row_ids.Searchable { skip terms }
-
-// Whether these files may be discarded from the catalog as it is now.
-pub fn Sweep.permits(self, before: Catalog, leaving: [FileId]) -> Bool {
-  claim result == @is_kept_by(before, leaving)
-  claim if result {
-    depth_rule.loses_nothing(before, before.after_discarding(leaving))
-  }
-
-  terms = @terms.value
-  if not terms.include_wanted and leaving.any(file => before.wanted.has(file)) { return false }
-  depth_rule.is_kept(
-    Survey.of(before),
-    Survey.of(before.after_discarding(leaving)),
-    terms.max_depth,
-  )
-}
-
-pub spec fn Sweep.is_kept_by(self, before: Catalog, leaving: [FileId]) -> Bool {
-  depth_rule.holds(before, before.after_discarding(leaving), @terms.value.max_depth)
-    and (@terms.value.include_wanted or every file in leaving { not before.wanted.has(file) })
 }
 
 fn propose(user: MaybeStaff<Text>, edit tx: Tx, terms: Terms) -> Created<Report> {
@@ -73,7 +31,7 @@ fn propose(user: MaybeStaff<Text>, edit tx: Tx, terms: Terms) -> Created<Report>
 
   chosen = files.find_all(edit tx, ids)
   short_by = max(terms.bytes - chosen.sum(file => file.bytes), 0)
-  cleanups.save_proposal(user, edit tx, chosen, Sweep { terms: Flat(terms), short_by })
+  Created(reports.propose(user, edit tx, chosen, Sweep { terms: Flat(terms), short_by }))
 }
 
 // In the order to try them. This leaves out the files that have no recipe, which could never go.
