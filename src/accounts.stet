@@ -7,7 +7,7 @@ import server/db { Page, Tx }
 import server/http { Created, SignedIn, Staff }
 import server/row
 import ./access { Role }
-import ./inputs { Name, Paging }
+import ./request_types { Name, Paging }
 import ./routes
 
 pub fn add_routes(edit router: http.Router<Text>) {

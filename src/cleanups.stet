@@ -6,11 +6,11 @@ import server/http { Created, MaybeStaff, SignedIn }
 import ./access
 import ./depth_rule
 import ./files
-import ./inputs { FileIds, Paging }
 import ./ledger
 import ./proposals { Cleanup }
 import ./rebuilds { Position }
 import ./reports { Report, agrees, entries_of, is_what_goes }
+import ./request_types { FileIds, Paging }
 import ./routes
 import ./verdict
 

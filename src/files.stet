@@ -9,9 +9,9 @@ import server/row_ids { Id }
 import ./access { Files }
 import ./accounts
 import ./catalog { FileId }
-import ./inputs { Paging }
 import ./paths { FilePath }
 import ./refusals
+import ./request_types { Paging }
 import ./routes
 
 pub fn add_routes(edit router: http.Router<Text>) {

@@ -8,8 +8,8 @@ import server/row
 import server/row_ids { Id }
 import ./access { Projects }
 import ./files { File }
-import ./inputs { FileIds, Name, Paging }
 import ./ledger
+import ./request_types { FileIds, Name, Paging }
 import ./routes
 
 pub fn add_routes(edit router: http.Router<Text>) {

@@ -9,8 +9,8 @@ import server/row_ids { Id }
 import ./access { Runs }
 import ./catalog { FileId }
 import ./files
-import ./inputs { FileIds, Paging }
 import ./ledger
+import ./request_types { FileIds, Paging }
 import ./routes
 
 pub fn add_routes(edit router: http.Router<Text>) {

@@ -8,7 +8,7 @@ import ./catalog { Catalog, FileId, Run, Steps }
 part proofs/survey
 
 pub type Survey { pub readonly catalog: Catalog, found: Found }
-  claim @found.is_sound(@catalog)
+  claim @found.is_justified(@catalog)
   claim every index in 0..@catalog.runs.size { @found.is_done_with(@catalog, index) }
   claim every depth: Int { @found.has_taken_all(@catalog, depth) }
 
@@ -29,7 +29,7 @@ pub fn Survey.of(take catalog: Catalog) -> Survey {
   // How many of each run's first inputs have been reached, so that a wide run needn't start over.
   var checked = List.filled(catalog.runs.size, Size(0))
   while not agenda.due.is_empty() {
-    invariant found.is_sound(catalog) and found.ends_by(round)
+    invariant found.is_justified(catalog) and found.ends_by(round)
     invariant accounts_for_all(catalog, found, agenda, [])
     invariant every depth: Int {
       if depth <= round { found.has_taken_all(catalog, depth) }
@@ -62,9 +62,9 @@ fn Agenda.find_ready(
   found: Found,
   edit checked: List<Size>,
 ) -> List<Size> {
-  proved require @is_within(catalog.runs.size) and found.bears_out(catalog, checked)
+  proved require @has_indexes_below(catalog.runs.size) and found.bears_out(catalog, checked)
   proved require accounts_for_all(catalog, found, self, [])
-  claim @is_within(catalog.runs.size) and found.bears_out(catalog, checked)
+  claim @has_indexes_below(catalog.runs.size) and found.bears_out(catalog, checked)
   claim @due.is_empty() and accounts_for_all(catalog, found, self, result)
   claim every index in result { found.is_ready(catalog, index) }
 
@@ -92,17 +92,18 @@ fn Found.reaches(self, catalog: Catalog, file: FileId) -> Bool {
 }
 
 fn Found.take_round(edit self, catalog: Catalog, ready: [Size], round: Int, edit agenda: Agenda) {
-  proved require @is_sound(catalog) and @ends_by(round - 1)
+  proved require @is_justified(catalog) and @ends_by(round - 1)
   proved require every index in ready { @is_ready(catalog, index) }
-  proved require agenda.is_within(catalog.runs.size)
+  proved require agenda.has_indexes_below(catalog.runs.size)
   proved require accounts_for_all(catalog, self, agenda, ready)
-  claim @is_sound(catalog) and @adds_round_to(old self, catalog, round)
-  claim agenda.is_within(catalog.runs.size) and accounts_for_all(catalog, self, agenda, [])
+  claim @is_justified(catalog) and @adds_round_to(old self, catalog, round)
+  claim agenda.has_indexes_below(catalog.runs.size) and accounts_for_all(catalog, self, agenda, [])
   claim every index in ready, output in catalog.runs[index].outputs { @reaches(catalog, output) }
 
   for at, index in ready {
-    invariant @is_sound(catalog) and @adds_round_to(old self, catalog, round)
-    invariant agenda.is_within(catalog.runs.size) and accounts_for_all(catalog, self, agenda, ready)
+    invariant @is_justified(catalog) and @adds_round_to(old self, catalog, round)
+    invariant agenda.has_indexes_below(catalog.runs.size)
+      and accounts_for_all(catalog, self, agenda, ready)
     invariant every done in ready[..at], output in catalog.runs[done].outputs {
       @reaches(catalog, output)
     }

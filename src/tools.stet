@@ -6,8 +6,8 @@ import server/db { Page, Tx }
 import server/http { Created, SignedIn, Staff }
 import server/row_ids { Id }
 import ./access { Tools }
-import ./inputs { Name, Paging }
 import ./ledger
+import ./request_types { Name, Paging }
 import ./routes
 
 pub fn add_routes(edit router: http.Router<Text>) {

@@ -271,12 +271,12 @@ fn Supply.lose_outputs(
 
 // Regains each of these nodes that's lost, if one of its recipes has all of its inputs.
 fn Supply.rebuild(edit self, graph: Graph, nodes: [Size]) {
-  proved require @is_sound(graph) and every node in nodes { node < @sources.size }
+  proved require @is_backed(graph) and every node in nodes { node < @sources.size }
   proved require every node in 0..@sources.size { nodes.has(node) or not @is_due(graph, node) }
   claim @is_settled(graph) and @has_only_rebuilt(old self)
 
   for at, node in nodes {
-    invariant @is_sound(graph) and @has_only_rebuilt(old self)
+    invariant @is_backed(graph) and @has_only_rebuilt(old self)
     invariant every each in 0..@sources.size { nodes[at..].has(each) or not @is_due(graph, each) }
 
     if not @is_lost(node) { continue }
@@ -287,8 +287,8 @@ fn Supply.rebuild(edit self, graph: Graph, nodes: [Size]) {
 
 // Gives a lost node a source, and rebuilds all that was only waiting for it.
 fn Supply.regain(edit self, graph: Graph, node: Size, source: Source) {
-  proved require @is_sound(graph) and @can_gain(graph, node, source)
-  claim @is_sound(graph) and @sources[node] == source
+  proved require @is_backed(graph) and @can_gain(graph, node, source)
+  claim @is_backed(graph) and @sources[node] == source
   claim every each in 0..@sources.size {
     each == node or is_same_or_rebuilt((old @sources)[each], @sources[each])
   }
@@ -301,7 +301,7 @@ fn Supply.regain(edit self, graph: Graph, node: Size, source: Source) {
   @gain(graph, node, source, edit ready)
   while ready.pop() is some(recipe) {
     decreases (@lost_count(), ready.size)
-    invariant @is_sound(graph) and @sources[node] == source
+    invariant @is_backed(graph) and @sources[node] == source
     invariant every each in 0..@sources.size {
       each == node or is_same_or_rebuilt((old @sources)[each], @sources[each])
     }
@@ -320,10 +320,10 @@ fn Supply.regain(edit self, graph: Graph, node: Size, source: Source) {
 
 // Has a recipe that lacks no input make whichever of its outputs are lost.
 fn Supply.gain_outputs(edit self, graph: Graph, recipe: Size, edit ready: List<Size>) {
-  proved require @is_sound(graph) and recipe < @lost_inputs.size and @lost_inputs[recipe] == 0
+  proved require @is_backed(graph) and recipe < @lost_inputs.size and @lost_inputs[recipe] == 0
   claim @lost_count() < (old self).lost_count()
     or (@lost_count() == (old self).lost_count() and ready.size == (old ready).size)
-  claim @is_sound(graph)
+  claim @is_backed(graph)
     and @has_only_rebuilt(old self)
     and @has_readied(old self, old ready, ready)
   claim every output in graph.outputs[recipe] { @sources[output] is not :lost }
@@ -348,9 +348,9 @@ fn Supply.lose(edit self, graph: Graph, node: Size, edit broken: Deque<Size>) {
 
 // Gives one lost node a source, and adds to `ready` the recipes that only lacked that input.
 fn Supply.gain(edit self, graph: Graph, node: Size, source: Source, edit ready: List<Size>) {
-  proved require @is_sound(graph) and @can_gain(graph, node, source)
+  proved require @is_backed(graph) and @can_gain(graph, node, source)
   claim @sources == (old @sources).with_item_at(node, source)
-  claim @is_sound(graph) and @has_readied(old self, old ready, ready)
+  claim @is_backed(graph) and @has_readied(old self, old ready, ready)
 
   proof counts_follow(graph, @sources, node, source)
   count_down(edit @lost_inputs, graph.used_by[node], edit ready)

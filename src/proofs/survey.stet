@@ -3,7 +3,7 @@ part of survey
 
 // Each step is usable, and has inputs that are stored or made in an earlier round. Each file is
 // made where `made_at` says.
-spec fn Found.is_sound(self, catalog: Catalog) -> Bool {
+spec fn Found.is_justified(self, catalog: Catalog) -> Bool {
   @rounds.size == @order.size
     and (every round in @rounds { round > 0 })
     and (every index in @order { index < catalog.runs.size })
@@ -84,7 +84,7 @@ spec fn Agenda.waits_for(self, index: Int, file: FileId) -> Bool {
   @waiting.get(file) is some(indexes) and any each in indexes { each == index }
 }
 
-spec fn Agenda.is_within(self, count: Int) -> Bool {
+spec fn Agenda.has_indexes_below(self, count: Int) -> Bool {
   (every index: Size {
     if @is_due(index) { index < count }
   })

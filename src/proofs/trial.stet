@@ -33,7 +33,7 @@ spec fn Supply.is_tidy(self, graph: Graph) -> Bool {
 }
 
 // Each node that isn't lost can really be had.
-spec fn Supply.is_sound(self, graph: Graph) -> Bool {
+spec fn Supply.is_backed(self, graph: Graph) -> Bool {
   @is_tidy(graph) and every source in @sources {
     if source is :recipe(recipe) { @lost_inputs.get(recipe) == some(0) }
   }
@@ -47,7 +47,7 @@ spec fn Supply.is_due(self, graph: Graph, node: Int) -> Bool {
 }
 
 spec fn Supply.is_settled(self, graph: Graph) -> Bool {
-  @is_sound(graph) and every node in 0..@sources.size { not @is_due(graph, node) }
+  @is_backed(graph) and every node in 0..@sources.size { not @is_due(graph, node) }
 }
 
 spec fn Supply.can_gain(self, graph: Graph, node: Size, source: Source) -> Bool {
@@ -142,7 +142,7 @@ proof fn ready_means_none_lost(graph: Graph, supply: Supply) {
 
 // If all that was stored can still be had, so can all that was made from it.
 proof fn loses_nothing(graph: Graph, before: Supply, after: Supply) {
-  require before.is_sound(graph), after.is_settled(graph)
+  require before.is_backed(graph), after.is_settled(graph)
   require every node, source in before.sources {
     if source is :stored { after.sources[node] is not :lost }
   }
@@ -155,7 +155,7 @@ proof fn loses_nothing(graph: Graph, before: Supply, after: Supply) {
 }
 
 proof fn none_older_is_lost(graph: Graph, before: Supply, after: Supply, age: Int) {
-  require before.is_sound(graph), after.is_settled(graph)
+  require before.is_backed(graph), after.is_settled(graph)
   require every node, source in before.sources {
     if source is :stored { after.sources[node] is not :lost }
   }

@@ -1,4 +1,4 @@
-// The inputs that several routes share.
+// The types that several routes read from their requests.
 import server/owned
 import ./catalog { FileId }
 
