@@ -13,7 +13,9 @@ pub fn choose(catalog: Catalog, sizes: Map<FileId, Int>) -> Map<FileId, FileId> 
   claim terminates
   claim every file, _ in result { sizes.has(file) }
   claim every after: Catalog {
-    if is_what_remains(after, catalog, sizes, result) { is_just_enough(after, catalog, result) }
+    if is_what_remains(after, catalog, sizes.keys(), result.keys()) {
+      is_just_enough(after, catalog, result)
+    }
   }
 
   selected = Set.of(sizes.keys())
@@ -25,10 +27,12 @@ pub fn choose(catalog: Catalog, sizes: Map<FileId, Int>) -> Map<FileId, FileId> 
   }
 
   prove every after: Catalog {
-    if is_what_remains(after, catalog, sizes, rescued) { is_just_enough(after, catalog, rescued) }
+    if is_what_remains(after, catalog, sizes.keys(), rescued.keys()) {
+      is_just_enough(after, catalog, rescued)
+    }
   } by {
     prove focuses.is_cleanup_of(after, catalog, selected)
-    prove is_what_remains(focus.as_of(after), focus.catalog, sizes, stand_ins)
+    prove is_what_remains(focus.as_of(after), focus.catalog, sizes.keys(), stand_ins.keys())
     if catalog.is_safe() {
       focuses.starts_safe(focus, catalog, selected)
       prove focus.as_of(after).is_safe()
@@ -50,7 +54,9 @@ fn try_each(catalog: Catalog, sizes: Map<FileId, Int>) -> Map<FileId, FileId> {
   claim terminates
   claim every file, needed_for in result { sizes.has(file) and catalog.wanted.has(needed_for) }
   claim every after: Catalog {
-    if is_what_remains(after, catalog, sizes, result) { is_just_enough(after, catalog, result) }
+    if is_what_remains(after, catalog, sizes.keys(), result.keys()) {
+      is_just_enough(after, catalog, result)
+    }
   }
 
   // Of two files of one size, the older is likelier to be the original, so it's tried last.
@@ -61,11 +67,11 @@ fn try_each(catalog: Catalog, sizes: Map<FileId, Int>) -> Map<FileId, FileId> {
   // keep a small result that they could have rebuilt.
   irreplaceable = find_irreplaceable(catalog, files)
   rest = catalog.after_discarding(files.filter(file => not irreplaceable.has(file)))
-  prove keeps_just(rest, catalog, files, irreplaceable.keys())
+  prove is_what_remains(rest, catalog, files, irreplaceable.keys())
   rescued = find_needed(rest, irreplaceable)
   prove every after: Catalog {
-    if is_what_remains(after, catalog, sizes, rescued) {
-      keeps_just(after, rest, irreplaceable.keys(), rescued.keys())
+    if is_what_remains(after, catalog, sizes.keys(), rescued.keys()) {
+      is_what_remains(after, rest, irreplaceable.keys(), rescued.keys())
     }
   }
 
@@ -82,7 +88,9 @@ fn find_irreplaceable(catalog: Catalog, files: [FileId]) -> Set<FileId> {
   claim terminates
   claim every file in result { files.has(file) }
   claim every after: Catalog {
-    if keeps_just(after, catalog, files, result.keys()) and catalog.is_safe() { after.is_safe() }
+    if is_what_remains(after, catalog, files, result.keys()) and catalog.is_safe() {
+      after.is_safe()
+    }
   }
 
   // Only these files matter here, so the focus leaves out the results that don't lead to one.
@@ -108,7 +116,7 @@ fn find_irreplaceable(catalog: Catalog, files: [FileId]) -> Set<FileId> {
   }
 
   prove every after: Catalog {
-    if keeps_just(after, catalog, files, irreplaceable.keys()) and catalog.is_safe() {
+    if is_what_remains(after, catalog, files, irreplaceable.keys()) and catalog.is_safe() {
       after.is_safe()
     }
   } by {
@@ -129,7 +137,7 @@ fn find_needed(catalog: Catalog, files: Set<FileId>) -> Map<FileId, FileId> {
   claim terminates
   claim every file, needed_for in result { files.has(file) and catalog.wanted.has(needed_for) }
   claim every after: Catalog {
-    if keeps_just(after, catalog, files.keys(), result.keys()) {
+    if is_what_remains(after, catalog, files.keys(), result.keys()) {
       is_just_enough(after, catalog, result)
     }
   }
@@ -158,7 +166,7 @@ fn find_needed(catalog: Catalog, files: Set<FileId>) -> Map<FileId, FileId> {
   }
 
   prove every after: Catalog {
-    if keeps_just(after, catalog, files.keys(), rescued.keys()) {
+    if is_what_remains(after, catalog, files.keys(), rescued.keys()) {
       after.is_safe() == trial.is_safe()
     }
   } by {
@@ -169,7 +177,12 @@ fn find_needed(catalog: Catalog, files: Set<FileId>) -> Map<FileId, FileId> {
 }
 
 // `after` is the catalog without the `files`, apart from those that are `kept`.
-spec fn keeps_just(after: Catalog, before: Catalog, files: [FileId], kept: [FileId]) -> Bool {
+pub spec fn is_what_remains(
+  after: Catalog,
+  before: Catalog,
+  files: [FileId],
+  kept: [FileId],
+) -> Bool {
   after.runs == before.runs and identical(after.wanted, before.wanted) and every file: FileId {
     after.discarded.has(file)
       == (before.discarded.has(file) or (files.has(file) and not kept.has(file)))
@@ -180,17 +193,4 @@ spec fn keeps_just(after: Catalog, before: Catalog, files: [FileId], kept: [File
 pub spec fn is_just_enough(after: Catalog, before: Catalog, rescued: Map<FileId, FileId>) -> Bool {
   (if before.is_safe() { after.is_safe() })
     and every file, needed_for in rescued { after.must_keep(file, needed_for) }
-}
-
-// `after` is the catalog without the selected files, apart from the rescued ones.
-pub spec fn is_what_remains(
-  after: Catalog,
-  before: Catalog,
-  selected: Map<FileId, Int>,
-  rescued: Map<FileId, FileId>,
-) -> Bool {
-  after.runs == before.runs and identical(after.wanted, before.wanted) and every file: FileId {
-    after.discarded.has(file)
-      == (before.discarded.has(file) or (selected.has(file) and not rescued.has(file)))
-  }
 }

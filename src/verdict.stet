@@ -81,7 +81,7 @@ pub fn judge(before: Catalog, selection: Map<FileId, Int>) -> Verdict {
 fn discard_or_rescue(before: Catalog, stored: Map<FileId, Int>) -> (Map<FileId, FileId>, Survey) {
   proved require every file, _ in stored { not before.discarded.has(file) }
   claim every file, _ in result.0 { stored.has(file) }
-  claim rescue.is_what_remains(result.1.catalog, before, stored, result.0)
+  claim rescue.is_what_remains(result.1.catalog, before, stored.keys(), result.0.keys())
   claim rescue.is_just_enough(result.1.catalog, before, result.0)
 
   // If they can all be rebuilt together, as a sweep's can, then none has to be tried.
@@ -97,7 +97,7 @@ fn discard_or_rescue(before: Catalog, stored: Map<FileId, Int>) -> (Map<FileId, 
 
   rescued = rescue.choose(before, stored)
   after = Survey.of(before.after_discarding(stored.keys().filter(file => not rescued.has(file))))
-  prove rescue.is_what_remains(after.catalog, before, stored, rescued)
+  prove rescue.is_what_remains(after.catalog, before, stored.keys(), rescued.keys())
   (rescued, after)
 }
 
