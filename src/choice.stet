@@ -2,6 +2,7 @@
 import sql { Row }
 import ./catalog { Catalog, FileId }
 import ./depths { Depths }
+import ./shortcut { Shortcut }
 
 pub data Candidate is Row { id: FileId, bytes: Int }
 
@@ -24,9 +25,10 @@ pub fn choose<E>(
   var chosen = List<FileId>(), bytes = 0
   for batch in candidates.chunks(batch_size) {
     ids = batch.map(candidate => candidate.id)
-    var depths = Depths.new(load(copy chosen + ids).after_discarding(chosen), ids, max_depth)
+    depths = Depths.new(load(copy chosen + ids).after_discarding(chosen), ids, max_depth)
+    var shortcut = Shortcut.new(depths)
     for candidate in batch {
-      if not depths.discard_if_shallow(candidate.id) { continue }
+      if not shortcut.discard_if_shallow(candidate.id) { continue }
       chosen.push(candidate.id)
       bytes += candidate.bytes
       if bytes >= goal or chosen.size == most_files { return chosen }

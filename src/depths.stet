@@ -2,46 +2,37 @@
 //
 // It only follows the files that start within `max_depth`, and keeps them so. Then no deeper file
 // gets any deeper either, since its recipe's inputs don't.
+//
+// To try a file, `begin` to discard it and then `finish`. That's the whole rule, and shortcut.stet
+// only gets the same answers sooner.
 import ./catalog { Catalog, FileId }
 import ./graph { Graph }
 import ./survey { Survey }
 
 // `of_recipe` has the depth of each recipe's deepest input. Every node that's deeper than
-// `max_depth` counts as just one deeper.
-//
-// A cohort's files would each visit all of the results that they share, only to be put back. So a
-// recipe that has had `shared_after` visits is put off until last, and `dead_ends` has the groups
-// of those that are known to make some file too deep, each under one of its recipes. Depths only
-// grow, so that stays true. A group has just the recipes that are to blame, so it also stops a file
-// that's in another mix of cohorts.
+// `max_depth` counts as just one deeper. `visits` counts the work on each recipe, and no depth
+// depends on it.
 pub type Depths {
-  graph: Graph,
-  max_depth: Size,
-  of_node: List<Int>,
-  of_recipe: List<Int>,
-  shared_after: Size,
-  visits: List<Int>,
-  dead_ends: Map<Size, List<List<Level>>> = Map(),
+  pub readonly graph: Graph,
+  pub readonly max_depth: Size,
+  pub readonly of_node: List<Int>,
+  pub readonly of_recipe: List<Int>,
+  pub visits: List<Int>,
 }
 
-// A node or a recipe, with a depth.
-type Level = (Size, Int)
-
-// The depths that a try has replaced, and the recipes whose outputs it has yet to visit.
-data Attempt {
-  nodes: List<Level> = [],
-  recipes: List<Level> = [],
+// What one try has changed so far. The recipes that are `due` have got deeper, and their outputs
+// have yet to be visited. That may be done in any order, since depths only grow.
+pub data Attempt {
+  nodes: List<NodeChange> = [],
+  recipes: List<RecipeChange> = [],
   due: List<Size> = [],
-  put_off: Set<Size> = Set(),
 }
 
-// Only the stored `candidates` can be discarded. Only speed depends on `shared_after`.
-pub fn Depths.new(
-  take catalog: Catalog,
-  candidates: [FileId],
-  max_depth: Size,
-  shared_after: Size = 100,
-) -> Depths {
+pub data NodeChange { node: Size, old_depth: Int }
+pub data RecipeChange { recipe: Size, old_depth: Int }
+
+// Only the stored `candidates` can be discarded.
+pub fn Depths.new(take catalog: Catalog, candidates: [FileId], max_depth: Size) -> Depths {
   graph = Graph.of(catalog, candidates)
   survey = Survey.of(catalog)
   of_node = graph.files.keys().map(file => {
@@ -50,86 +41,40 @@ pub fn Depths.new(
 
   of_recipe = graph.inputs.map(inputs => inputs.map(node => of_node[node]).max() else 0)
   visits = List.filled(of_recipe.size, 0)
-  Depths { graph, max_depth, of_node, of_recipe, shared_after, visits }
+  Depths { graph, max_depth, of_node, of_recipe, visits }
 }
 
-// Returns whether the file was discarded.
-pub fn Depths.discard_if_shallow(edit self, file: FileId) -> Bool {
+// Gives the file the depth that it would have if it were discarded. If that's too deep, this
+// changes nothing and returns none.
+pub fn Depths.begin(edit self, file: FileId) -> Attempt? {
   node = @graph.files.position(file) else panic("only a candidate is tried")
   var attempt = Attempt {}
-  is_shallow_so_far =
-    @deepen(node, edit attempt) and @spread(edit attempt, puts_off_shared: true) is none
-  if not is_shallow_so_far or attempt.put_off.any(recipe => @has_reached_dead_end(recipe)) {
-    @undo(attempt)
-    return false
-  }
+  if @deepen(node, edit attempt) { attempt } else { none }
+}
 
-  attempt.due = attempt.put_off.keys()
-  shared = Map.of(attempt.due, recipe => (recipe, @of_recipe[recipe]))
+// Keeps the discard unless it makes some file too deep. Returns whether it was kept.
+pub fn Depths.finish(edit self, take attempt: Attempt) -> Bool {
   if @spread(edit attempt) is none { return true }
-
   @undo(attempt)
-  if @find_dead_end(shared) is some(group) { @dead_ends.get_or_insert(group[0].0, []).push(group) }
   false
-}
-
-fn Depths.has_reached_dead_end(self, recipe: Size) -> Bool {
-  groups = @dead_ends.get(recipe) else return false
-  groups.any(group => group.all(((each, depth)) => @of_recipe[each] >= depth))
-}
-
-// If these depths of recipes would make a file too deep, with no other change, returns those that
-// are to blame.
-fn Depths.find_dead_end(edit self, recipes: Map<Size, Int>) -> List<Level>? {
-  var attempt = Attempt {}
-  for recipe, depth in recipes { @deepen_recipe(recipe, depth, edit attempt) }
-  too_deep = @spread(edit attempt)
-  blamed = too_deep.map(node => @blame(node, attempt, given: recipes))
-  @undo(attempt)
-  blamed
-}
-
-// Goes back from a node that's too deep to the recipes that the attempt was `given`. A node is as
-// deep as it is because of all of its recipes, and a recipe because of any one input.
-fn Depths.blame(self, too_deep: Size, attempt: Attempt, given: Map<Size, Int>) -> List<Level> {
-  var before = Map<Size, Int>()
-  for (recipe, depth) in reverse attempt.recipes { before[recipe] = depth }
-
-  // Each of these nodes is deeper than the depth that's beside it.
-  var causes = Set<Level>(), visited = 0, blamed = Set<Level>()
-  causes.add((too_deep, @max_depth))
-  while visited < causes.size {
-    (node, depth) = causes.key_at(visited)
-    visited += 1
-    for recipe in @graph.made_by[node] {
-      if not (before.get(recipe) is some(earlier) and earlier < depth) { continue }
-      if given.get(recipe) is some(assumed) and assumed >= depth {
-        blamed.add((recipe, depth))
-      } else {
-        input = @graph.inputs[recipe].first_where(each => @of_node[each] >= depth)
-          else panic("only an input deepens a recipe")
-        causes.add((input, depth - 1))
-      }
-    }
-  }
-
-  blamed.keys()
 }
 
 // Deepens all that's made by the recipes that are due. Stops at a node that's too deep, and returns
 // it. Files that rest on each other deepen each other in turn until then.
-fn Depths.spread(edit self, edit attempt: Attempt, puts_off_shared: Bool = false) -> Size? {
+pub fn Depths.spread(edit self, edit attempt: Attempt) -> Size? {
   while attempt.due.pop() is some(recipe) {
-    if puts_off_shared and @visits[recipe] >= @shared_after {
-      attempt.put_off.add(recipe)
-      continue
-    }
+    if @visit(recipe, edit attempt) is some(too_deep) { return too_deep }
+  }
 
-    @visits[recipe] += 1
-    for at in 0..@graph.outputs[recipe].size {
-      node = @graph.outputs[recipe][at]
-      if @is_outgrown(node) and not @deepen(node, edit attempt) { return node }
-    }
+  none
+}
+
+// Deepens one recipe's outputs. Stops at one that's too deep, and returns it.
+pub fn Depths.visit(edit self, recipe: Size, edit attempt: Attempt) -> Size? {
+  @visits[recipe] += 1
+  for at in 0..@graph.outputs[recipe].size {
+    node = @graph.outputs[recipe][at]
+    if @is_outgrown(node) and not @deepen(node, edit attempt) { return node }
   }
 
   none
@@ -147,7 +92,7 @@ fn Depths.deepen(edit self, node: Size, edit attempt: Attempt) -> Bool {
   depth = @of_recipe[best] + 1
   if depth > @max_depth { return false }
 
-  attempt.nodes.push((node, replace(edit @of_node[node], depth)))
+  attempt.nodes.push(NodeChange { node, old_depth: replace(edit @of_node[node], depth) })
   for at in 0..@graph.used_by[node].size {
     @deepen_recipe(@graph.used_by[node][at], depth, edit attempt)
   }
@@ -155,13 +100,13 @@ fn Depths.deepen(edit self, node: Size, edit attempt: Attempt) -> Bool {
   true
 }
 
-fn Depths.deepen_recipe(edit self, recipe: Size, depth: Int, edit attempt: Attempt) {
+pub fn Depths.deepen_recipe(edit self, recipe: Size, depth: Int, edit attempt: Attempt) {
   if @of_recipe[recipe] >= depth { return }
-  attempt.recipes.push((recipe, replace(edit @of_recipe[recipe], depth)))
+  attempt.recipes.push(RecipeChange { recipe, old_depth: replace(edit @of_recipe[recipe], depth) })
   attempt.due.push(recipe)
 }
 
-fn Depths.undo(edit self, attempt: Attempt) {
-  for (node, depth) in reverse attempt.nodes { @of_node[node] = depth }
-  for (recipe, depth) in reverse attempt.recipes { @of_recipe[recipe] = depth }
+pub fn Depths.undo(edit self, attempt: Attempt) {
+  for change in reverse attempt.nodes { @of_node[change.node] = change.old_depth }
+  for change in reverse attempt.recipes { @of_recipe[change.recipe] = change.old_depth }
 }
