@@ -8,7 +8,7 @@ The database has to be empty, so set DATA to a new folder.
 import pathlib, sys
 
 sys.path.append(str(pathlib.Path(__file__).parent.parent / "test"))
-from harness import *
+from lab import *
 
 
 def million_inputs():
@@ -17,24 +17,22 @@ def million_inputs():
     run = add_run(vcfs[:1], joint)
     want(joint)
     clean_up(joint)
-    sql(f"insert into run_input select {run}, generate_series({vcfs[1]}, {vcfs[-MOST_FILES - 1]})")
+    add_inputs_in_bulk(run, vcfs[1:-MOST_FILES])
     assert add_inputs(run, vcfs[-MOST_FILES:])["inputs"] == vcfs
-    assert call("GET", f"/files/{joint[0]}/rebuild")["steps"][0]["inputs"] == vcfs
+    assert steps_for(joint[0])[0]["inputs"] == vcfs
     assert call("GET", f"/runs?input={vcfs[-1]}")["items"][0]["inputs"] == vcfs
     assert clean_up(vcfs[-MOST_FILES:])["freed_bytes"] == 0
-    call("POST", f"/files/{joint[0]}/restore")
-    report = call("POST", "/sweeps", {"bytes": 1, "include_wanted": True}, 201)
-    assert call("POST", f"/cleanups/{report['id']}/apply")["freed_bytes"] == 40
-    call("POST", f"/files/{joint[0]}/restore")
+    restore(joint[0])
+    assert apply(sweep(1, include_wanted=True))["freed_bytes"] == 40
+    restore(joint[0])
 
 
 def many_discarded():
-    reads, bams = add_files("old/reads", 300_000, 50), add_files("old/bam", 300_000, 70)
-    add_runs("align", reads, bams)
-    sql(f"""insert into want select 1, id from file where id >= {bams[0]};
-            update file set is_stored = false where id >= {bams[0]};
-            analyze file, want, run, run_input, run_output""")
-    run = call("GET", f"/runs?output={bams[0]}")["items"][0]["id"]
+    _, bams = add_samples("old", 300_000)
+    want_in_bulk(bams)
+    discard_in_bulk(bams)
+    sql("analyze file, want, run, run_input, run_output")
+    run = run_that_makes(bams[0])
     assert len(add_inputs(run, bams[-MOST_FILES:])["inputs"]) == MOST_FILES + 1
 
 

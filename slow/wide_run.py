@@ -8,7 +8,7 @@ The database has to be empty, so set DATA to a new folder.
 import pathlib, sys
 
 sys.path.append(str(pathlib.Path(__file__).parent.parent / "test"))
-from harness import *
+from lab import *
 
 
 def indexes_after_a_joint_call():
@@ -18,15 +18,15 @@ def indexes_after_a_joint_call():
         add_inputs(run, batch)
     time.sleep(80)  # Autovacuum looks at the tables, and sees just one run.
 
-    indexes = [call("POST", "/files", {"path": f"/index/{at}", "bytes": 1}, 201)["id"] for at in range(9000)]
+    indexes = [add_file(f"/index/{at}") for at in range(9000)]
     for vcf, index in zip(vcfs, indexes):
-        call("POST", "/runs", {"tool_id": 1, "command": "index", "inputs": [vcf], "outputs": [index]}, 201)
+        add_run([vcf], [index], command="index")
 
     with within(3):
         report = propose(indexes)
-    assert [entry["outcome"] for entry in report["files"]] == ["rebuildable"] * 9000
+    assert outcomes(report) == ["rebuildable"] * 9000
     with within(3):
-        assert call("POST", f"/cleanups/{report['id']}/apply")["freed_bytes"] == 9000
+        assert apply(report)["freed_bytes"] == 9000
     with within(3):
         call("GET", "/runs")
 

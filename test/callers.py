@@ -4,8 +4,7 @@
 A write that has to start again can keep losing to quicker ones, and in a large catalog it then runs
 out of time. So here each has to succeed at its first try.
 """
-from concurrent.futures import ThreadPoolExecutor
-from harness import *
+from lab import *
 
 TABLES = ["account", "file", "tool", "run", "run_input", "run_output", "project", "want", "cleanup", "ruling"]
 SAMPLES, REF = 10_000, 1
@@ -13,8 +12,7 @@ SAMPLES, REF = 10_000, 1
 
 def old_samples():
     assert add_files("ref", 1, 3) == [REF]
-    reads, bams = add_files("old/reads", SAMPLES, 50), add_files("old/bam", SAMPLES, 70)
-    add_runs("align", reads, bams)
+    _, bams = add_samples("old", SAMPLES)
     want(bams)
     clean_up(bams)
 
@@ -32,28 +30,26 @@ def researcher(name):
     """Uses each route that writes, on files that no other caller touches."""
     account = call("POST", "/accounts", {"name": name, "role": "member"}, 201)["id"]
     call("POST", f"/accounts/{account}/token", status=201)
-    tool = call("POST", "/tools", {"name": name}, 201)["id"]
+    tool = add_tool(name)
     project = call("POST", "/projects", {"name": name}, 201)["id"]
-    reads, bam = (call("POST", "/files", {"path": f"/{name}/{kind}", "bytes": 1}, 201)["id"]
-                  for kind in ["reads", "bam"])
-    run = call("POST", "/runs", {"tool_id": tool, "command": name, "inputs": [reads], "outputs": [bam]}, 201)["id"]
+    reads, bam = add_file(f"/{name}/reads"), add_file(f"/{name}/bam")
+    run = add_run([reads], [bam], tool, command=name)
     add_inputs(run, [REF])
-    sweep = call("POST", "/sweeps", {"bytes": 1, "under": f"/{name}"}, 201)["id"]
-    assert call("POST", f"/cleanups/{sweep}/apply")["freed_bytes"] == 1
+    assert apply(sweep(1, under=f"/{name}"))["freed_bytes"] == 1
     call("POST", f"/projects/{project}/wants", {"files": [bam]}, 204)
     assert clean_up([reads])["freed_bytes"] == 0
-    call("POST", f"/files/{bam}/restore")
+    restore(bam)
     call("PATCH", f"/runs/{run}", {"is_sound": False})
     call("PATCH", f"/tools/{tool}", {"is_available": False})
     call("DELETE", f"/projects/{project}/wants/{bam}", status=204)
     call("DELETE", f"/runs/{run}", status=204)
-    mistake = call("POST", "/files", {"path": f"/{name}/mistake", "bytes": 1}, 201)["id"]
+    mistake = add_file(f"/{name}/mistake")
     call("DELETE", f"/files/{mistake}", status=204)
 
 
 def busy_lab():
-    with meanwhile(lambda: record_sample(REF), pause=0.01), ThreadPoolExecutor(6) as pool:
-        list(pool.map(researcher, [f"researcher-{number}" for number in range(12)]))
+    with meanwhile(lambda: record_sample(REF), pause=0.01):
+        at_once(researcher, [f"researcher-{number}" for number in range(12)], callers=6)
     undone = sql("select max(number) - count(*) from written")
     assert undone == "0", f"{undone} statements were undone"
 
@@ -67,12 +63,11 @@ def racing_removals():
         lambda file: ("/projects/1/wants", {"files": [file]}),
         lambda file: ("/cleanups", {"files": [file]}),
     ]
-    with ThreadPoolExecutor(2) as pool:
-        for file, use in zip(add_files("contested", 50, 1), itertools.cycle(uses)):
-            calls = [("DELETE", f"/files/{file}", None), ("POST", *use(file))]
-            removed, used = pool.map(lambda each: call(*each, status=None), calls)
-            assert (removed, used) == (204, 422) or (removed == 409 and used < 300), (removed, used)
-            call("GET", f"/files/{file}", status=404 if removed == 204 else 200)
+    for file, use in zip(add_files("contested", 50, 1), itertools.cycle(uses)):
+        calls = [("DELETE", f"/files/{file}", None), ("POST", *use(file))]
+        removed, used = at_once(lambda each: status_of(*each), calls)
+        assert (removed, used) == (204, 422) or (removed == 409 and used < 300), (removed, used)
+        call("GET", f"/files/{file}", status=404 if removed == 204 else 200)
 
 
 play([old_samples, count_writes, busy_lab, racing_removals], copies=2)

@@ -1,7 +1,6 @@
 #!/usr/bin/env python3
 """Adds inputs to runs through the built server, at full size and for many callers at once."""
-from concurrent.futures import ThreadPoolExecutor
-from harness import *
+from lab import *
 
 
 def racing_inputs():
@@ -10,10 +9,10 @@ def racing_inputs():
     runs = [add_run([source], [bam]) for source, bam in zip(reads, bams)]
     want(bams)
     clean_up(bams)
-    with ThreadPoolExecutor(len(runs)) as pool:
-        statuses = list(pool.map(lambda run, bam: add_inputs(run, [bam], None), runs, bams[1:] + bams[:1]))
+    calls = [("POST", f"/runs/{run}/inputs", {"files": [bam]}) for run, bam in zip(runs, bams[1:] + bams[:1])]
+    statuses = at_once(lambda each: status_of(*each), calls)
     assert sorted(statuses) == [200] * 7 + [409], statuses
-    assert sorted(len(call("GET", f"/files/{bam}/rebuild")["steps"]) for bam in bams) == list(range(1, 9))
+    assert sorted(len(steps_for(bam)) for bam in bams) == list(range(1, 9))
 
 
 def small_lab():
@@ -22,8 +21,7 @@ def small_lab():
     run = add_run(reads[:1], bam)
     for table in ["file", "want", "run", "run_input", "run_output"]:
         sql(f"alter table {table} set (autovacuum_enabled = off); analyze {table}")
-    with ThreadPoolExecutor(8) as pool:
-        list(pool.map(lambda file: add_inputs(run, [file]), reads * 3))
+    at_once(lambda file: add_inputs(run, [file]), reads * 3)
     assert call("GET", f"/runs/{run}")["inputs"] == reads
 
 
@@ -40,9 +38,9 @@ def widened_run():
     clean_up(joint + lost)
     assert add_inputs(run, indexes[1:] + lost, 409)["files"] == joint
     assert add_inputs(run, indexes)["inputs"] == vcfs + ref + indexes
-    steps = call("GET", f"/files/{joint[0]}/rebuild")["steps"]
+    steps = steps_for(joint[0])
     assert len(steps) == MOST_FILES + 1 and steps[-1]["id"] == run
-    assert [entry["outcome"] for entry in propose(vcfs[1:] + ref)["files"]] == ["rescued"] * MOST_FILES
+    assert outcomes(propose(vcfs[1:] + ref)) == ["rescued"] * MOST_FILES
 
 
 play([racing_inputs, small_lab, widened_run])

@@ -1,19 +1,14 @@
 #!/usr/bin/env python3
 """Runs the built server on a large catalog, with the largest selections and many callers at once."""
-from concurrent.futures import ThreadPoolExecutor
-from harness import *
+from lab import *
 
 SAMPLES = 20_000
-
-
-def rescued(report):
-    return [entry["file"]["id"] for entry in report["files"] if entry["outcome"] == "rescued"]
 
 
 def pipeline():
     """Each sample's reads make a BAM, which makes a wanted VCF. All but the reads are discarded."""
     reads, bams, vcfs = (add_files(name, SAMPLES, MOST_BYTES) for name in ["reads", "bam", "vcf"])
-    aligner = call("POST", "/tools", {"name": "aligner"}, 201)["id"]
+    aligner = add_tool("aligner")
     add_runs("align", reads, bams, aligner)
     add_runs("call", bams, vcfs)
     sql("analyze file, run, run_input, run_output")
@@ -23,12 +18,12 @@ def pipeline():
 
     assert rescued(propose(reads[:MOST_FILES])) == reads[:MOST_FILES]
     assert call("PATCH", f"/tools/{aligner}", {"is_available": False}, 409)["files"] == vcfs
-    assert len(call("GET", f"/files/{vcfs[-1]}/rebuild")["steps"]) == 2
+    assert len(steps_for(vcfs[-1])) == 2
 
 
 def first_cleanup():
     """The planner's statistics say that nothing is discarded, which once made a query quadratic."""
-    sql("update file set is_stored = true where not is_stored")
+    restore_all()
     reads, bams, vcfs = (add_files(f"first-{name}", MOST_FILES, 1) for name in ["reads", "bam", "vcf"])
     add_runs("align", reads, bams)
     add_runs("call", bams, vcfs)
@@ -45,22 +40,21 @@ def widest_run():
     want(outputs)
     assert clean_up(outputs)["rebuilds"]["next"] == outputs[0]
     assert rescued(propose(inputs)) == inputs
-    run = call("GET", f"/runs?output={outputs[0]}")["items"][0]["id"]
+    run = run_that_makes(outputs[0])
     assert call("PATCH", f"/runs/{run}", {"is_sound": False}, 409)["files"] == outputs
 
 
 def twinned_cohort():
     """Joint runs each read all of the reads. Their VCFs have BCF twins, and all are wanted and discarded."""
-    sql("update file set is_stored = true where not is_stored")
+    restore_all()
     reads = add_files("cohort-reads", MOST_FILES, 900)
     for joint in range(1, 6):
         vcfs, bcfs = (add_files(f"cohort-{kind}-{joint}", MOST_FILES, 9) for kind in ["vcf", "bcf"])
         add_run(reads, vcfs)
         add_runs("pack", vcfs, bcfs)
         add_runs("unpack", bcfs, vcfs)
-        results = f"id between {vcfs[0]} and {bcfs[-1]}"
-        sql(f"""insert into want select 1, id from file where {results};
-                update file set is_stored = false where {results}""")
+        want_in_bulk(vcfs + bcfs)
+        discard_in_bulk(vcfs + bcfs)
         if joint in (2, 5):
             report = clean_up(reads)
             assert rescued(report) == reads and report["freed_bytes"] == 0
@@ -81,9 +75,7 @@ def racing_twins():
     add_runs("pack", bams, crams)
     add_runs("unpack", crams, bams)
     want(bams + crams)
-    paths = [f"/cleanups/{propose([file])['id']}/apply" for file in bams + crams]
-    with ThreadPoolExecutor(len(paths)) as pool:
-        statuses = list(pool.map(lambda path: call("POST", path, status=None), paths))
+    statuses = apply_at_once([propose([file]) for file in bams + crams])
     for at, pair in enumerate(zip(bams, crams)):
         assert sorted(statuses[at::len(bams)]) == [200, 409], statuses
         assert sum(call("GET", f"/files/{file}")["is_stored"] for file in pair) == 1
@@ -92,25 +84,22 @@ def racing_twins():
 def racing_folders():
     """A folder and the paths nested in it are all entered at once, and just one gets in."""
     def enter(path):
-        return call("POST", "/files", {"path": path, "bytes": 1}, None)
+        return status_of("POST", "/files", {"path": path, "bytes": 1})
 
-    with ThreadPoolExecutor(8) as pool:
-        for folder in range(20):
-            statuses = list(pool.map(enter, [f"/nested/{folder}" + "/a" * depth for depth in range(8)]))
-            assert sorted(statuses) == [201] + [409] * 7, statuses
+    for folder in range(20):
+        statuses = at_once(enter, [f"/nested/{folder}" + "/a" * depth for depth in range(8)])
+        assert sorted(statuses) == [201] + [409] * 7, statuses
 
 
 def busy_lab():
     """Pipelines record, want and discard their results side by side, and none is turned away."""
     def sample(name):
-        reads, bam = (call("POST", "/files", {"path": f"/busy/{name}.{kind}", "bytes": 1}, 201)["id"]
-                      for kind in ["fastq", "bam"])
+        reads, bam = add_file(f"/busy/{name}.fastq"), add_file(f"/busy/{name}.bam")
         add_run([reads], [bam])
         want([bam])
         assert rescued(clean_up([reads, bam])) == [reads]
 
-    with ThreadPoolExecutor(8) as pool:
-        list(pool.map(sample, range(40)))
+    at_once(sample, range(40))
 
 
 play([racing_twins, racing_folders, busy_lab, widest_run, longest_chain, pipeline, first_cleanup, twinned_cohort])

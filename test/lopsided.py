@@ -3,19 +3,18 @@
 It takes new ones once a tenth of a table has changed, so those of a large table can be wrong for a
 long time. Each step here takes about a second, unless a table is scanned once for each file or run.
 """
-from harness import *
+from lab import *
 
 TABLES = ["file", "run", "run_input", "run_output", "project", "want", "cleanup", "ruling"]
 MANY, SAMPLES = 100_000, 9_000
 
 
 def ordinary_work():
-    reads, bams = add_files("sample/reads", SAMPLES, 50), add_files("sample/bam", SAMPLES, 70)
-    add_runs("align", reads, bams)
-    run = call("GET", f"/runs?output={bams[0]}")["items"][0]["id"]
+    reads, bams = add_samples("sample", SAMPLES)
+    run = run_that_makes(bams[0])
     steps = [
         lambda: call("GET", "/runs"),
-        lambda: call("POST", "/sweeps", {"bytes": 10**9, "under": "/sample"}, 201),
+        lambda: sweep(10**9, under="/sample"),
         lambda: clean_up(bams),
         lambda: want(bams),
         lambda: clean_up(reads),

@@ -6,7 +6,7 @@ from lopsided import *
 def one_run_reads_all():
     files = add_files("wide", MANY, 1)
     run = add_run(files[1:2], files[:1])
-    sql(f"insert into run_input select {run}, generate_series({files[2]}, {files[-1]})")
+    add_inputs_in_bulk(run, files[2:])
 
 
 def one_run_makes_all():

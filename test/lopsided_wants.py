@@ -10,8 +10,7 @@ def all_projects_want_one_file():
 
 
 def one_project_wants_all():
-    add_files("wanted", MANY, 1)
-    sql("insert into want select 1, id from file")
+    want_in_bulk(add_files("wanted", MANY, 1))
 
 
 def one_cleanup_has_all():

@@ -1,30 +1,14 @@
 #!/usr/bin/env python3
 """Runs the built server's sweeps on large catalogs, and for many callers at once."""
 import random
-from concurrent.futures import ThreadPoolExecutor
-from harness import *
-
-
-def sweep(goal, status=201, **terms):
-    return call("POST", "/sweeps", {"bytes": goal, **terms}, status)
-
-
-def apply(report):
-    return call("POST", f"/cleanups/{report['id']}/apply")
-
-
-def chosen(report):
-    assert all(entry["outcome"] == "rebuildable" for entry in report["files"])
-    return [entry["file"]["id"] for entry in report["files"]]
+from lab import *
 
 
 def racing_sweeps():
     """Each link of a chain has its own sweep, and they're all applied at once. No two neighbors go."""
     chain = add_files("race", 9, 1)
     add_runs("next", chain[:-1], chain[1:])
-    with ThreadPoolExecutor(8) as pool:
-        reports = list(pool.map(lambda link: sweep(1, under=f"/race/{link}"), range(2, 10)))
-        statuses = list(pool.map(lambda report: call("POST", f"/cleanups/{report['id']}/apply", status=None), reports))
+    statuses = apply_at_once(at_once(lambda link: sweep(1, under=f"/race/{link}"), range(2, 10)))
     for at, status in enumerate(statuses):
         neighbors = statuses[max(at - 1, 0):at] + statuses[at + 1:at + 2]
         assert status == (409 if 200 in neighbors else 200), statuses
@@ -37,8 +21,7 @@ def small_lab():
     want(bams)
     for table in ["file", "want", "run_output"]:
         sql(f"alter table {table} set (autovacuum_enabled = off); analyze {table}")
-    with ThreadPoolExecutor(8) as pool:
-        list(pool.map(lambda _: sweep(1, 409), range(200)))
+    at_once(lambda _: sweep(1, 409), range(200))
     sql("delete from run where command like 'sample %'")
 
 
@@ -82,14 +65,13 @@ def largest_files():
 
 def mixed_cohorts():
     """Fifty joint runs each read another mix of the BAMs, and only the first leads to a summary."""
-    reads, bams = add_files("mixed/reads", MOST_FILES, 50), add_files("mixed/bam", MOST_FILES, 70)
+    _, bams = add_samples("mixed", MOST_FILES)
     results, summary = add_files("mixed/result", 100_000, 1), add_files("mixed/summary", 1, 1)
-    add_runs("align", reads, bams)
     rng = random.Random(1)
     for joint in range(50):
         add_run(rng.sample(bams, MOST_FILES // 2) if joint else bams, results[joint::50])
     add_run(results[:1], summary)
-    sql(f"update file set is_stored = false where id between {results[0]} and {summary[0]}")
+    discard_in_bulk(results + summary)
     assert sweep(1_000_000, 409, under="/mixed", max_depth=2)["code"] == "nothing_to_free"
 
 
