@@ -15,10 +15,8 @@ SAMPLES, REF = 300_000, 1
 
 def old_samples():
     assert add_files("ref", 1, 3) == [REF]
-    _, bams = add_samples("old", SAMPLES)
-    want_in_bulk(bams)
-    discard_in_bulk(bams)
-    sql("vacuum analyze file, want, run, run_input, run_output")
+    add_discarded_bams("old", SAMPLES)
+    analyze(RECIPE_TABLES + ["want"], vacuum=True)
 
 
 def forgotten_reference():
@@ -32,7 +30,7 @@ def beside_a_pipeline():
     _, bams = add_samples("new", 1000)
     scratch = add_files("scratch", 3, 1)
     sql(f"insert into run_input select id, {REF} from run on conflict do nothing")
-    sql("vacuum analyze file, want, run, run_input, run_output")
+    analyze(RECIPE_TABLES + ["want"], vacuum=True)
 
     with meanwhile(lambda: record_sample(REF), pause=0.2):
         for _ in range(3):

@@ -24,14 +24,12 @@ def million_inputs():
     assert clean_up(vcfs[-MOST_FILES:])["freed_bytes"] == 0
     restore(joint[0])
     assert apply(sweep(1, include_wanted=True))["freed_bytes"] == 40
-    restore(joint[0])
 
 
 def many_discarded():
-    _, bams = add_samples("old", 300_000)
-    want_in_bulk(bams)
-    discard_in_bulk(bams)
-    sql("analyze file, want, run, run_input, run_output")
+    restore_all()
+    bams = add_discarded_bams("old", 300_000)
+    analyze(RECIPE_TABLES + ["want"])
     run = run_that_makes(bams[0])
     assert len(add_inputs(run, bams[-MOST_FILES:])["inputs"]) == MOST_FILES + 1
 

@@ -31,16 +31,16 @@ def shared_results():
 
 def many_discarded():
     restore_all()
-    _, bams = add_samples("old", 310_000)
-    discard_in_bulk(bams[MOST_FILES:])
-    sql("analyze file, run, run_input, run_output")
+    add_samples("old/stored", MOST_FILES)
+    add_discarded_bams("old/discarded", 300_000, are_wanted=False)
+    analyze(RECIPE_TABLES)
     sweep_and_apply(MOST_FILES, under="/old")
 
 
 def many_stored():
     restore_all()
     add_samples("new", 700_000)
-    sql("analyze file, run, run_input, run_output")
+    analyze(RECIPE_TABLES)
     assert call("GET", "/space")["files"] > 2_000_000
     sweep_and_apply(MOST_FILES)
     call("PATCH", "/tools/1", {"is_available": False})

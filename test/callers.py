@@ -47,7 +47,7 @@ def researcher(name):
     call("DELETE", f"/files/{mistake}", status=204)
 
 
-def busy_lab():
+def researchers_beside_a_pipeline():
     with meanwhile(lambda: record_sample(REF), pause=0.01):
         at_once(researcher, [f"researcher-{number}" for number in range(12)], callers=6)
     undone = sql("select max(number) - count(*) from written")
@@ -70,4 +70,4 @@ def racing_removals():
         call("GET", f"/files/{file}", status=404 if removed == 204 else 200)
 
 
-play([old_samples, count_writes, busy_lab, racing_removals], copies=2)
+play([old_samples, count_writes, researchers_beside_a_pipeline, racing_removals], copies=2)

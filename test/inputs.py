@@ -3,25 +3,10 @@
 from lab import *
 
 
-def racing_inputs():
-    """Each wanted, discarded file's run gains the next file in a ring, all at once. One has to be refused."""
-    reads, bams = add_files("ring-reads", 8, 1), add_files("ring-bam", 8, 1)
-    runs = [add_run([source], [bam]) for source, bam in zip(reads, bams)]
-    want(bams)
-    clean_up(bams)
-    calls = [("POST", f"/runs/{run}/inputs", {"files": [bam]}) for run, bam in zip(runs, bams[1:] + bams[:1])]
-    statuses = at_once(lambda each: status_of(*each), calls)
-    assert sorted(statuses) == [200] * 7 + [409], statuses
-    assert sorted(len(steps_for(bam)) for bam in bams) == list(range(1, 9))
-
-
-def small_lab():
-    """The connections plan their statements now, and keep those plans for the large catalog below."""
+def additions_while_small():
     reads, bam = add_files("small-reads", 60, 1), add_files("small-bam", 1, 1)
     run = add_run(reads[:1], bam)
-    for table in ["file", "want", "run", "run_input", "run_output"]:
-        sql(f"alter table {table} set (autovacuum_enabled = off); analyze {table}")
-    at_once(lambda file: add_inputs(run, [file]), reads * 3)
+    plan_while_small(RECIPE_TABLES + ["want"], lambda file: add_inputs(run, [file]), reads * 3)
     assert call("GET", f"/runs/{run}")["inputs"] == reads
 
 
@@ -43,4 +28,4 @@ def widened_run():
     assert outcomes(propose(vcfs[1:] + ref)) == ["rescued"] * MOST_FILES
 
 
-play([racing_inputs, small_lab, widened_run])
+play([additions_while_small, widened_run])

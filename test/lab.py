@@ -134,3 +134,30 @@ def restore_all():
     So a scene starts with this if it should only meet the ones that it discards itself.
     """
     sql("update file set is_stored = true where not is_stored")
+
+
+def add_discarded_bams(prefix, count, are_wanted=True):
+    """Each can be rebuilt from its own stored reads. Returns their ids."""
+    _, bams = add_samples(prefix, count)
+    if are_wanted:
+        want_in_bulk(bams)
+    discard_in_bulk(bams)
+    return bams
+
+
+# The planner's statistics
+
+RECIPE_TABLES = ["file", "run", "run_input", "run_output"]
+
+
+def analyze(tables, vacuum=False):
+    sql(f"{'vacuum ' if vacuum else ''}analyze {', '.join(tables)}")
+
+
+def plan_while_small(tables, request, items):
+    """Has the connections plan a request's statements now, and keep those plans as the tables grow."""
+    add_discarded_bams("earlier", 8)
+    for table in tables:
+        sql(f"alter table {table} set (autovacuum_enabled = off)")
+    analyze(tables)
+    at_once(request, items)

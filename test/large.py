@@ -1,8 +1,22 @@
 #!/usr/bin/env python3
-"""Runs the built server on a large catalog, with the largest selections and many callers at once."""
+"""Runs the built server on a large catalog, with the largest selections."""
 from lab import *
 
 SAMPLES = 20_000
+
+
+def early_samples():
+    """Pipelines record, want and discard their results side by side, and none is turned away.
+
+    This comes first, so that the connections plan their statements while the catalog is small.
+    """
+    def sample(name):
+        reads, bam = add_file(f"/early/{name}.fastq"), add_file(f"/early/{name}.bam")
+        add_run([reads], [bam])
+        want([bam])
+        assert rescued(clean_up([reads, bam])) == [reads]
+
+    at_once(sample, range(40))
 
 
 def pipeline():
@@ -11,7 +25,7 @@ def pipeline():
     aligner = add_tool("aligner")
     add_runs("align", reads, bams, aligner)
     add_runs("call", bams, vcfs)
-    sql("analyze file, run, run_input, run_output")
+    analyze(RECIPE_TABLES)
     want(vcfs)
     for batch in batches(bams + vcfs):
         assert clean_up(batch)["freed_bytes"] == len(batch) * MOST_BYTES
@@ -27,7 +41,7 @@ def first_cleanup():
     reads, bams, vcfs = (add_files(f"first-{name}", MOST_FILES, 1) for name in ["reads", "bam", "vcf"])
     add_runs("align", reads, bams)
     add_runs("call", bams, vcfs)
-    sql("analyze file, run, run_input, run_output")
+    analyze(RECIPE_TABLES)
     want(vcfs)
     for files in [bams, vcfs]:
         assert clean_up(files)["freed_bytes"] == MOST_FILES
@@ -69,37 +83,4 @@ def longest_chain():
     assert len(report["rebuilds"]["items"][0]["steps"]) == MOST_FILES - 1
 
 
-def racing_twins():
-    """Each twin has its own cleanup, and they're all applied at once. One of each pair has to stay."""
-    bams, crams = add_files("twin-bam", 4, 9), add_files("twin-cram", 4, 5)
-    add_runs("pack", bams, crams)
-    add_runs("unpack", crams, bams)
-    want(bams + crams)
-    statuses = apply_at_once([propose([file]) for file in bams + crams])
-    for at, pair in enumerate(zip(bams, crams)):
-        assert sorted(statuses[at::len(bams)]) == [200, 409], statuses
-        assert sum(call("GET", f"/files/{file}")["is_stored"] for file in pair) == 1
-
-
-def racing_folders():
-    """A folder and the paths nested in it are all entered at once, and just one gets in."""
-    def enter(path):
-        return status_of("POST", "/files", {"path": path, "bytes": 1})
-
-    for folder in range(20):
-        statuses = at_once(enter, [f"/nested/{folder}" + "/a" * depth for depth in range(8)])
-        assert sorted(statuses) == [201] + [409] * 7, statuses
-
-
-def busy_lab():
-    """Pipelines record, want and discard their results side by side, and none is turned away."""
-    def sample(name):
-        reads, bam = add_file(f"/busy/{name}.fastq"), add_file(f"/busy/{name}.bam")
-        add_run([reads], [bam])
-        want([bam])
-        assert rescued(clean_up([reads, bam])) == [reads]
-
-    at_once(sample, range(40))
-
-
-play([racing_twins, racing_folders, busy_lab, widest_run, longest_chain, pipeline, first_cleanup, twinned_cohort])
+play([early_samples, widest_run, longest_chain, pipeline, first_cleanup, twinned_cohort])

@@ -39,7 +39,7 @@ def after(shape):
         on_each_table("alter table {table} enable trigger user, set (autovacuum_enabled = off)")
         call("POST", "/projects", {"name": "cohort"}, 201)
         shape()
-        on_each_table("analyze {table}")
+        analyze(TABLES)
         ordinary_work()
 
     scene.__name__ = shape.__name__

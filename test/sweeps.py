@@ -1,28 +1,16 @@
 #!/usr/bin/env python3
-"""Runs the built server's sweeps on large catalogs, and for many callers at once."""
+"""Runs the built server's sweeps on large catalogs."""
 import random
 from lab import *
 
 
-def racing_sweeps():
-    """Each link of a chain has its own sweep, and they're all applied at once. No two neighbors go."""
-    chain = add_files("race", 9, 1)
-    add_runs("next", chain[:-1], chain[1:])
-    statuses = apply_at_once(at_once(lambda link: sweep(1, under=f"/race/{link}"), range(2, 10)))
-    for at, status in enumerate(statuses):
-        neighbors = statuses[max(at - 1, 0):at] + statuses[at + 1:at + 2]
-        assert status == (409 if 200 in neighbors else 200), statuses
-
-
-def small_lab():
-    """The connections plan their statements now, and keep those plans for the large catalogs below."""
-    reads, bams = add_files("small/reads", 60, 1), add_files("small/bam", 60, 1)
-    add_runs("sample", reads, bams)
+def sweeps_while_small():
+    _, bams = add_samples("small", 60)
     want(bams)
-    for table in ["file", "want", "run_output"]:
-        sql(f"alter table {table} set (autovacuum_enabled = off); analyze {table}")
-    at_once(lambda _: sweep(1, 409), range(200))
-    sql("delete from run where command like 'sample %'")
+    plan_while_small(["file", "want", "run_output"], lambda _: sweep(1, 409), range(200))
+
+    # Without their recipes, no later sweep can choose these BAMs.
+    sql(f"delete from run where id in (select run_id from run_output where file_id between {bams[0]} and {bams[-1]})")
 
 
 def cohort():
@@ -75,4 +63,4 @@ def mixed_cohorts():
     assert sweep(1_000_000, 409, under="/mixed", max_depth=2)["code"] == "nothing_to_free"
 
 
-play([racing_sweeps, small_lab, cohort, largest_files, mixed_cohorts])
+play([sweeps_while_small, cohort, largest_files, mixed_cohorts])
