@@ -31,7 +31,7 @@ None.
 - A project may want anyone's file, which then binds that file's owner.
 
 ### Cleanups and reports
-- Only wanted files are protected, except from a sweep. A file that nobody wants or needs may go for good. One that was reported as rebuildable may get deeper or be lost later, through a cleanup by hand, an added input, a retired tool or a mark of unsound, and no reply names it.
+- A sweep's depth rule binds only that sweep. A later cleanup by hand, added input, retired tool or mark of unsound may make any discarded file deeper, or lose one that nobody wants, and its reply doesn't name those.
 - In a selection, the files that can be rebuilt go first, and then the irreplaceable ones that no wanted file needs. Each group is tried largest first, and newest first on a tie. So inputs are rescued in place of their results, and the space freed isn't always the most possible.
 - A report's outcomes, freed bytes and `short_by` are those of its proposal, but its rebuild steps and each file's `is_stored` are from the catalog as it is now. A proposal is stale while any of its files would get another outcome. Its report then has no steps, and applying it gets 409 `stale`.
 - A rescued file's `needed_for` is any one of the wanted files that need it. It's worked out afresh until the cleanup is applied. An applied report keeps the one from that moment, and a stale report has its proposal's.
@@ -40,8 +40,9 @@ None.
 - `GET /space` counts empty files, so a part or an owner may have 0 bytes. Its totals are exact, however large.
 
 ### Requests
-- A file is at most 100 TB, and a list of files in a request has 1 to 10,000 ids. A run may pass 10,000 inputs by having more added.
-- An id that's repeated in a list counts once. A removed entry's id gets what any unknown file's would, even if the request arrives along with the removal.
+- An id that's repeated in a list counts once.
+- A removed entry's id gets what any unknown file's would, even if the request arrives along with the removal.
 - An unknown parameter gets its 400 after a stranger's 401 and the 403 of a route for staff, and before an unknown id's 404, `not_owner` or a 409. So does a body on a write that takes no fields. A read's body is ignored.
 - A request to add inputs with several faults gets the first of 400, 404, 403, `unknown_file`, `input_is_output` and `would_strand`.
-- A few hundred thousand discarded files, and a few callers at once, are enough. At that load callers may wait for each other, but none is turned away. Accounts are the lab's own people, so they have no quotas.
+- At the load that README.md gives, callers may wait for each other, but none is turned away.
+- Accounts are the lab's own people, so they have no quotas.

@@ -1,44 +1,65 @@
 # Files Safe to Discard
 
-A sequencing lab's file catalog, as an HTTP service on Postgres. It records files and the runs that made them, and permits a deletion only when the file is unwanted or can still be rebuilt from what remains. It touches no disk: once a cleanup is applied, you delete the files that it discarded.
+This service helps a sequencing lab to free disk space without losing work. It keeps a catalog of the lab's files, the runs that made them, and the projects that want them. When you propose a cleanup, it lets a file go only if no project needs it, or if it can be rebuilt from the files that remain. It then tells you the space that's freed, and the steps that rebuild each wanted file.
 
-## Running it
+It's an HTTP service that keeps its data in Postgres. It never touches your disks. Once a cleanup is applied, you delete the files that it discarded.
 
-Build it with `stet build`, and give it a database on Postgres 14 or later. It makes its own tables, and listens on 127.0.0.1:8080 unless you set `HOST` or `PORT`. Several copies can share a database. To upgrade from a build whose writes don't take turns, stop all of its copies before you start this one, since together they could lose a wanted file. The older build won't start again on an upgraded database.
+## Your first cleanup
 
+You need Stet, Postgres 14 or later, and curl 7.82 or later. From the top of the project, build the service and start it on an empty development database:
+
+    stet build
     export ADMIN_TOKEN=$(openssl rand -hex 16)
-    DATABASE_URL=postgres://user:password@localhost/lab tmp/main
+    DATA=$(mktemp -d) kit/bin/with-database tmp/main > tmp/server.log 2>&1 &
+    curl -s --retry 30 --retry-connrefused --retry-delay 1 127.0.0.1:8080/healthz; echo
 
-To try it on a development database, run `kit/bin/with-database tmp/main` instead. Then, in a shell with the same `ADMIN_TOKEN`:
-
-    post() { curl -s "127.0.0.1:8080$1" -H "Authorization: Bearer $ADMIN_TOKEN" --json "$2"; echo; }
-    post /tools '{"name": "bwa 0.7.17"}'
-    post /files '{"path": "/seq/s1.fastq", "bytes": 9000}'
-    post /files '{"path": "/seq/s1.sam", "bytes": 4000}'
-    post /runs '{"tool_id": 1, "command": "bwa mem ref s1.fastq > s1.sam", "inputs": [1], "outputs": [2]}'
-    post /projects '{"name": "Cohort A"}'
-    post /projects/1/wants '{"files": [2]}'
-    post /cleanups '{"files": [1, 2]}'
-    post /cleanups/1/apply '{}'
-
-The report rescues the reads, frees 4000 bytes, and gives run 1 as the step that rebuilds s1.sam.
-
-## Sweeps
-
-A sweep chooses the files for you. To go on from above, enter a BAM and its index, and see where the space is:
+In the same shell, define two helpers that call it as the admin:
 
     get() { curl -s "127.0.0.1:8080$1" -H "Authorization: Bearer $ADMIN_TOKEN"; echo; }
+    post() { curl -s "127.0.0.1:8080$1" -H "Authorization: Bearer $ADMIN_TOKEN" --json "$2"; echo; }
+
+Enter a reference folder, a sample's reads and their alignment, which become files 1, 2 and 3. Then record the run that made the alignment, and have a project want it. A run's `inputs` must list everything that its command reads, including the reference.
+
+    post /tools '{"name": "bwa 0.7.17"}'
+    post /files '{"path": "/seq/ref", "bytes": 3000}'
+    post /files '{"path": "/seq/s1.fastq", "bytes": 9000}'
+    post /files '{"path": "/seq/s1.sam", "bytes": 4000}'
+    post /runs '{"tool_id": 1, "command": "bwa mem /seq/ref/hg38.fa /seq/s1.fastq > /seq/s1.sam", "inputs": [1, 2], "outputs": [3]}'
+    post /projects '{"name": "Cohort A"}'
+    post /projects/1/wants '{"files": [3]}'
+
+Now propose to discard all three files, read the report, and apply it:
+
+    post /cleanups '{"files": [1, 2, 3]}'
+    post /cleanups/1/apply '{}'
+
+The report rescues the reference and the reads, frees 4000 bytes, and gives run 1 as the step that rebuilds s1.sam. You may now delete s1.sam.
+
+Every report has its `state` (`proposed`, `stale` or `applied`), its `freed_bytes`, the `rebuilds` of every wanted file that won't be stored, and an `outcome` for each selected file. If the catalog changes so that a proposal goes stale, propose it again.
+
+| Outcome | Meaning |
+|-|-|
+| `rebuildable` | Discarded, and can be rebuilt from what remains |
+| `gone_for_good` | Discarded, and can't be rebuilt. No project wants it |
+| `rescued` | Kept, since the wanted file in `needed_for` would be lost without it. A stale or an applied report leaves that out if nobody wants the file any more |
+| `already_discarded` | Gone before this cleanup, so it frees nothing |
+
+## Letting a sweep choose the files
+
+A sweep finds files that are cheap to rebuild. To go on from above, enter a BAM and its index, see where the space is, and ask for 5000 bytes:
+
+    post /tools '{"name": "samtools 1.19"}'
     post /files '{"path": "/seq/s1.bam", "bytes": 1000}'
     post /files '{"path": "/seq/s1.bai", "bytes": 10}'
-    post /runs '{"tool_id": 1, "command": "samtools sort s1.sam > s1.bam", "inputs": [2], "outputs": [3]}'
-    post /runs '{"tool_id": 1, "command": "samtools index s1.bam s1.bai", "inputs": [3], "outputs": [4]}'
+    post /runs '{"tool_id": 2, "command": "samtools sort /seq/s1.sam > /seq/s1.bam", "inputs": [3], "outputs": [4]}'
+    post /runs '{"tool_id": 2, "command": "samtools index /seq/s1.bam /seq/s1.bai", "inputs": [4], "outputs": [5]}'
     get '/space?under=/seq'
     post /sweeps '{"bytes": 5000, "under": "/seq"}'
     post /sweeps '{"bytes": 5000, "under": "/seq", "max_depth": 2}'
     post /cleanups/3/apply '{}'
-    get /files/3/rebuild
+    get /files/4/rebuild
 
-Three files hold 10,010 bytes. The first sweep only finds the index, since the BAM would be two steps from the reads. The second chooses the BAM, and has a `sweep.short_by` of 4000. It leaves the index, which would then be three steps away. Once it's applied you may delete s1.bam, and runs 1 and 2 rebuild it.
+Four stored files hold 13,010 bytes. The first sweep only finds the index, since the BAM would be two steps from the reads. The second chooses the BAM, and has a `sweep.short_by` of 4000. It leaves the index, which would then be three steps away. Once it's applied you may delete s1.bam, and runs 1 and 2 rebuild it. When you've finished, stop the service with `kill $!`.
 
 A stored file has **depth** 0. A discarded file is 1 deeper than the deepest input of its best recipe that's sound and has its tool, and one that can't be rebuilt is infinitely deep. A file's rebuild steps, run in parallel where they can be, take that many rounds.
 
@@ -46,13 +67,31 @@ A sweep tries the stored files that pass its filters, largest first, and newest 
 
 The result is a proposed cleanup like any other. It also has `sweep`, which holds the request with its defaults, and `short_by`, the bytes that it's short of the goal. Besides the usual reason, it's stale while it would break its depth rule or, without `include_wanted`, while one of its files is wanted.
 
+## Keeping your files safe
+
+The service only knows what it has been told, so a file can still be lost in these ways.
+
+**Have a project want each file that matters.** Only a want protects a file from a cleanup by hand, even if a sweep discarded it as `rebuildable`. If nobody wants it, the owner of its inputs can discard those for good. Their report won't mention your file, and your applied report will still call it `rebuildable`. The same goes for raw data: unless it's wanted, it's only kept while a wanted file needs it.
+
+**Record every input of a run.** A cleanup can let go of a file that a command reads, if the run doesn't list it.
+
+**Retract a path's old runs before you use it for other contents.** A restored file keeps its old recipes and its size. If you make something else at that path, a cleanup still counts on the old recipe, and can let the new input go for good. If an old run can't be retracted because another of its outputs is discarded, mark it unsound.
+
+**Don't stop at `would_strand` when a recipe is bad.** That refusal records nothing, so cleanups still rely on the recipe. Have the projects stop wanting the lost files, and then mark the run unsound. If it was a list of added inputs that was refused, none of them is protected. Add the stored ones in a request of their own.
+
+## Correcting the catalog
+
+A run has `is_sound`, which starts true. Mark it unsound if it doesn't reproduce its outputs. It then stays on record, but no verdict, want, tool's retirement or rebuild step relies on it.
+
+If a run was recorded without a file that it read, add that to its inputs. The file may be anyone's, and stored or discarded, but not one of the run's outputs. The run then counts as if it had been recorded with it, so open proposals may go stale. An input can't be taken away again.
+
+A want, a tool's retirement, a mark of unsound or an added input that would leave wanted files lost gets 409 `would_strand`, with their ids in `files`. For an input, first restore it or record a recipe for it, or have the projects stop wanting those files.
+
+To undo a mistaken entry, remove it. It then counts nowhere, its path is free, and its id is never used again. That only corrects the catalog, and is no permission to delete bytes. An entry gets 409 `in_use` if any run reads or makes it, any project wants it, or any cleanup, in any state, selects it or has it saved as a `needed_for`. So a discarded entry stays, and its path stays taken. No cleanup is ever removed, so remove a mistake before anyone proposes one of it.
+
 ## Routes
 
-Each needs a bearer token, apart from `GET /healthz`. Everyone in the lab may read everything, and staff may act for any owner. A list's `next` is the `after` for the following page, and all but the lists of rebuilds take a `limit`. A write may have an `idempotency-key` header.
-
-A field or a query parameter that a route doesn't take gets 400 `unknown_name`, with its name in `field`, and the request changes nothing. A write that takes no fields accepts no body or `{}`, and any other body gets 400. Only `GET /healthz` ignores its query.
-
-Writes take turns, in the order that they arrive at any copy of the server, though proposals and sweeps can share one. So in a large catalog even a small write may wait some seconds for a cleanup. A request has 2 minutes, including its wait, and a write that runs out of those gets 503. Reads need no turn, but each waiting write holds one of its copy's 16 database connections, so raise `SQL_POOL` for more than a dozen callers at once.
+Each route needs a bearer token, apart from `GET /healthz`. Everyone in the lab may read everything, and staff may act for any owner.
 
 | Route | What it does | Who |
 |-|-|-|
@@ -77,26 +116,56 @@ Writes take turns, in the order that they arrive at any copy of the server, thou
 | `GET /accounts`, `/tools`, `/projects`, `/projects/:id/wants`, `/cleanups`, `/files?owner_id=&is_stored=&path=`, `/runs?input=&output=` | Lists | anyone |
 | `GET /files/:id`, `/runs/:id`, `/cleanups/:id` | One file, run or report | anyone |
 
+A list's `next` is the `after` for the following page, and all but the lists of rebuilds take a `limit`. For the rest of a report's rebuilds, pass that `after` to `GET /cleanups/:id`. A write may have an `idempotency-key` header.
+
+A field or a query parameter that a route doesn't take gets 400 `unknown_name`, with its name in `field`, and the request changes nothing. A write that takes no fields accepts no body or `{}`, and any other body gets 400. Only `GET /healthz` ignores its query.
+
 An entry may be a folder, but entries can't overlap. A path that lies inside an entry's, or has one inside it, gets 409 `path_overlaps`, with one such entry's path in `path`. That holds at any depth, whoever owns the entry, and even if it's discarded. Paths are compared exactly, by whole parts, and the same path twice gets 409 `path_taken`.
 
-To undo a mistaken entry, remove it. It then counts nowhere, its path is free, and its id is never used again. That only corrects the catalog, and is no permission to delete bytes. An entry gets 409 `in_use` if any run reads or makes it, any project wants it, or any cleanup, in any state, selects it or has it saved as a `needed_for`. So a discarded entry stays, and its path stays taken. No cleanup is ever removed, so remove a mistake before anyone proposes one of it.
+## Running it for a lab
+
+Give the service a database of its own, and an admin's token of at least 16 bytes:
+
+    ADMIN_TOKEN=... DATABASE_URL=postgres://user:password@localhost/lab tmp/main
+
+It makes its own tables, and listens on 127.0.0.1:8080 unless you set `HOST` or `PORT`. Several copies can share a database. Give each person an account with `POST /accounts`, and a token with `POST /accounts/:id/token`.
+
+Writes take turns, in the order that they arrive at any copy of the server, though proposals and sweeps can share one. So in a large catalog even a small write may wait some seconds for a cleanup. A request has 2 minutes, including its wait, so give your clients a timeout to match. A write that runs out of that time gets 503. Reads need no turn, but each waiting write holds one of its copy's 16 database connections, so raise `SQL_POOL` for more than a dozen callers at once.
+
+### Upgrading
+
+**If your current build's writes don't take turns, stop all of its copies before you start this one.** Together they could lose a wanted file. The older build won't start again on an upgraded database.
 
 A catalog that already has overlapping entries still opens, and treats them as separate files. So both of their sizes count, and such a folder can be discarded while a file in it is wanted. Check those by hand before you delete them.
 
-A run has `is_sound`, which starts true. Mark it unsound if it doesn't reproduce its outputs. It then stays on record, but no verdict, want, tool's retirement or rebuild step relies on it.
+### Limits
 
-If a run was recorded without a file that it read, add that to its inputs. The file may be anyone's, and stored or discarded, but not one of the run's outputs. The run then counts as if it had been recorded with it, so open proposals may go stale. An input can't be taken away again.
+A file has at most 100 TB, and a request lists 1 to 10,000 files. A run can pass 10,000 inputs by having more added. A name has 1 to 100 characters, and a command has 1 to 8,192 bytes. A request has 10 s of CPU time and 1 GiB of memory. If it needs more, it gets 500 and saves nothing.
 
-A want, a tool's retirement, a mark of unsound or an added input that would leave wanted files lost gets 409 `would_strand`, with their ids in `files`. For an input, first restore it or record a recipe for it, or have the projects stop wanting those files.
+The service is meant for a few hundred thousand discarded files, and a few callers at once. Every want, cleanup, mark of unsound and addition of inputs reads all of the discarded files' recipes, so those slow down as more are discarded. At 2.2 million discarded files, applying even a cleanup of one file runs out of memory.
 
-A cleanup's report has its `state` (`proposed`, `stale` or `applied`), its `freed_bytes`, the `rebuilds` of every wanted file that won't be stored, and an `outcome` for each selected file:
-
-| Outcome | Meaning |
+| In a catalog with | Expect |
 |-|-|
-| `rebuildable` | Discarded, and can be rebuilt from what remains |
-| `gone_for_good` | Discarded, and can't be rebuilt. No project wants it |
-| `rescued` | Kept, since the wanted file in `needed_for` would be lost without it. A stale or an applied report leaves that out if nobody wants the file any more |
-| `already_discarded` | Gone before this cleanup, so it frees nothing |
+| 10,000 samples | About 1 s to propose a cleanup or a sweep of all of them, and as long to apply it |
+| 300,000 discarded files | 3 to 9 s for a cleanup, a sweep, a mark of unsound or an addition of 10,000 inputs |
+| The same, with several callers | Replies in up to 30 s, since writes wait for each other |
+| A discarded file whose run has a million inputs | 4 to 9 s for an addition or an apply |
+| 2 million stored files | About 1 s for `GET /space`, and 6 to 9 s for a sweep |
+
+### If a cleanup runs out of time
+
+Select fewer files at once. Many files can usually share many discarded results at little cost, but in the shapes below each selected file costs a visit to all of those results. With 100,000 results, 1,000 files take a few seconds, and 10,000 can get 500.
+
+- A file can't be rebuilt, but another can stand in for it, as when either of a sample's two read files would do. Its needed results have several recipes.
+- A file has a recipe, and its results lead to another selected file, as when a cohort's BAMs are selected along with its final summary. This is only slow if some selected file can't be rebuilt.
+- Dozens of joint runs each read a different mix of the files, and their needed results have several recipes. A few such runs can be as slow, if they were recorded before the runs that made their inputs.
+
+### If a sweep runs out of time
+
+Narrow it with `under` or `owner_id`. A sweep is slow in these shapes.
+
+- Most of the files that have a recipe can't go. Passing over a million takes up to 25 s, and other writes wait meanwhile. It takes longer with many discarded files, since their recipes are read again for each 100,000.
+- Many files share many discarded results, and each has to stay for a reason of its own. That happens when a result only gets too deep once both its joint recipe and that file's own do.
 
 ## What's proved
 
@@ -133,6 +202,8 @@ These rules hold for any catalog and any saved report, once those have been read
 
 ## What's only tested
 
+These have tests, but no proof.
+
 - Which files are rescued, where there's a choice, against a slow model. That includes keeping an input in place of the results that it can rebuild.
 - Which files a sweep chooses, against a slow model, and its filters. A wrong choice that broke the depth rule would be stale, and couldn't be applied.
 - The figures of `GET /space`.
@@ -143,14 +214,4 @@ These rules hold for any catalog and any saved report, once those have been read
 - That only an entry which nothing uses is removed, and that every run, want and report stays as it was, even if another request starts to use it at the same moment. The database's foreign keys would also refuse to remove one that's in use.
 - That no new entry overlaps another, on drawn paths and on two that are entered at once.
 - Requests that race, crashes and retries, and that a write waits for the others and never has to start again. The compiler sees to it that each route that writes takes a turn, and that one which shares its turn only saves a proposal.
-- Size. With 300,000 discarded files in the catalog, a selection of 10,000 took about 3 s to propose and 5 to 9 s to apply, in 240 MB, and marking a run unsound took 4 s. Every want, cleanup, mark of unsound and addition of inputs reads all of the discarded files' recipes, so those slow down as more are discarded. At 300,000, four proposals at once took 6 s, and 12 at once took 19 s. At 2.2 million, a want took 9 s, and applying a cleanup of one file got 500 at the limit of 1 GiB.
-- Several callers in a large catalog. Among 300,000 wanted and discarded files, four callers who added inputs each waited up to 30 s for a reply. Beside a busy pipeline, sweeps took 8 to 12 s and applies 9 to 14 s, and the pipeline's own requests took up to 17 s. All succeeded. slow/callers.py has these.
-- The size of an addition. Adding 10,000 discarded inputs to a run of 10,000 took under 1 s, and to another run among 300,000 wanted and discarded files, 5 to 8 s. With a million inputs in a discarded file's run, each addition or apply took 4 to 9 s. test/inputs.py and slow/inputs.py have these catalogs.
-- That a wide run doesn't slow down other work, with nobody tending the database. Beside a run of 100,000 inputs, 9,000 indexes took about 1 s to propose and 1 s to apply. slow/wide_run.py has that catalog, and test/lopsided_runs.py and test/lopsided_wants.py have others like it.
-- Shared results. 10,000 reads, with five joint runs that lead to 50,000 wanted and discarded pairs of twins, took 1 s to propose and 2 s to apply. Files that are each needed on their own share one visit to their results, whatever recipes those have. But in the shapes below, each selected file still costs a visit. With 100,000 such results, 1,000 files took 2 to 4 s in the first two, and 10,000 got 500 at the limit of 10 s of CPU time. Then select fewer at once.
-  - A file can't be rebuilt, but another can stand in for it, as when either of a sample's two read files would do. Its needed results have several recipes.
-  - A file has a recipe, and its results lead to another selected file, as when a cohort's BAMs are selected along with its final summary. This is only slow if some selected file can't be rebuilt.
-  - Dozens of joint runs each read a different mix of the files, and their needed results have several recipes. 10,000 reads in 50 such runs took 7 to 9 s. A few such runs can be as slow, if they were recorded before the runs that made their inputs.
-- The size of a sweep. Over 10,000 samples it took about 1 s to propose and 1 s to apply. With 300,000 discarded files each took 4 to 9 s. Among 2 million files, `GET /space` took 1 s and a sweep took 6 to 9 s. test/sweeps.py and slow/sweeps.py have these catalogs. In the shapes below a sweep can run out of time, and then saves nothing. Narrow it with `under` or `owner_id`.
-  - Most candidates that have a recipe can't go. Passing over a million took 14 to 25 s. Each 100,000 of them reads all of the discarded files' recipes again, and other writes wait meanwhile.
-  - Many files that have to stay share many discarded results. That's usually quick: 10,000 BAMs with 100,000 results took 1 s, even in 50 joint runs that each read another mix of them. But each file costs a visit to those results if it has to stay for a reason of its own, as when a result only gets too deep once both its joint recipe and that file's own do. A request has 10 s of CPU time.
+- Speed and memory in large catalogs, including that one very wide run doesn't slow down other work. The times above were measured, and aren't guarantees. The scripts in test/ and slow/ build such catalogs.
