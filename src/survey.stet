@@ -49,6 +49,7 @@ pub fn Survey.of(take catalog: Catalog) -> Survey {
         and if earlier.reaches(catalog, file) { found.reaches(catalog, file) }
     }
 
+    // Every run that was ready has been taken, so this round has missed no file.
     prove found.has_taken_all(catalog, round)
   }
 
