@@ -33,7 +33,7 @@ None.
 ### Cleanups and reports
 - A sweep's depth rule binds only that sweep. A later cleanup by hand, added input, retired tool or mark of unsound may make any discarded file deeper, or lose one that nobody wants, and its reply doesn't name those.
 - In a selection, the files that can be rebuilt go first, and then the irreplaceable ones that no wanted file needs. Each group is tried largest first, and newest first on a tie. So inputs are rescued in place of their results, and the space freed isn't always the most possible.
-- A report's outcomes, freed bytes and `short_by` are those of its proposal, but its rebuild steps and each file's `is_stored` are from the catalog as it is now. A proposal is stale while any of its files would get another outcome. Its report then has no steps, and applying it gets 409 `stale`.
+- A report's outcomes, freed bytes and `short_by` are those of its proposal, but its rebuild steps and each file's `is_stored` are from the catalog as it is now. A stale report has no steps.
 - A rescued file's `needed_for` is any one of the wanted files that need it. It's worked out afresh until the cleanup is applied. An applied report keeps the one from that moment, and a stale report has its proposal's.
 - A report's rebuilds come in pages, with the selected files first.
 - A sweep's filters only limit what it chooses. It passes over an entry that overlaps any other, even one that's discarded or outside those filters. Its report's `sweep` leaves out a filter that wasn't given.
@@ -44,5 +44,5 @@ None.
 - A removed entry's id gets what any unknown file's would, even if the request arrives along with the removal.
 - An unknown parameter gets its 400 after a stranger's 401 and the 403 of a route for staff, and before an unknown id's 404, `not_owner` or a 409. So does a body on a write that takes no fields. A read's body is ignored.
 - A request to add inputs with several faults gets the first of 400, 404, 403, `unknown_file`, `input_is_output` and `would_strand`.
-- At the load that README.md gives, callers may wait for each other, but none is turned away.
+- Among a few hundred thousand discarded files, a few callers at once may wait for each other, but none is turned away.
 - Accounts are the lab's own people, so they have no quotas.

@@ -35,7 +35,7 @@ Now propose to discard all three files, read the report, and apply it:
 
 The report rescues the reference and the reads, frees 4000 bytes, and gives run 1 as the step that rebuilds s1.sam. You may now delete s1.sam.
 
-Every report has its `state` (`proposed`, `stale` or `applied`), its `freed_bytes`, the `rebuilds` of every wanted file that won't be stored, and an `outcome` for each selected file. If the catalog changes so that a proposal goes stale, propose it again.
+Every report has its `state` (`proposed`, `stale` or `applied`), its `freed_bytes`, the `rebuilds` of every wanted file that won't be stored, and one of the outcomes below for each selected file. A proposal is stale while any of its files would get another outcome. Applying it then gets 409 `stale` and discards nothing, so propose it again.
 
 | Outcome | Meaning |
 |-|-|
